@@ -1,0 +1,15 @@
+// The tables.
+import server/db
+import server/idempotency_sql
+
+pub type Migrations {}
+
+// At startup the server runs any of these that it hasn't run before. To change a table, add a step
+// at the end, and never edit one that has run.
+pub Migrations is db.Schema {
+  steps = [
+    db.app_id("244e0d1fe88f6055"),
+    idempotency_sql.create_table,
+    db.step("create_club", "create table club (id bigserial primary key, name text not null)"),
+  ]
+}
