@@ -1,0 +1,29 @@
+// What a world is made of.
+import json { Json }
+import ./names { Label, Name }
+
+const max_labels = 10
+const max_stars = 10_000
+
+pub type Stars = Int where 0 <= it <= max_stars
+
+pub type Labels = List<Label>
+  where it.size <= max_labels and Set.of(it).size == it.size,
+    "must have at most 10 names, and none twice"
+
+// What a room holds, or what a door needs. A door needs all of it, and uses none of it up.
+pub data Things is Json { keys: Labels = [], switches: Labels = [], stars: Stars = 0 }
+
+pub data Room { name: Name, holds: Things }
+
+// `from` and `to` are ids of rooms. A door works both ways, so their order doesn't matter.
+pub data Door is Json { from: Int, to: Int, needs: Things = Things {} }
+
+// The player begins in the room `start`, and finishes by entering the room `treasure`.
+pub data World { rooms: Map<Int, Room>, doors: List<Door>, start: Int, treasure: Int }
+  where rooms.has(start)
+    and rooms.has(treasure)
+    and doors.all(door => rooms.has(door.from) and rooms.has(door.to))
+
+expect json.decode<Things>(`{"keys":["Red"]}`) == json.decode<Things>(`{"keys":["red"],"stars":0}`)
+expect json.try_decode<Things>(each(`{"keys":["Red","red"]}`, `{"stars":-1}`)) is none
