@@ -1,6 +1,6 @@
 // Explores a world outward from its start, in rounds.
 import ./names { Label }
-import ./play { Step }
+import ./play { Step, can_take, has_collected, has_entered, is_playable, is_walkthrough }
 import ./world { Things, World }
 
 // Where the player has been, and all that they've picked up there.
@@ -13,6 +13,34 @@ pub data Progress {
 }
 
 pub type Outcome = finished(List<Step>) | stuck(Progress)
+
+// True if the player holds exactly what the rules of play give for these steps.
+spec fn Progress.follows_rules(self, world: World) -> Bool {
+  (every id: Int { @entered.has(id) == has_entered(world, @steps, id) })
+    and (every key: Label { @keys.has(key) == play.has_key(world, @steps, key) })
+    and (every switch: Label {
+      @switches.has(switch) == play.has_switch(world, @steps, switch)
+    })
+    and @stars == play.stars_collected(world, @steps)
+}
+
+fn Progress.at_start(world: World) -> Progress {
+  claim result.follows_rules(world) and result.steps.is_empty()
+
+  var progress = Progress {}
+  progress.enter(world, world.start)
+  proof play.stars_at_start(world)
+  progress
+}
+
+fn Progress.take_step(edit self, world: World, step: Step) {
+  proved require @follows_rules(world) and not @entered.has(step.to)
+  claim @follows_rules(world) and @steps == old @steps + [step]
+
+  proof play.new_room_adds_its_stars(world, @steps, step)
+  @enter(world, step.to)
+  @steps.push(step)
+}
 
 fn Progress.enter(edit self, world: World, room_id: Int) {
   room = world.rooms.get(room_id) else panic("a world has every room that it names")
@@ -31,8 +59,17 @@ fn Progress.has_all(self, needs: Things) -> Bool {
 // Returns a step for each door that leads to a new room and can be opened now. Two of them may
 // lead to the same room.
 fn Progress.next_steps(self, world: World, round: Int) -> List<Step> {
+  proved require @follows_rules(world)
+  claim every step in result { can_take(world, @steps, step) and not @entered.has(step.to) }
+  claim if result.is_empty() { play.is_dead_end(world, @steps) }
+
   var steps = List<Step>()
   for at, door in world.doors {
+    invariant every step in steps { can_take(world, @steps, step) and not @entered.has(step.to) }
+    invariant if steps.is_empty() {
+      every i in 0..at { not play.leads_on(world, @steps, world.doors[i]) }
+    }
+
     is_forward = @entered.has(door.from)
     if is_forward == @entered.has(door.to) or not @has_all(door.needs) { continue }
     (from, to) = if is_forward { (door.from, door.to) } else { (door.to, door.from) }
@@ -44,18 +81,37 @@ fn Progress.next_steps(self, world: World, round: Int) -> List<Step> {
 
 // Each round goes through every door that the earlier rounds have made it possible to open.
 pub fn explore(world: World) -> Outcome {
-  var progress = Progress {}, round = 0
-  progress.enter(world, world.start)
+  // A walkthrough collects everything before it's needed, and counts each star once.
+  claim if result is :finished(steps) { is_walkthrough(world, steps) }
+
+  // No room is entered twice, so a reader is never told to pick up the same star again.
+  claim if result is :finished(steps) { play.repeats_no_room(world, steps) }
+
+  // Exploring only gives up if no way of playing reaches the treasure.
+  claim if result is :stuck(_) { not play.can_be_finished(world) }
+
+  var progress = Progress.at_start(world), round = 0
   while not progress.entered.has(world.treasure) {
+    invariant progress.follows_rules(world) and is_playable(world, progress.steps)
+    invariant play.repeats_no_room(world, progress.steps)
+
     round += 1
     steps = progress.next_steps(world, round)
-    if steps.is_empty() { return :stuck(progress) }
+    if steps.is_empty() {
+      proof play.dead_end_is_final(world, progress.steps)
+      return :stuck(progress)
+    }
 
+    spec earlier = progress.steps
     for step in steps {
+      invariant progress.follows_rules(world) and is_playable(world, progress.steps)
+      invariant play.repeats_no_room(world, progress.steps)
+      invariant play.is_within(world, earlier, progress.steps)
+
       // A second way into a room mustn't count its stars again.
       if progress.entered.has(step.to) { continue }
-      progress.enter(world, step.to)
-      progress.steps.push(step)
+      proof play.step_stays_possible(world, earlier, progress.steps, step)
+      progress.take_step(world, step)
       if step.to == world.treasure { break }
     }
   }

@@ -1,7 +1,7 @@
 // The rules of play, as slow and obvious definitions. The claims about exploring and editing are
 // stated in these terms, and they share no code with what they judge.
 import ./names { Label }
-import ./world { Things, World }
+import ./world { Door, Things, World }
 
 // Going through the world's door at position `door`, from one room into another. The round only
 // groups the steps for a reader, and no rule looks at it.
@@ -55,4 +55,90 @@ pub spec fn is_playable(world: World, steps: [Step]) -> Bool {
 
 pub spec fn is_walkthrough(world: World, steps: [Step]) -> Bool {
   is_playable(world, steps) and has_entered(world, steps, world.treasure)
+}
+
+pub spec fn repeats_no_room(world: World, steps: [Step]) -> Bool {
+  every i, step in steps {
+    step.to != world.start and every j in 0..i { steps[j].to != step.to }
+  }
+}
+
+pub spec fn can_be_finished(world: World) -> Bool {
+  any steps: [Step] { is_walkthrough(world, steps) }
+}
+
+// ## What follows from the rules
+
+pub proof fn stars_at_start(world: World) {
+  claim world.rooms.get(world.start) is some(room)
+    and stars_collected(world, []) == room.holds.stars
+
+  ids = world.rooms.keys()
+  at = ids.find(world.start) else 0
+  sum_differs_at(ids, at, id => stars_taken_from(world, [], id), _ => 0)
+}
+
+pub proof fn new_room_adds_its_stars(world: World, steps: [Step], step: Step) {
+  require not has_entered(world, steps, step.to)
+  claim if world.rooms.get(step.to) is some(room) {
+    stars_collected(world, steps + [step]) == stars_collected(world, steps) + room.holds.stars
+  }
+
+  ids = world.rooms.keys()
+  if ids.find(step.to) is some(at) {
+    sum_differs_at(
+      ids,
+      at,
+      id => stars_taken_from(world, steps + [step], id),
+      id => stars_taken_from(world, steps, id),
+    )
+  }
+}
+
+// True if `more` enters every room that `fewer` does.
+pub spec fn is_within(world: World, fewer: [Step], more: [Step]) -> Bool {
+  every step in fewer { has_entered(world, more, step.to) }
+}
+
+// Entering more rooms never shuts a door.
+pub proof fn step_stays_possible(world: World, fewer: [Step], more: [Step], step: Step) {
+  require is_within(world, fewer, more), can_take(world, fewer, step)
+  claim can_take(world, more, step)
+
+  sum_le(
+    world.rooms.keys(),
+    id => stars_taken_from(world, fewer, id),
+    id => stars_taken_from(world, more, id),
+  )
+}
+
+// True if this door can be opened, and there's a new room on its other side.
+pub spec fn leads_on(world: World, steps: [Step], door: Door) -> Bool {
+  has_entered(world, steps, door.from) != has_entered(world, steps, door.to)
+    and has_collected(world, steps, door.needs)
+}
+
+pub spec fn is_dead_end(world: World, steps: [Step]) -> Bool {
+  every door in world.doors { not leads_on(world, steps, door) }
+}
+
+// No other way of playing enters a room that a dead end left out.
+proof fn nothing_passes_a_dead_end(world: World, dead_end: [Step], other: [Step]) {
+  require is_dead_end(world, dead_end)
+  claim if is_playable(world, other) { is_within(world, other, dead_end) }
+
+  if is_playable(world, other) and other.last() is some(last) {
+    earlier = other[..other.size - 1]
+    nothing_passes_a_dead_end(world, dead_end, earlier)
+    step_stays_possible(world, earlier, dead_end, last)
+  }
+}
+
+pub proof fn dead_end_is_final(world: World, dead_end: [Step]) {
+  require is_dead_end(world, dead_end), not has_entered(world, dead_end, world.treasure)
+  claim not can_be_finished(world)
+
+  prove every other: [Step] { not is_walkthrough(world, other) } by {
+    nothing_passes_a_dead_end(world, dead_end, other)
+  }
 }
