@@ -43,7 +43,7 @@ fn Progress.take_step(edit self, world: World, step: Step) {
 }
 
 fn Progress.enter(edit self, world: World, room_id: Int) {
-  room = world.rooms.get(room_id) else panic("a world has every room that it names")
+  room = world.room(room_id)
   @entered.add(room_id)
   @keys.extend(room.holds.keys)
   @switches.extend(room.holds.switches)

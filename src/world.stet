@@ -25,5 +25,9 @@ pub data World { rooms: Map<Int, Room>, doors: List<Door>, start: Int, treasure:
     and rooms.has(treasure)
     and doors.all(door => rooms.has(door.from) and rooms.has(door.to))
 
+pub fn World.room(self, id: Int) -> read Room {
+  @rooms.get(id) else panic("a world has every room that it names")
+}
+
 expect json.decode<Things>(`{"keys":["Red"]}`) == json.decode<Things>(`{"keys":["red"],"stars":0}`)
 expect json.try_decode<Things>(each(`{"keys":["Red","red"]}`, `{"stars":-1}`)) is none
