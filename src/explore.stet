@@ -70,10 +70,8 @@ fn Progress.next_steps(self, world: World, round: Int) -> List<Step> {
       every i in 0..at { not play.leads_on(world, @steps, world.doors[i]) }
     }
 
-    is_forward = @entered.has(door.from)
-    if is_forward == @entered.has(door.to) or not @has_all(door.needs) { continue }
-    (from, to) = if is_forward { (door.from, door.to) } else { (door.to, door.from) }
-    steps.push(Step { round, door: at, from, to })
+    (from, to) = door.way_out_of(@entered) else continue
+    if @has_all(door.needs) { steps.push(Step { round, door: at, from, to }) }
   }
 
   steps

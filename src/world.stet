@@ -19,6 +19,12 @@ pub data Room { name: Name, holds: Things }
 // `from` and `to` are ids of rooms. A door works both ways, so their order doesn't matter.
 pub data Door is Json { from: Int, to: Int, needs: Things = Things {} }
 
+// If just one side of the door is among these rooms, returns that side and then the other.
+pub fn Door.way_out_of(self, rooms: Set<Int>) -> (Int, Int)? {
+  if rooms.has(@from) == rooms.has(@to) { return none }
+  if rooms.has(@from) { (@from, @to) } else { (@to, @from) }
+}
+
 // The player begins in the room `start`, and finishes by entering the room `treasure`.
 pub data World { rooms: Map<Int, Room>, doors: List<Door>, start: Int, treasure: Int }
   where rooms.has(start)
