@@ -1,29 +1,110 @@
 // Who is calling, and which rows they may reach. A statement can only take a table from one of
 // these functions, so a handler can't forget whose rows it's working on.
 
+import error
+import json { Json }
 import keys
-import sql
+import sql { Row }
 import server/auth
-import server/http { Staff }
+import server/db { Tx }
+import server/http { SignedIn, Staff }
 import server/tables
+import server/verbs
 
 // ## Callers
 
-// The operator runs the platform, and is the server library's only staff.
+// The operator runs the platform, and is the server library's only staff. They're in no club.
 pub const operator_rank = 1
+const member_rank = 0
 
-// The operator's token is a setting.
+pub type Role = child | leader
+pub Role is Json
+pub Role is Row
+
+data TokenOwner is Row { id: Int }
+
+// The operator's token is a setting. Every other is stored, as its hash.
 pub fn sign_in(request: http.SignInRequest, admin_token: keys.Key) -> auth.SignIn<Text> {
   proof = auth.verify_key("ADMIN_TOKEN", request.bearer(), admin_token) catch e {
     return auth.key_unavailable(e)
   }
 
-  auth.by_proof_lookup(proof, _ => :found("operator", operator_rank))
+  if proof is not none {
+    return auth.by_proof_lookup(proof, _ => :found("operator", operator_rank))
+  }
+
+  auth.by_hash(request.bearer(), hash => {
+    owner = Members.whole().find_by_token<TokenOwner>("token_hash", hash) else return :unknown
+    :found("{owner.id}", member_rank)
+  })
 }
 
-// ## Tables
+data NoInput {}
+data Seat is Row { id: Int, club_id: Int, role: Role }
+
+// A child or a leader.
+pub check Member { pub id: Int, pub club_id: Int, role: Role }
+
+fn find_member(edit tx: Tx, caller: SignedIn<Text>) -> Member {
+  if caller.role == operator_rank { fail error.forbidden("Only a club's members can do this.") }
+  id = caller.id.to_int() else panic("a member signs in under their id")
+  seat = tx.find<Seat>(Members.rows(), id) else panic("a member is never deleted")
+  Member { id, club_id: seat.club_id, role: seat.role }
+}
+
+pub Member is verbs.Caller<Text> {
+  checks = ["member"]
+  fn admit(take by: SignedIn<Text>, _given: NoInput, edit tx: Tx) -> Member {
+    find_member(edit tx, by)
+  }
+}
+
+fn find_leader(edit tx: Tx, caller: SignedIn<Text>) -> Member {
+  member = find_member(edit tx, caller)
+  if member.role is not :leader { fail error.forbidden("Only a club leader can do this.") }
+  member
+}
+
+// The operator, or a leader of the club in the path.
+pub check Organizer { pub club_id: Int, is_operator: Bool }
+
+data InClub { club_id: Int }
+
+pub Organizer is verbs.Caller<Text> {
+  checks = ["organizer"]
+  fn admit(take by: SignedIn<Text>, given: InClub, edit tx: Tx) -> Organizer {
+    is_operator = by.role == operator_rank
+    is_theirs = if is_operator {
+      tx.one<Int>("select id from {Clubs.rows()} where id = {given.club_id}") is not none
+    } else {
+      find_leader(edit tx, by).club_id == given.club_id
+    }
+
+    if not is_theirs { fail error.not_found() }
+    Organizer { club_id: given.club_id, is_operator }
+  }
+}
+
+// ## Clubs and members
 
 pub type Clubs {}
 Clubs is tables.Shared { name = "club" }
 
+pub type Members {}
+
+Members is tables.Shared {
+  name = "member"
+  fixed = ["club_id", "role"]
+}
+
 pub fn all_clubs(_: Staff<Text>) -> sql.Writable<Clubs, sql.Everyone> { Clubs.rows() }
+
+pub fn clubmates(member: Member) -> sql.Rows<Members> {
+  Members.rows().where("club_id = {member.club_id}").read_only()
+}
+
+// A leader manages the children, and only the operator manages leaders.
+pub fn managed_members(organizer: Organizer) -> sql.Writable<Members, sql.Everyone> {
+  members = Members.rows().restrict_to("club_id = {organizer.club_id}")
+  if organizer.is_operator { members } else { members.restrict_to("role = 'child'") }
+}

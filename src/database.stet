@@ -11,5 +11,17 @@ pub Migrations is db.Schema {
     db.app_id("244e0d1fe88f6055"),
     idempotency_sql.create_table,
     db.step("create_club", "create table club (id bigserial primary key, name text not null)"),
+    db.step(
+      "create_member",
+      """
+        create table member (
+          id bigserial primary key,
+          club_id bigint not null references club,
+          name text not null,
+          role text not null check (role in ('child', 'leader')),
+          token_hash bytea unique,
+          unique (club_id, id))
+        """,
+    ),
   ]
 }

@@ -1,4 +1,5 @@
 // These tests run the real server beside an empty database, on a simulated network and clock.
+import json
 import keys { FakeKeys }
 import server/db { Schema }
 import server/scenarios { TestClient, anonymous, as_user }
@@ -20,11 +21,52 @@ fn with_token(name: Str, token: Str) -> TestClient {
 
 fn operator() -> TestClient { with_token("operator", admin_token) }
 
+fn add_member(club_id: Int, name: Str, role: Str) -> TestClient {
+  body = json.object().text("name", name).text("role", role).finish()
+  id = operator().post("/clubs/{club_id}/members", body).int_at("id")
+  with_token(name, operator().post("/clubs/{club_id}/members/{id}/token", "").text_at("token"))
+}
+
+// Its members are added in this order, so in the first club their ids are 1, 2 and 3.
+data Club { id: Int, leader: TestClient, ann: TestClient, bo: TestClient }
+
+fn add_club(name: Str = "Owls") -> Club {
+  id = operator().post("/clubs", json.object().text("name", name).finish()).int_at("id")
+  Club {
+    id,
+    leader: add_member(id, "{name} leader", "leader"),
+    ann: add_member(id, "{name} Ann", "child"),
+    bo: add_member(id, "{name} Bo", "child"),
+  }
+}
+
+// ## Clubs
+
 test "only the operator adds a club" {
   with_server(() => {
     expect operator().post("/clubs", `{"name":"Owls"}`).status() == 201
     expect operator().post("/clubs", `{"name":" "}`).status() == 400
     expect anonymous().post("/clubs", `{"name":"Owls"}`).status() == 401
     expect with_token("stranger", "a guess").post("/clubs", `{"name":"Owls"}`).status() == 401
+  })
+}
+
+test "a leader manages only the children of their own club" {
+  with_server(() => {
+    (owls, foxes) = (add_club("Owls"), add_club("Foxes"))
+    (path, child) = ("/clubs/{owls.id}/members", `{"name":"Cy","role":"child"}`)
+    expect owls.leader.post(path, child).status() == 201
+    expect owls.leader.post(path, `{"name":"Di","role":"leader"}`).status() == 403
+    expect owls.ann.post(path, child).status() == 403
+    expect foxes.leader.post(path, child).status() == 404
+    expect operator().post("/clubs/99/members", child).status() == 404
+    expect owls.ann.get("/members").int_at("items.size") == 4
+    expect operator().get("/members").status() == 403
+
+    expect owls.leader.post("{path}/1/token", "").status() == 404
+    expect foxes.leader.post("/clubs/{foxes.id}/members/2/token", "").status() == 404
+    expect owls.ann.get("/members").status() == 200
+    expect owls.leader.post("{path}/2/token", "").status() == 201
+    expect owls.ann.get("/members").status() == 401
   })
 }
