@@ -108,3 +108,23 @@ pub fn managed_members(organizer: Organizer) -> sql.Writable<Members, sql.Everyo
   members = Members.rows().restrict_to("club_id = {organizer.club_id}")
   if organizer.is_operator { members } else { members.restrict_to("role = 'child'") }
 }
+
+// ## Rooms
+
+pub type Rooms {}
+
+Rooms is tables.Shared {
+  name = "room"
+  fixed = ["club_id", "owner_id"]
+}
+
+pub fn own_rooms(member: Member) -> sql.Writable<Rooms, sql.Everyone> {
+  Rooms.rows().restrict_to("owner_id = {member.id}")
+}
+
+// A member may look at these, and link them into a world.
+pub fn linkable_rooms(member: Member) -> sql.Rows<Rooms> {
+  Rooms.rows()
+    .where("club_id = {member.club_id} and (is_shared or owner_id = {member.id})")
+    .read_only()
+}

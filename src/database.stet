@@ -23,5 +23,20 @@ pub Migrations is db.Schema {
           unique (club_id, id))
         """,
     ),
+    db.step(
+      "create_room",
+      """
+        create table room (
+          id bigserial primary key,
+          club_id bigint not null,
+          owner_id bigint not null,
+          name text not null,
+          holds jsonb not null,
+          is_shared boolean not null default false,
+          foreign key (club_id, owner_id) references member (club_id, id),
+          unique (club_id, id));
+        create index room_by_owner on room (owner_id)
+        """,
+    ),
   ]
 }

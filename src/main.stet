@@ -11,9 +11,11 @@ import server/http
 import ./access
 import ./clubs
 import ./database
+import ./rooms
 
 fn add_routes(edit router: http.Router<Text>) {
   clubs.add_routes(edit router)
+  rooms.add_routes(edit router)
   router.health("/healthz", () => true)
 }
 

@@ -70,3 +70,60 @@ test "a leader manages only the children of their own club" {
     expect owls.ann.get("/members").status() == 401
   })
 }
+
+// ## Rooms
+
+const red_key: Str = `{"keys":["red"]}`
+const nothing: Str = `{}`
+
+fn room_body(name: Str, holds: Str) -> Text { "\{\"name\":{json.quote(name)},\"holds\":{holds}}" }
+
+fn add_room(maker: TestClient, name: Str, holds: Str = nothing) -> Int {
+  maker.post("/rooms", room_body(name, holds)).int_at("id")
+}
+
+fn add_shared_room(maker: TestClient, name: Str, holds: Str = nothing) -> Int {
+  id = add_room(maker, name, holds)
+  expect maker.put("/rooms/{id}/shared", "").status() == 204
+  id
+}
+
+test "a room is private until it's shared, and then the club can see it but not change it" {
+  with_server(() => {
+    (owls, foxes) = (add_club("Owls"), add_club("Foxes"))
+    path = "/rooms/{add_room(owls.ann, "Attic", `{"keys":[" Red"],"stars":2}`)}"
+    expect owls.ann.get(path).json_at("holds") == `{"keys":["red"],"switches":[],"stars":2}`
+    expect owls.bo.get(path).status() == 404 and owls.leader.get(path).status() == 404
+    expect owls.bo.put("{path}/shared", "").status() == 404
+
+    expect owls.ann.put("{path}/shared", "").status() == 204
+    expect owls.bo.get("/rooms").text_at("items.0.name") == "Attic"
+    expect foxes.bo.get(path).status() == 404 and foxes.bo.get("/rooms").int_at("items.size") == 0
+    expect owls.bo.put(path, room_body("Mine", nothing)).status() == 404
+    expect owls.bo.delete(path).status() == 404 and owls.bo.delete("{path}/shared").status() == 404
+
+    expect owls.ann.delete("{path}/shared").status() == 204
+    expect owls.bo.get(path).status() == 404
+    expect owls.ann.delete(path).status() == 204
+    expect owls.ann.get(path).status() == 404
+  })
+}
+
+test "a room that makes no sense is refused" {
+  with_server(() => {
+    ann = add_club().ann
+    for holds in [`{"stars":-1}`, `{"stars":10001}`, `{"keys":["a","A"]}`, `{"keys":["\u0000"]}`] {
+      expect ann.post("/rooms", room_body("Attic", holds)).status() == 400
+    }
+  })
+}
+
+// This runs many times, and loses a different reply each time.
+test "a retry doesn't add a room twice" {
+  with_server(() => {
+    ann = add_club().ann.with_header("idempotency-key", "k")
+    _ = simulate(only: [:lost_reply], () => ann.post("/rooms", room_body("Attic", red_key)))
+    expect ann.post("/rooms", room_body("Attic", red_key)).status() == 201
+    expect ann.get("/rooms").int_at("items.size") == 1
+  })
+}

@@ -14,7 +14,7 @@ pub type Labels = List<Label>
 // What a room holds, or what a door needs. A door needs all of it, and uses none of it up.
 pub data Things is Json { keys: Labels = [], switches: Labels = [], stars: Stars = 0 }
 
-pub data Room { name: Name, holds: Things }
+pub data Room is Json { name: Name, holds: Things }
 
 // `from` and `to` are ids of rooms. A door works both ways, so their order doesn't matter.
 pub data Door is Json { from: Int, to: Int, needs: Things = Things {} }

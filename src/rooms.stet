@@ -1,0 +1,72 @@
+// The routes for making rooms, and sharing them with the club.
+import error
+import json { Json }
+import sql { Row }
+import server/db { Page, Tx }
+import server/http { Created }
+import server/row
+import server/verbs { Verbs }
+import ./access { Member }
+import ./api { Added, Paging }
+import ./names { Name }
+import ./world { Room, Things }
+
+const max_rooms_each = 2000
+
+pub fn add_routes(edit router: http.Router<Text>) {
+  router.change("POST /rooms", add_room)
+  router.query("GET /rooms", list_rooms)
+  router.query("GET /rooms/:id", show_room)
+  router.change("PUT /rooms/:id", edit_room)
+  router.change("DELETE /rooms/:id", delete_room)
+  router.change("PUT /rooms/:id/shared", share_room)
+  router.change("DELETE /rooms/:id/shared", stop_sharing)
+}
+
+pub data SavedRoom is Json, Row {
+  id: Int,
+  owner_id: Int,
+  name: Name,
+  holds: json.AsText<Things>,
+  is_shared: Bool,
+}
+
+fn add_room(me: Member, edit tx: Tx, new: Room) -> Created<Added> {
+  rooms = access.own_rooms(me)
+  count = row.required(tx.one<Int>("select count(*) from {rooms}"))
+  api.check_quota(count, max_rooms_each, "rooms for each member")
+
+  id = row.required(tx.execute_one<Int>("""
+    insert into {rooms} (club_id, owner_id, name, holds)
+    values ({me.club_id}, {me.id}, {new.name}, {json.AsText(new.holds)}) returning id
+    """))
+
+  Created(Added { id })
+}
+
+fn list_rooms(me: Member, edit tx: Tx, paging: Paging) -> Page<SavedRoom> {
+  tx.page<SavedRoom>(access.linkable_rooms(me), "id", paging.page())
+}
+
+fn show_room(me: Member, edit tx: Tx, id: Int) -> SavedRoom {
+  error.found(tx.find<SavedRoom>(access.linkable_rooms(me), id))
+}
+
+fn edit_room(me: Member, edit tx: Tx, id: Int, edited: Room) {
+  tx.must_change("""
+    update {access.own_rooms(me)} set name = {edited.name}, holds = {json.AsText(edited.holds)}
+    where id = {id}
+    """)
+}
+
+fn delete_room(me: Member, edit tx: Tx, id: Int) {
+  tx.must_change("delete from {access.own_rooms(me)} where id = {id}")
+}
+
+fn share_room(me: Member, edit tx: Tx, id: Int) {
+  tx.must_change("update {access.own_rooms(me)} set is_shared = true where id = {id}")
+}
+
+fn stop_sharing(me: Member, edit tx: Tx, id: Int) {
+  tx.must_change("update {access.own_rooms(me)} set is_shared = false where id = {id}")
+}
