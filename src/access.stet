@@ -128,3 +128,16 @@ pub fn linkable_rooms(member: Member) -> sql.Rows<Rooms> {
     .where("club_id = {member.club_id} and (is_shared or owner_id = {member.id})")
     .read_only()
 }
+
+// ## Worlds
+
+pub type Worlds {}
+
+Worlds is tables.Shared {
+  name = "world"
+  fixed = ["club_id", "owner_id"]
+}
+
+pub fn own_worlds(member: Member) -> sql.Writable<Worlds, sql.Everyone> {
+  Worlds.rows().restrict_to("club_id = {member.club_id} and owner_id = {member.id}")
+}

@@ -38,5 +38,18 @@ pub Migrations is db.Schema {
         create index room_by_owner on room (owner_id)
         """,
     ),
+    db.step(
+      "create_world",
+      """
+        create table world (
+          id bigserial primary key,
+          club_id bigint not null,
+          owner_id bigint not null,
+          name text not null,
+          layout jsonb not null,
+          foreign key (club_id, owner_id) references member (club_id, id),
+          unique (club_id, owner_id, id))
+        """,
+    ),
   ]
 }

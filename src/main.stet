@@ -11,11 +11,13 @@ import server/http
 import ./access
 import ./clubs
 import ./database
+import ./drafts
 import ./rooms
 
 fn add_routes(edit router: http.Router<Text>) {
   clubs.add_routes(edit router)
   rooms.add_routes(edit router)
+  drafts.add_routes(edit router)
   router.health("/healthz", () => true)
 }
 

@@ -2,7 +2,7 @@
 import json
 import keys { FakeKeys }
 import server/db { Schema }
-import server/scenarios { TestClient, anonymous, as_user }
+import server/scenarios { Reply, TestClient, anonymous, as_user }
 import server/test_db
 
 with scenarios
@@ -125,5 +125,93 @@ test "a retry doesn't add a room twice" {
     _ = simulate(only: [:lost_reply], () => ann.post("/rooms", room_body("Attic", red_key)))
     expect ann.post("/rooms", room_body("Attic", red_key)).status() == 201
     expect ann.get("/rooms").int_at("items.size") == 1
+  })
+}
+
+// ## Drafts
+
+// The maker's hall has an open door to `side_room`, and a locked one to the maker's vault.
+fn world_body(maker: TestClient, name: Str, side_room: Int, needs: Str = red_key) -> Text {
+  (hall, vault) = (add_room(maker, "Hall"), add_room(maker, "Vault"))
+  """
+    \{"name": "{name}", "layout": \{
+      "rooms": [{hall}, {side_room}, {vault}], "start": {hall}, "treasure": {vault},
+      "doors": [
+        \{"from": {hall}, "to": {side_room}},
+        \{"from": {hall}, "to": {vault}, "needs": {needs}}]}}
+    """
+}
+
+fn add_world(maker: TestClient, name: Str, side_room: Int, needs: Str = red_key) -> Int {
+  maker.post("/worlds", world_body(maker, name, side_room, needs)).int_at("id")
+}
+
+fn edit_room(maker: TestClient, id: Int, holds: Str) -> Reply {
+  maker.put("/rooms/{id}", room_body("Attic", holds))
+}
+
+test "a check gives a hint or a walkthrough, by a friend's room as it is now" {
+  with_server(() => {
+    club = add_club()
+    attic = add_shared_room(club.bo, "Attic")
+    path = "/worlds/{add_world(club.ann, "Castle", attic)}/check"
+    stuck = club.ann.get(path)
+    expect stuck.json_at("can_finish") == "false"
+    expect stuck.text_at("blockage.hint").contains("This world has no red key.")
+    expect stuck.text_at("blockage.locks.0.missing.keys.0") == "red"
+
+    _ = edit_room(club.bo, attic, `{"keys":["RED"]}`)
+    finished = club.ann.get(path)
+    expect finished.json_at("can_finish") == "true" and finished.int_at("walkthrough.size") == 3
+    expect finished.text_at("walkthrough.1.say") == "Go into Attic. Pick up the red key."
+
+    _ = club.bo.delete("/rooms/{attic}/shared")
+    expect club.ann.get(path).text_at("code") == "room_unavailable"
+  })
+}
+
+test "a world can't link a private room, another club's or one that isn't there" {
+  with_server(() => {
+    (owls, foxes) = (add_club("Owls"), add_club("Foxes"))
+    id = add_world(owls.ann, "Castle", add_room(owls.ann, "Attic"))
+    for room in [add_room(owls.bo, "Den"), add_shared_room(foxes.bo, "Den"), 999] {
+      body = world_body(owls.ann, "Fort", room)
+      expect owls.ann.post("/worlds", body).text_at("code") == "room_unavailable"
+      expect owls.ann.put("/worlds/{id}", body).text_at("code") == "room_unavailable"
+    }
+
+    expect owls.ann.get("/worlds").json_at("items") == "[\{\"id\":{id},\"name\":\"Castle\"}]"
+  })
+}
+
+test "a layout lists each of its rooms once" {
+  with_server(() => {
+    ann = add_club().ann
+    expect add_room(ann, "Hall") == 1 and add_room(ann, "Vault") == 2
+    for layout in [
+      `{"rooms":[1,1],"start":1,"treasure":1,"doors":[]}`,
+      `{"rooms":[],"start":1,"treasure":1,"doors":[]}`,
+      `{"rooms":[1],"start":1,"treasure":2,"doors":[]}`,
+      `{"rooms":[1],"start":1,"treasure":1,"doors":[{"from":1,"to":2}]}`,
+    ] {
+      expect ann.post("/worlds", "\{\"name\":\"Castle\",\"layout\":{layout}}").status() == 400
+    }
+  })
+}
+
+test "only its maker sees or changes a draft" {
+  with_server(() => {
+    club = add_club()
+    attic = add_shared_room(club.bo, "Attic")
+    path = "/worlds/{add_world(club.ann, "Castle", attic)}"
+    for other in [club.bo, club.leader] {
+      expect other.get(path).status() == 404 and other.get("{path}/check").status() == 404
+      expect other.put(path, world_body(other, "Mine", attic)).status() == 404
+      expect other.delete(path).status() == 404
+    }
+
+    expect club.ann.put(path, world_body(club.ann, "Fort", attic)).status() == 204
+    expect club.ann.get(path).text_at("name") == "Fort"
+    expect club.ann.delete(path).status() == 204 and club.ann.get(path).status() == 404
   })
 }

@@ -1,0 +1,79 @@
+// The routes for building a world, and asking whether it can be finished. Only its maker sees it.
+import error
+import json { Json }
+import sql { Row }
+import server/db { Page, Tx }
+import server/http { Created }
+import server/row
+import server/verbs { Verbs }
+import ./access { Member }
+import ./api { Added, Paging }
+import ./explore
+import ./hints { Blockage }
+import ./layout { Layout }
+import ./names { Name }
+import ./walkthrough { Line }
+
+const max_worlds_each = 200
+
+pub fn add_routes(edit router: http.Router<Text>) {
+  router.change("POST /worlds", add_world)
+  router.query("GET /worlds", list_worlds)
+  router.query("GET /worlds/:id", show_world)
+  router.change("PUT /worlds/:id", edit_world)
+  router.change("DELETE /worlds/:id", delete_world)
+  router.query("GET /worlds/:id/check", check_world)
+}
+
+data NewDraft is Json { name: Name, layout: Layout }
+data Title is Json, Row { id: Int, name: Name }
+pub data Draft is Json, Row { id: Int, name: Name, layout: json.AsText<Layout> }
+
+fn add_world(me: Member, edit tx: Tx, new: NewDraft) -> Created<Added> {
+  worlds = access.own_worlds(me)
+  count = row.required(tx.one<Int>("select count(*) from {worlds}"))
+  api.check_quota(count, max_worlds_each, "worlds for each member")
+  _ = new.layout.load(edit tx, access.linkable_rooms(me))
+
+  id = row.required(tx.execute_one<Int>("""
+    insert into {worlds} (club_id, owner_id, name, layout)
+    values ({me.club_id}, {me.id}, {new.name}, {json.AsText(new.layout)}) returning id
+    """))
+
+  Created(Added { id })
+}
+
+fn list_worlds(me: Member, edit tx: Tx, paging: Paging) -> Page<Title> {
+  tx.page<Title>(access.own_worlds(me), "id", paging.page())
+}
+
+pub fn show_world(me: Member, edit tx: Tx, id: Int) -> Draft {
+  error.found(tx.find<Draft>(access.own_worlds(me), id))
+}
+
+fn edit_world(me: Member, edit tx: Tx, id: Int, new: NewDraft) {
+  tx.must_change("""
+    update {access.own_worlds(me)} set name = {new.name}, layout = {json.AsText(new.layout)}
+    where id = {id}
+    """)
+
+  _ = new.layout.load(edit tx, access.linkable_rooms(me))
+}
+
+fn delete_world(me: Member, edit tx: Tx, id: Int) {
+  tx.must_change("delete from {access.own_worlds(me)} where id = {id}")
+}
+
+pub data Verdict is Json {
+  can_finish: Bool,
+  walkthrough: List<Line>? = none,
+  blockage: Blockage? = none,
+}
+
+fn check_world(me: Member, edit tx: Tx, id: Int) -> Verdict {
+  world = show_world(me, edit tx, id).layout.value.load(edit tx, access.linkable_rooms(me))
+  match explore.explore(world) {
+    :finished(steps) => Verdict { can_finish: true, walkthrough: walkthrough.tell(world, steps) }
+    :stuck(progress) => Verdict { can_finish: false, blockage: hints.explain(world, progress) }
+  }
+}

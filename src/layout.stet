@@ -1,0 +1,48 @@
+// A world as it's sent and stored. It names its rooms by id, so it always has them as they are now.
+import error
+import json { Json }
+import sql { Row }
+import server/db { Tx }
+import ./access { Rooms }
+import ./names { Name }
+import ./world { Door, Room, Things, World }
+
+const max_rooms = 200
+const max_doors = 500
+
+type RoomIds = List<Int>
+  where it.size <= max_rooms and Set.of(it).size == it.size,
+    "must have at most 200 rooms, and none twice"
+
+type Doors = List<Door> where it.size <= max_doors, "must have at most 500 doors"
+
+pub data Layout is Json { rooms: RoomIds, start: Int, treasure: Int, doors: Doors }
+  where names_only(rooms, start, treasure, doors),
+    "must list in `rooms` the start, the treasure's room and both sides of each door"
+
+fn names_only(rooms: [Int], start: Int, treasure: Int, doors: [Door]) -> Bool {
+  listed = Set.of(rooms)
+  listed.has(start)
+    and listed.has(treasure)
+    and doors.all(door => listed.has(door.from) and listed.has(door.to))
+}
+
+data RoomRow is Row { id: Int, name: Name, holds: json.AsText<Things> }
+
+// Fails with 409 if one of the layout's rooms isn't among `allowed`.
+pub fn Layout.load(self, edit tx: Tx, allowed: sql.Rows<Rooms>) -> World {
+  rows =
+    tx.all<RoomRow>("select id, name, holds from {allowed} where id = any({@rooms}) order by id")
+
+  rooms = Map.of(rows, row => (row.id, Room { name: row.name, holds: row.holds.value }))
+  for id in @rooms {
+    if not rooms.has(id) {
+      fail error.conflict(
+        "Room {id} is gone, or isn't shared with you. Try taking it out of your world!",
+        code: "room_unavailable",
+      )
+    }
+  }
+
+  World { rooms, doors: @doors, start: @start, treasure: @treasure }
+}
