@@ -141,3 +141,47 @@ Worlds is tables.Shared {
 pub fn own_worlds(member: Member) -> sql.Writable<Worlds, sql.Everyone> {
   Worlds.rows().restrict_to("club_id = {member.club_id} and owner_id = {member.id}")
 }
+
+// ## Published worlds
+
+// A copy of a world's layout as it was published, under the world's id.
+pub type Publications {}
+
+Publications is tables.Shared {
+  name = "publication"
+  fixed = ["club_id", "owner_id"]
+}
+
+// A row for each room of each published world, for finding the worlds that a room is in.
+pub type Links {}
+Links is tables.Shared { name = "link" }
+
+pub fn publications(member: Member) -> sql.Rows<Publications> {
+  Publications.rows().where("club_id = {member.club_id}").read_only()
+}
+
+pub fn links(member: Member) -> sql.Rows<Links> {
+  Links.rows().where("club_id = {member.club_id}").read_only()
+}
+
+// Publishing a world shows its rooms to the club, even those that aren't shared for linking.
+pub fn rooms_of_publication(member: Member, world_id: Int) -> sql.Rows<Rooms> {
+  Rooms.rows()
+    .where("id in (select link.room_id from {links(member)} where link.world_id = {world_id})")
+    .read_only()
+}
+
+pub fn own_publications(member: Member) -> sql.Writable<Publications, sql.Everyone> {
+  Publications.rows().restrict_to("club_id = {member.club_id} and owner_id = {member.id}")
+}
+
+pub fn writable_links(member: Member) -> sql.Writable<Links, sql.Everyone> {
+  Links.rows().restrict_to("club_id = {member.club_id}")
+}
+
+// A child may unpublish their own worlds, and a leader any in the club.
+pub fn unpublish(member: Member, world_id: Int) -> sql.Statement {
+  in_club = Publications.rows().where("club_id = {member.club_id}")
+  allowed = if member.role is :leader { in_club } else { in_club.where("owner_id = {member.id}") }
+  "delete from {allowed} where id = {world_id}"
+}

@@ -51,5 +51,27 @@ pub Migrations is db.Schema {
           unique (club_id, owner_id, id))
         """,
     ),
+    db.step(
+      "create_publication",
+      """
+        create table publication (
+          id bigint primary key,
+          club_id bigint not null,
+          owner_id bigint not null,
+          name text not null,
+          layout jsonb not null,
+          foreign key (club_id, owner_id, id) references world (club_id, owner_id, id)
+            on delete cascade,
+          unique (club_id, id));
+        create table link (
+          club_id bigint not null,
+          room_id bigint not null,
+          world_id bigint not null,
+          primary key (room_id, world_id),
+          foreign key (club_id, room_id) references room (club_id, id),
+          foreign key (club_id, world_id) references publication (club_id, id) on delete cascade);
+        create index link_by_world on link (world_id)
+        """,
+    ),
   ]
 }

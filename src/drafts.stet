@@ -47,9 +47,11 @@ fn list_worlds(me: Member, edit tx: Tx, paging: Paging) -> Page<Title> {
   tx.page<Title>(access.own_worlds(me), "id", paging.page())
 }
 
-pub fn show_world(me: Member, edit tx: Tx, id: Int) -> Draft {
+pub fn find(edit tx: Tx, me: Member, id: Int) -> Draft {
   error.found(tx.find<Draft>(access.own_worlds(me), id))
 }
+
+fn show_world(me: Member, edit tx: Tx, id: Int) -> Draft { find(edit tx, me, id) }
 
 fn edit_world(me: Member, edit tx: Tx, id: Int, new: NewDraft) {
   tx.must_change("""
@@ -71,7 +73,7 @@ pub data Verdict is Json {
 }
 
 fn check_world(me: Member, edit tx: Tx, id: Int) -> Verdict {
-  world = show_world(me, edit tx, id).layout.value.load(edit tx, access.linkable_rooms(me))
+  world = find(edit tx, me, id).layout.value.load(edit tx, access.linkable_rooms(me))
   match explore.explore(world) {
     :finished(steps) => Verdict { can_finish: true, walkthrough: walkthrough.tell(world, steps) }
     :stuck(progress) => Verdict { can_finish: false, blockage: hints.explain(world, progress) }

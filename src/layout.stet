@@ -27,6 +27,15 @@ fn names_only(rooms: [Int], start: Int, treasure: Int, doors: [Door]) -> Bool {
     and doors.all(door => listed.has(door.from) and listed.has(door.to))
 }
 
+pub fn Layout.of(world: World) -> Layout {
+  Layout {
+    rooms: world.rooms.keys(),
+    start: world.start,
+    treasure: world.treasure,
+    doors: world.doors,
+  }
+}
+
 data RoomRow is Row { id: Int, name: Name, holds: json.AsText<Things> }
 
 // Fails with 409 if one of the layout's rooms isn't among `allowed`.

@@ -12,12 +12,18 @@ import ./access
 import ./clubs
 import ./database
 import ./drafts
+import ./publishing
 import ./rooms
+
+// There's no way to publish but through the function that demands a walkthrough.
+claim never uses access.own_publications except [publishing.save]
+claim never uses access.writable_links except [publishing.save]
 
 fn add_routes(edit router: http.Router<Text>) {
   clubs.add_routes(edit router)
   rooms.add_routes(edit router)
   drafts.add_routes(edit router)
+  publishing.add_routes(edit router)
   router.health("/healthz", () => true)
 }
 

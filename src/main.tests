@@ -215,3 +215,66 @@ test "only its maker sees or changes a draft" {
     expect club.ann.delete(path).status() == 204 and club.ann.get(path).status() == 404
   })
 }
+
+// ## Publishing
+
+fn publish(maker: TestClient, id: Int) -> Reply { maker.post("/worlds/{id}/publish", "") }
+
+fn add_published(maker: TestClient, name: Str, side_room: Int, needs: Str = red_key) -> Int {
+  id = add_world(maker, name, side_room, needs)
+  expect publish(maker, id).status() == 200
+  id
+}
+
+test "a world is published only once it can be finished, and only to its club" {
+  with_server(() => {
+    (owls, foxes) = (add_club("Owls"), add_club("Foxes"))
+    attic = add_room(owls.ann, "Attic")
+    id = add_world(owls.ann, "Castle", attic)
+    refused = publish(owls.ann, id)
+    expect refused.status() == 409 and refused.text_at("code") == "cannot_be_finished"
+    expect refused.text_at("error").contains("This world has no red key.")
+    expect owls.bo.get("/published").int_at("items.size") == 0
+
+    _ = edit_room(owls.ann, attic, red_key)
+    expect publish(owls.bo, id).status() == 404 and publish(owls.leader, id).status() == 404
+    lines = publish(owls.ann, id).json_at("walkthrough")
+    expect owls.bo.get("/published").text_at("items.0.name") == "Castle"
+    expect owls.bo.get("/published/{id}").json_at("walkthrough") == lines
+    expect owls.bo.get("/published/{id}").text_at("rooms.0.holds.keys.0") == "red"
+    expect foxes.leader.get("/published/{id}").status() == 404
+    expect foxes.leader.get("/published").int_at("items.size") == 0
+  })
+}
+
+test "a published world stays as it was until its draft is published again" {
+  with_server(() => {
+    ann = add_club().ann
+    attic = add_room(ann, "Attic", red_key)
+    id = add_published(ann, "Castle", attic)
+    before = ann.get("/published/{id}").body
+    _ = ann.put("/worlds/{id}", world_body(ann, "Fort", attic, `{"stars":1}`))
+    expect publish(ann, id).status() == 409
+    expect ann.get("/published/{id}").body == before
+
+    _ = ann.put("/worlds/{id}", world_body(ann, "Fort", attic))
+    expect publish(ann, id).status() == 200
+    expect ann.get("/published/{id}").text_at("name") == "Fort"
+    expect ann.delete("/worlds/{id}").status() == 204
+    expect ann.get("/published/{id}").status() == 404
+  })
+}
+
+test "a world is unpublished only by its maker or their leader" {
+  with_server(() => {
+    (owls, foxes) = (add_club("Owls"), add_club("Foxes"))
+    id = add_world(owls.ann, "Castle", add_room(owls.ann, "Attic", red_key))
+    for allowed in [owls.ann, owls.leader] {
+      expect publish(owls.ann, id).status() == 200
+      expect owls.bo.delete("/published/{id}").status() == 404
+      expect foxes.leader.delete("/published/{id}").status() == 404
+      expect allowed.delete("/published/{id}").status() == 204
+      expect owls.bo.get("/published/{id}").status() == 404
+    }
+  })
+}

@@ -1,0 +1,118 @@
+// The routes for publishing a world to the club. A published world keeps the doors that it was
+// published with, whatever happens to its draft, but it always has its rooms as they are now.
+import error
+import json { Json }
+import sql { Row }
+import server/db { Page, Tx }
+import server/http
+import server/verbs { Verbs }
+import ./access { Member }
+import ./api { Paging }
+import ./drafts { Verdict }
+import ./explore
+import ./hints { Blockage }
+import ./layout { Layout }
+import ./names { Name }
+import ./play { Step }
+import ./walkthrough { Line }
+import ./world { Things, World }
+
+// An edit to a room explores each of these worlds again, so this bounds its work.
+const max_worlds_per_room = 500
+
+pub fn add_routes(edit router: http.Router<Text>) {
+  router.change("POST /worlds/:id/publish", publish, key: :ignored)
+  router.query("GET /published", list_published)
+  router.query("GET /published/:id", show_published)
+  router.change("DELETE /published/:id", unpublish)
+}
+
+data Refusal is Json { error: Text, code: Text, blockage: Blockage }
+
+fn publish(me: Member, edit tx: Tx, id: Int) -> http.Response {
+  draft = drafts.find(edit tx, me, id)
+  world = draft.layout.value.load(edit tx, access.linkable_rooms(me))
+  match explore.explore(world) {
+    :finished(steps) => {
+      save(edit tx, me, id, draft.name, world, steps)
+      lines = walkthrough.tell(world, steps)
+      http.json(200, json.encode(Verdict { can_finish: true, walkthrough: lines }))
+    }
+    :stuck(progress) => {
+      blockage = hints.explain(world, progress)
+      refusal = Refusal { error: blockage.hint, code: "cannot_be_finished", blockage }
+      http.json(409, json.encode(refusal))
+    }
+  }
+}
+
+// The walkthrough isn't stored, since a harmless edit to a room could put it out of date.
+pub fn save(edit tx: Tx, me: Member, id: Int, name: Name, world: World, steps: [Step]) {
+  proved require play.is_walkthrough(world, steps)
+
+  tx.execute(access.unpublish(me, id))
+  room_ids = world.rooms.keys()
+  crowded = tx.one<Int>("""
+    select room_id from {access.links(me)} where room_id = any({room_ids})
+    group by room_id having count(*) >= {max_worlds_per_room} order by room_id limit 1
+    """)
+  if crowded is some(room_id) {
+    fail error.conflict(
+      "Room {room_id} is already in {max_worlds_per_room} published worlds. Try making a copy of it!",
+      code: "too_many",
+    )
+  }
+
+  tx.execute("""
+    insert into {access.own_publications(me)} (id, club_id, owner_id, name, layout)
+    values ({id}, {me.club_id}, {me.id}, {name}, {json.AsText(Layout.of(world))})
+    """)
+  links = room_ids.map(room_id => Link { club_id: me.club_id, room_id, world_id: id })
+  _ = tx.insert_all(access.writable_links(me), links)
+}
+
+data Link is Row { club_id: Int, room_id: Int, world_id: Int }
+
+pub data Listing is Json, Row { id: Int, owner_id: Int, name: Name }
+
+fn list_published(me: Member, edit tx: Tx, paging: Paging) -> Page<Listing> {
+  tx.page<Listing>(access.publications(me), "id", paging.page())
+}
+
+data Publication is Row { id: Int, owner_id: Int, name: Name, layout: json.AsText<Layout> }
+
+pub fn load(edit tx: Tx, me: Member, id: Int) -> (Listing, World) {
+  found = error.found(tx.find<Publication>(access.publications(me), id))
+  world = found.layout.value.load(edit tx, access.rooms_of_publication(me, id))
+  (Listing { id, owner_id: found.owner_id, name: found.name }, world)
+}
+
+data RoomView is Json { id: Int, name: Name, holds: Things }
+
+data PublishedView is Json {
+  id: Int,
+  owner_id: Int,
+  name: Name,
+  layout: Layout,
+  rooms: List<RoomView>,
+  walkthrough: List<Line>,
+}
+
+fn show_published(me: Member, edit tx: Tx, id: Int) -> PublishedView {
+  (listing, world) = load(edit tx, me, id)
+  :finished(steps) = explore.explore(world) else panic("a published world can be finished")
+  PublishedView {
+    id,
+    owner_id: listing.owner_id,
+    name: listing.name,
+    layout: Layout.of(world),
+    rooms: world.rooms.map((room_id, room) => RoomView {
+      id: room_id,
+      name: room.name,
+      holds: room.holds,
+    }),
+    walkthrough: walkthrough.tell(world, steps),
+  }
+}
+
+fn unpublish(me: Member, edit tx: Tx, id: Int) { tx.must_change(access.unpublish(me, id)) }
