@@ -1,6 +1,7 @@
 // These tests run the real server beside an empty database, on a simulated network and clock.
 import json
 import keys { FakeKeys }
+import tasks
 import server/db { Schema }
 import server/scenarios { Reply, TestClient, anonymous, as_user }
 import server/test_db
@@ -276,5 +277,109 @@ test "a world is unpublished only by its maker or their leader" {
       expect allowed.delete("/published/{id}").status() == 204
       expect owls.bo.get("/published/{id}").status() == 404
     }
+  })
+}
+
+// ## Editing a shared room
+
+// Bo's attic has the key that Ann's published castle needs.
+fn with_castle(scene: fn(Club, Int, Int)) {
+  with_server(() => {
+    club = add_club()
+    attic = add_shared_room(club.bo, "Attic", red_key)
+    scene(club, attic, add_published(club.ann, "Castle", attic))
+  })
+}
+
+test "an edit that would spoil a friend's published world is refused, and changes nothing" {
+  with_castle((club, attic, castle) => {
+    own = add_published(club.bo, "Fort", attic)
+    before = club.ann.get("/published/{castle}").body
+    refused = edit_room(club.bo, attic, `{"keys":["blue"]}`)
+    expect refused.status() == 409 and refused.text_at("code") == "would_spoil"
+    expect club.ann.get("/published/{castle}").body == before
+    expect club.ann.get("/published/{own}").status() == 200
+  })
+}
+
+test "a harmless edit shows in the published walkthrough" {
+  with_castle((club, attic, castle) => {
+    expect edit_room(club.bo, attic, `{"keys":["red"],"stars":2}`).json_at("unpublished") == "[]"
+    expect club.ann.get("/published/{castle}").text_at("walkthrough.1.say")
+      == "Go into Attic. Pick up the red key and 2 stars."
+  })
+}
+
+test "an edit that spoils only the editor's own world unpublishes it, and a draft isn't protected" {
+  with_castle((club, attic, castle) => {
+    _ = edit_room(club.bo, attic, `{"keys":["red"],"stars":1}`)
+    own = add_published(club.bo, "Fort", attic, `{"stars":1}`)
+    _ = add_world(club.ann, "Draft", attic, `{"stars":1}`)
+    edited = edit_room(club.bo, attic, red_key)
+    expect edited.int_at("unpublished.size") == 1 and edited.int_at("unpublished.0.id") == own
+    expect edited.text_at("unpublished.0.hint").contains("needs 1 star")
+    expect club.bo.get("/published/{own}").status() == 404
+    expect club.bo.get("/worlds/{own}").status() == 200
+    expect club.bo.get("/published/{castle}").status() == 200
+  })
+}
+
+test "a room stays, and stays shared, while a friend's published world has it" {
+  with_castle((club, attic, castle) => {
+    // It's the published layout that counts, and not the draft's.
+    _ = club.ann.put("/worlds/{castle}", world_body(club.ann, "Castle", add_room(club.ann, "Den")))
+    expect edit_room(club.bo, attic, nothing).status() == 409
+    expect club.bo.delete("/rooms/{attic}").text_at("code") == "in_use"
+    expect club.bo.delete("/rooms/{attic}/shared").text_at("code") == "in_use"
+
+    own = add_published(club.bo, "Fort", attic)
+    _ = club.ann.delete("/published/{castle}")
+    expect club.bo.delete("/rooms/{attic}/shared").status() == 204
+    expect club.bo.delete("/rooms/{attic}").text_at("code") == "in_use"
+    _ = club.bo.delete("/published/{own}")
+    expect club.bo.delete("/rooms/{attic}").status() == 204
+  })
+}
+
+test "when a world is published as its room is emptied, unshared or deleted, only one succeeds" {
+  with_server(() => {
+    club = add_club()
+    attic = add_shared_room(club.bo, "Attic", red_key)
+    castle = add_world(club.ann, "Castle", attic)
+    way = each(0..3)
+    statuses = simulate(only: [], () => tasks.map_index(2, turn => match (turn, way) {
+      (0, _) => publish(club.ann, castle).status()
+      (_, 0) => edit_room(club.bo, attic, nothing).status()
+      (_, 1) => club.bo.delete("/rooms/{attic}/shared").status()
+      else => club.bo.delete("/rooms/{attic}").status()
+    }))
+
+    expect statuses.count(status => status == 409) == 1
+    expect statuses.count(status => status < 300) == 1
+    expect club.bo.get("/published/{castle}").status() == if statuses[0] == 200 { 200 } else { 404 }
+  })
+}
+
+test "when two friends each remove one of a world's two stars at once, the last one stays" {
+  with_server(() => {
+    club = add_club()
+    friends = [club.bo, club.leader]
+    expect friends.map(friend => add_shared_room(friend, "Attic", `{"stars":1}`)) == [1, 2]
+    expect add_room(club.ann, "Vault") == 3
+    castle = club.ann.post(
+      "/worlds",
+      """
+        \{"name": "Castle", "layout": \{"rooms": [1, 2, 3], "start": 1, "treasure": 3,
+          "doors": [\{"from": 1, "to": 2}, \{"from": 2, "to": 3, "needs": \{"stars": 1}}]}}
+        """,
+    ).int_at("id")
+    expect publish(club.ann, castle).status() == 200
+
+    statuses = simulate(only: [], () => {
+      tasks.map_index(2, turn => edit_room(friends[turn], turn + 1, nothing).status())
+    })
+
+    expect statuses.sorted() == [200, 409]
+    expect club.ann.get("/published/{castle}").status() == 200
   })
 }

@@ -9,6 +9,7 @@ import server/verbs { Verbs }
 import ./access { Member }
 import ./api { Added, Paging }
 import ./names { Name }
+import ./spoiling { Spoiled }
 import ./world { Room, Things }
 
 const max_rooms_each = 2000
@@ -17,10 +18,12 @@ pub fn add_routes(edit router: http.Router<Text>) {
   router.change("POST /rooms", add_room)
   router.query("GET /rooms", list_rooms)
   router.query("GET /rooms/:id", show_room)
-  router.change("PUT /rooms/:id", edit_room)
   router.change("DELETE /rooms/:id", delete_room)
   router.change("PUT /rooms/:id/shared", share_room)
   router.change("DELETE /rooms/:id/shared", stop_sharing)
+  router.with(spoiling.route_options, group => {
+    group.change("PUT /rooms/:id", edit_room, key: :ignored)
+  })
 }
 
 pub data SavedRoom is Json, Row {
@@ -52,7 +55,25 @@ fn show_room(me: Member, edit tx: Tx, id: Int) -> SavedRoom {
   error.found(tx.find<SavedRoom>(access.linkable_rooms(me), id))
 }
 
-fn edit_room(me: Member, edit tx: Tx, id: Int, edited: Room) {
+// The editor's own worlds that the edit spoiled.
+data Edited is Json { unpublished: List<Spoiled> }
+
+fn edit_room(me: Member, edit tx: Tx, id: Int, edited: Room) -> http.Response {
+  check_is_own(edit tx, me, id)
+  spoiled = spoiling.find(edit tx, me, id, edited)
+  if spoiling.harms_a_friend(spoiled, me.id) {
+    fail error.conflict(
+      "With this change, a friend's world couldn't be finished. Try making a new room instead!",
+      code: "would_spoil",
+    )
+  }
+
+  for world in spoiled { tx.must_change(access.unpublish(me, world.id)) }
+  save_edit(edit tx, me, id, edited)
+  http.json(200, json.encode(Edited { unpublished: spoiled }))
+}
+
+fn save_edit(edit tx: Tx, me: Member, id: Int, edited: Room) {
   tx.must_change("""
     update {access.own_rooms(me)} set name = {edited.name}, holds = {json.AsText(edited.holds)}
     where id = {id}
@@ -60,6 +81,11 @@ fn edit_room(me: Member, edit tx: Tx, id: Int, edited: Room) {
 }
 
 fn delete_room(me: Member, edit tx: Tx, id: Int) {
+  check_is_own(edit tx, me, id)
+  if not publishers(edit tx, me, id).is_empty() {
+    fail error.conflict("A published world needs this room, so it has to stay.", code: "in_use")
+  }
+
   tx.must_change("delete from {access.own_rooms(me)} where id = {id}")
 }
 
@@ -68,5 +94,26 @@ fn share_room(me: Member, edit tx: Tx, id: Int) {
 }
 
 fn stop_sharing(me: Member, edit tx: Tx, id: Int) {
+  check_is_own(edit tx, me, id)
+  if publishers(edit tx, me, id).any(owner_id => owner_id != me.id) {
+    fail error.conflict(
+      "A friend's published world needs this room, so it has to stay shared.",
+      code: "in_use",
+    )
+  }
+
   tx.must_change("update {access.own_rooms(me)} set is_shared = false where id = {id}")
+}
+
+fn check_is_own(edit tx: Tx, me: Member, id: Int) {
+  _ = error.found(tx.one<Int>("select id from {access.own_rooms(me)} where id = {id}"))
+}
+
+// Returns the ids of the members who have published a world with this room in it.
+fn publishers(edit tx: Tx, me: Member, room_id: Int) -> List<Int> {
+  tx.all<Int>("""
+    select distinct publication.owner_id
+    from {access.links(me)} join {access.publications(me)} on publication.id = link.world_id
+    where link.room_id = {room_id}
+    """)
 }

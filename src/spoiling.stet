@@ -1,0 +1,56 @@
+// Which published worlds an edit to a room would spoil, and whether it may be saved.
+import json { Json }
+import server/db { Tx }
+import server/http
+import ./access { Member }
+import ./explore
+import ./hints
+import ./names { Name }
+import ./play
+import ./publishing
+import ./world { Room, World }
+
+// For a route that calls `find`, which may explore hundreds of worlds.
+pub const route_options = http.Options { time_limit: 60s }
+
+// A published world that couldn't be finished after an edit, and why not.
+pub data Spoiled is Json { id: Int, owner_id: Int, name: Name, hint: Text }
+
+pub fn with_edit(world: World, room_id: Int, edited: Room) -> World {
+  claim result.doors == world.doors
+  claim result.start == world.start and result.treasure == world.treasure
+  claim every id: Int {
+    result.rooms.get(id) == if id == room_id { some(edited) } else { world.rooms.get(id) }
+  }
+
+  var rooms = world.rooms
+  rooms[room_id] = edited
+  World { ..world, rooms }
+}
+
+fn hint_if_stuck(world: World) -> Text? {
+  claim (result is none) == play.can_be_finished(world)
+
+  :stuck(progress) = explore.explore(world) else return none
+  hints.explain(world, progress).hint
+}
+
+// The worlds are loaded one at a time, so a popular room takes no more memory than any other.
+pub fn find(edit tx: Tx, me: Member, room_id: Int, edited: Room) -> List<Spoiled> {
+  world_ids = tx.all<Int>(
+    "select world_id from {access.links(me)} where room_id = {room_id} order by world_id"
+  )
+
+  var spoiled = List<Spoiled>()
+  for id in world_ids {
+    (listing, world) = publishing.load(edit tx, me, id)
+    hint = hint_if_stuck(with_edit(world, room_id, edited)) else continue
+    spoiled.push(Spoiled { id, owner_id: listing.owner_id, name: listing.name, hint })
+  }
+
+  spoiled
+}
+
+pub fn harms_a_friend(spoiled: [Spoiled], editor_id: Int) -> Bool {
+  spoiled.any(world => world.owner_id != editor_id)
+}
