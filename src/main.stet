@@ -19,6 +19,9 @@ import ./rooms
 claim never uses access.own_publications except [publishing.save]
 claim never uses access.writable_links except [publishing.save]
 
+// Nothing saves an edit to a room but the handler that's proved to look at friends' worlds first.
+claim never uses rooms.save_edit except [rooms.edit_room]
+
 fn add_routes(edit router: http.Router<Text>) {
   clubs.add_routes(edit router)
   rooms.add_routes(edit router)

@@ -73,7 +73,7 @@ pub fn save(edit tx: Tx, me: Member, id: Int, name: Name, world: World, steps: [
 
 data Link is Row { club_id: Int, room_id: Int, world_id: Int }
 
-pub data Listing is Json, Row { id: Int, owner_id: Int, name: Name }
+data Listing is Json, Row { id: Int, owner_id: Int, name: Name }
 
 fn list_published(me: Member, edit tx: Tx, paging: Paging) -> Page<Listing> {
   tx.page<Listing>(access.publications(me), "id", paging.page())
@@ -81,10 +81,12 @@ fn list_published(me: Member, edit tx: Tx, paging: Paging) -> Page<Listing> {
 
 data Publication is Row { id: Int, owner_id: Int, name: Name, layout: json.AsText<Layout> }
 
-pub fn load(edit tx: Tx, me: Member, id: Int) -> (Listing, World) {
+pub data Published { id: Int, owner_id: Int, name: Name, world: World }
+
+pub fn load(edit tx: Tx, me: Member, id: Int) -> Published {
   found = error.found(tx.find<Publication>(access.publications(me), id))
   world = found.layout.value.load(edit tx, access.rooms_of_publication(me, id))
-  (Listing { id, owner_id: found.owner_id, name: found.name }, world)
+  Published { id, owner_id: found.owner_id, name: found.name, world }
 }
 
 data RoomView is Json { id: Int, name: Name, holds: Things }
@@ -99,12 +101,12 @@ data PublishedView is Json {
 }
 
 fn show_published(me: Member, edit tx: Tx, id: Int) -> PublishedView {
-  (listing, world) = load(edit tx, me, id)
+  Published { owner_id, name, world, .. } = load(edit tx, me, id)
   :finished(steps) = explore.explore(world) else panic("a published world can be finished")
   PublishedView {
     id,
-    owner_id: listing.owner_id,
-    name: listing.name,
+    owner_id,
+    name,
     layout: Layout.of(world),
     rooms: world.rooms.map((room_id, room) => RoomView {
       id: room_id,

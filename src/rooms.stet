@@ -9,6 +9,8 @@ import server/verbs { Verbs }
 import ./access { Member }
 import ./api { Added, Paging }
 import ./names { Name }
+import ./play
+import ./publishing
 import ./spoiling { Spoiled }
 import ./world { Room, Things }
 
@@ -59,6 +61,15 @@ fn show_room(me: Member, edit tx: Tx, id: Int) -> SavedRoom {
 data Edited is Json { unpublished: List<Spoiled> }
 
 fn edit_room(me: Member, edit tx: Tx, id: Int, edited: Room) -> http.Response {
+  // An edit is saved only if each of the friends' worlds that was loaded can still be finished.
+  claim before save_edit(_, _, room_id, saved) {
+    spoiling.find(room_id: room_id, edited: saved) returned _
+      and every publishing.load(_, _, _) returned found {
+        found.owner_id == me.id
+          or play.can_be_finished(spoiling.with_edit(found.world, room_id, saved))
+      }
+  }
+
   check_is_own(edit tx, me, id)
   spoiled = spoiling.find(edit tx, me, id, edited)
   if spoiling.harms_a_friend(spoiled, me.id) {

@@ -37,15 +37,32 @@ fn hint_if_stuck(world: World) -> Text? {
 
 // The worlds are loaded one at a time, so a popular room takes no more memory than any other.
 pub fn find(edit tx: Tx, me: Member, room_id: Int, edited: Room) -> List<Spoiled> {
+  // Of the worlds that are loaded, each that the edit spoils is listed.
+  claim if succeeds {
+    every publishing.load(_, _, _) returned found {
+      play.can_be_finished(with_edit(found.world, room_id, edited))
+        or any world in result { world.id == found.id and world.owner_id == found.owner_id }
+    }
+  }
+
+  // No world is listed unless the edit really spoils it.
+  claim if succeeds {
+    every world in result {
+      any publishing.load(_, _, _) returned found {
+        found.id == world.id and not play.can_be_finished(with_edit(found.world, room_id, edited))
+      }
+    }
+  }
+
   world_ids = tx.all<Int>(
     "select world_id from {access.links(me)} where room_id = {room_id} order by world_id"
   )
 
   var spoiled = List<Spoiled>()
   for id in world_ids {
-    (listing, world) = publishing.load(edit tx, me, id)
-    hint = hint_if_stuck(with_edit(world, room_id, edited)) else continue
-    spoiled.push(Spoiled { id, owner_id: listing.owner_id, name: listing.name, hint })
+    found = publishing.load(edit tx, me, id)
+    hint = hint_if_stuck(with_edit(found.world, room_id, edited)) else continue
+    spoiled.push(Spoiled { id: found.id, owner_id: found.owner_id, name: found.name, hint })
   }
 
   spoiled
