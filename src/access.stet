@@ -65,6 +65,15 @@ fn find_leader(edit tx: Tx, caller: SignedIn<Text>) -> Member {
   member
 }
 
+pub check Leader { pub member: Member }
+
+pub Leader is verbs.Caller<Text> {
+  checks = ["member", "leader"]
+  fn admit(take by: SignedIn<Text>, _given: NoInput, edit tx: Tx) -> Leader {
+    Leader { member: find_leader(edit tx, by) }
+  }
+}
+
 // The operator, or a leader of the club in the path.
 pub check Organizer { pub club_id: Int, is_operator: Bool }
 
@@ -184,4 +193,22 @@ pub fn unpublish(member: Member, world_id: Int) -> sql.Statement {
   in_club = Publications.rows().where("club_id = {member.club_id}")
   allowed = if member.role is :leader { in_club } else { in_club.where("owner_id = {member.id}") }
   "delete from {allowed} where id = {world_id}"
+}
+
+// ## Refused edits
+
+// The last edit to a shared room, if that was refused. It's kept for the club's leaders.
+pub type RefusedEdits {}
+
+RefusedEdits is tables.Shared {
+  name = "refused_edit"
+  fixed = ["club_id"]
+}
+
+pub fn own_refused_edits(member: Member) -> sql.Writable<RefusedEdits, sql.Everyone> {
+  RefusedEdits.rows().restrict_to("room_id in (select room.id from {own_rooms(member)})")
+}
+
+pub fn refused_edits(leader: Leader) -> sql.Rows<RefusedEdits> {
+  RefusedEdits.rows().where("club_id = {leader.member.club_id}").read_only()
 }

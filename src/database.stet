@@ -73,5 +73,17 @@ pub Migrations is db.Schema {
         create index link_by_world on link (world_id)
         """,
     ),
+    db.step(
+      "create_refused_edit",
+      """
+        create table refused_edit (
+          room_id bigint primary key,
+          club_id bigint not null,
+          name text not null,
+          holds jsonb not null,
+          foreign key (club_id, room_id) references room (club_id, id) on delete cascade);
+        create index refused_edit_by_club on refused_edit (club_id, room_id)
+        """,
+    ),
   ]
 }

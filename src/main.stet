@@ -12,6 +12,7 @@ import ./access
 import ./clubs
 import ./database
 import ./drafts
+import ./leaders
 import ./publishing
 import ./rooms
 
@@ -27,6 +28,7 @@ fn add_routes(edit router: http.Router<Text>) {
   rooms.add_routes(edit router)
   drafts.add_routes(edit router)
   publishing.add_routes(edit router)
+  leaders.add_routes(edit router)
   router.health("/healthz", () => true)
 }
 

@@ -291,7 +291,7 @@ fn with_castle(scene: fn(Club, Int, Int)) {
   })
 }
 
-test "an edit that would spoil a friend's published world is refused, and changes nothing" {
+test "an edit that would spoil a friend's published world is refused, and changes no world" {
   with_castle((club, attic, castle) => {
     own = add_published(club.bo, "Fort", attic)
     before = club.ann.get("/published/{castle}").body
@@ -381,5 +381,58 @@ test "when two friends each remove one of a world's two stars at once, the last 
 
     expect statuses.sorted() == [200, 409]
     expect club.ann.get("/published/{castle}").status() == 200
+  })
+}
+
+// ## Leaders
+
+test "a leader sees exactly the published worlds that an edit would spoil" {
+  with_castle((club, attic, castle) => {
+    fort = add_published(club.bo, "Fort", attic)
+    _ = add_published(club.ann, "Needs no key", attic, nothing)
+    _ = add_published(club.ann, "Has another key", add_room(club.ann, "Den", red_key))
+    _ = add_world(club.ann, "Draft", attic)
+
+    (path, emptied) = ("/rooms/{attic}/preview", room_body("Attic", nothing))
+    seen = club.leader.post(path, emptied)
+    expect seen.int_at("would_spoil.size") == 2 and seen.json_at("is_allowed") == "false"
+    expect seen.int_at("would_spoil.0.id") == castle and seen.int_at("would_spoil.1.id") == fort
+    expect seen.text_at("would_spoil.0.hint").contains("This world has no red key.")
+    expect club.leader.post(path, room_body("Loft", red_key)).json_at("would_spoil") == "[]"
+    expect club.bo.get("/rooms/{attic}").text_at("name") == "Attic"
+
+    expect club.bo.post(path, emptied).status() == 403
+    expect add_club("Foxes").leader.post(path, emptied).status() == 404
+    expect club.leader.post("/rooms/{add_room(club.bo, "Den")}/preview", emptied).status() == 404
+  })
+}
+
+test "a refused edit is shown to the leader, who can clear its way" {
+  with_castle((club, attic, castle) => {
+    for holds in [nothing, `{"stars":1}`] {
+      expect edit_room(club.bo, attic, holds).status() == 409
+    }
+
+    listed = club.leader.get("/refused-edits")
+    expect listed.int_at("items.size") == 1 and listed.int_at("items.0.holds.stars") == 1
+    path = "/refused-edits/{attic}"
+    expect club.leader.get(path).int_at("would_spoil.0.id") == castle
+    expect club.bo.get("/refused-edits").status() == 403 and club.bo.get(path).status() == 403
+    other = add_club("Foxes").leader
+    expect other.get("/refused-edits").int_at("items.size") == 0 and other.get(path).status() == 404
+
+    _ = club.leader.delete("/published/{castle}")
+    expect club.leader.get(path).json_at("is_allowed") == "true"
+    expect edit_room(club.bo, attic, `{"stars":1}`).status() == 200
+    expect club.leader.get(path).status() == 404
+  })
+}
+
+test "a refused edit is forgotten once its room is private or gone" {
+  with_castle((club, attic, castle) => {
+    _ = edit_room(club.bo, attic, nothing)
+    _ = club.ann.delete("/published/{castle}")
+    expect club.bo.delete(each("/rooms/{attic}/shared", "/rooms/{attic}")).status() == 204
+    expect club.leader.get("/refused-edits").int_at("items.size") == 0
   })
 }

@@ -3,7 +3,7 @@ import error
 import json { Json }
 import sql { Row }
 import server/db { Page, Tx }
-import server/http { Created }
+import server/http { Attempt, Created }
 import server/row
 import server/verbs { Verbs }
 import ./access { Member }
@@ -60,7 +60,7 @@ fn show_room(me: Member, edit tx: Tx, id: Int) -> SavedRoom {
 // The editor's own worlds that the edit spoiled.
 data Edited is Json { unpublished: List<Spoiled> }
 
-fn edit_room(me: Member, edit tx: Tx, id: Int, edited: Room) -> http.Response {
+fn edit_room(me: Member, edit tx: Tx, id: Int, edited: Room) -> Attempt<http.Response> {
   // An edit is saved only if each of the friends' worlds that was loaded can still be finished.
   claim before save_edit(_, _, room_id, saved) {
     spoiling.find(room_id: room_id, edited: saved) returned _
@@ -72,16 +72,20 @@ fn edit_room(me: Member, edit tx: Tx, id: Int, edited: Room) -> http.Response {
 
   check_is_own(edit tx, me, id)
   spoiled = spoiling.find(edit tx, me, id, edited)
+  forget_refused_edit(edit tx, me, id)
   if spoiling.harms_a_friend(spoiled, me.id) {
-    fail error.conflict(
-      "With this change, a friend's world couldn't be finished. Try making a new room instead!",
-      code: "would_spoil",
+    keep_refused_edit(edit tx, me, id, edited)
+    return :refused(
+      error.conflict(
+        "With this change, a friend's world couldn't be finished. Ask your club leader for help!",
+        code: "would_spoil",
+      )
     )
   }
 
   for world in spoiled { tx.must_change(access.unpublish(me, world.id)) }
   save_edit(edit tx, me, id, edited)
-  http.json(200, json.encode(Edited { unpublished: spoiled }))
+  :passed(http.json(200, json.encode(Edited { unpublished: spoiled })))
 }
 
 fn save_edit(edit tx: Tx, me: Member, id: Int, edited: Room) {
@@ -89,6 +93,17 @@ fn save_edit(edit tx: Tx, me: Member, id: Int, edited: Room) {
     update {access.own_rooms(me)} set name = {edited.name}, holds = {json.AsText(edited.holds)}
     where id = {id}
     """)
+}
+
+fn keep_refused_edit(edit tx: Tx, me: Member, id: Int, edited: Room) {
+  tx.execute("""
+    insert into {access.own_refused_edits(me)} (room_id, club_id, name, holds)
+    values ({id}, {me.club_id}, {edited.name}, {json.AsText(edited.holds)})
+    """)
+}
+
+fn forget_refused_edit(edit tx: Tx, me: Member, id: Int) {
+  tx.execute("delete from {access.own_refused_edits(me)} where room_id = {id}")
 }
 
 fn delete_room(me: Member, edit tx: Tx, id: Int) {
@@ -113,6 +128,7 @@ fn stop_sharing(me: Member, edit tx: Tx, id: Int) {
     )
   }
 
+  forget_refused_edit(edit tx, me, id)
   tx.must_change("update {access.own_rooms(me)} set is_shared = false where id = {id}")
 }
 

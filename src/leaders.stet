@@ -1,0 +1,47 @@
+// The routes that show a club's leaders which published worlds an edit to a room would spoil.
+import error
+import json { Json }
+import sql { Row }
+import server/db { Page, Tx }
+import server/http
+import server/verbs { Verbs }
+import ./access { Leader }
+import ./api { Paging }
+import ./names { Name }
+import ./spoiling { Spoiled }
+import ./world { Room, Things }
+
+pub fn add_routes(edit router: http.Router<Text>) {
+  router.query("GET /refused-edits", list_refused)
+  router.with(spoiling.route_options, group => {
+    group.query("GET /refused-edits/:room_id", show_refused)
+    group.query("POST /rooms/:id/preview", preview)
+  })
+}
+
+data RefusedEdit is Json, Row { room_id: Int, name: Name, holds: json.AsText<Things> }
+
+fn list_refused(leader: Leader, edit tx: Tx, paging: Paging) -> Page<RefusedEdit> {
+  tx.page<RefusedEdit>(access.refused_edits(leader), "room_id", paging.page())
+}
+
+data Preview is Json { room_id: Int, edited: Room, would_spoil: List<Spoiled>, is_allowed: Bool }
+
+// This goes by the worlds that are published now, and not those when the edit was refused.
+fn show_refused(leader: Leader, edit tx: Tx, room_id: Int) -> Preview {
+  refused = error.found(
+    tx.one<RefusedEdit>("select * from {access.refused_edits(leader)} where room_id = {room_id}")
+  )
+
+  preview(leader, edit tx, room_id, Room { name: refused.name, holds: refused.holds.value })
+}
+
+fn preview(leader: Leader, edit tx: Tx, id: Int, edited: Room) -> Preview {
+  owner_id = error.found(
+    tx.one<Int>("select owner_id from {access.linkable_rooms(leader.member)} where id = {id}")
+  )
+
+  would_spoil = spoiling.find(edit tx, leader.member, id, edited)
+  is_allowed = not spoiling.harms_a_friend(would_spoil, owner_id)
+  Preview { room_id: id, edited, would_spoil, is_allowed }
+}
