@@ -1,8 +1,11 @@
 // These tests run the real server beside an empty database, on a simulated network and clock.
 import json
 import keys { FakeKeys }
+import sql
 import tasks
+import server/access_test { Customer }
 import server/db { Schema }
+import server/request_search
 import server/scenarios { Reply, TestClient, anonymous, as_user }
 import server/test_db
 
@@ -96,6 +99,7 @@ test "a room is private until it's shared, and then the club can see it but not 
     expect owls.ann.get(path).json_at("holds") == `{"keys":["red"],"switches":[],"stars":2}`
     expect owls.bo.get(path).status() == 404 and owls.leader.get(path).status() == 404
     expect owls.bo.put("{path}/shared", "").status() == 404
+    expect foxes.leader.put("{path}/shared", "").status() == 404
 
     expect owls.ann.put("{path}/shared", "").status() == 204
     expect owls.bo.get("/rooms").text_at("items.0.name") == "Attic"
@@ -435,4 +439,45 @@ test "a refused edit is forgotten once its room is private or gone" {
     expect club.bo.delete(each("/rooms/{attic}/shared", "/rooms/{attic}")).status() == 204
     expect club.leader.get("/refused-edits").int_at("items.size") == 0
   })
+}
+
+// ## Every route
+
+fn set_up_club(name: Str) -> Customer {
+  club = add_club(name)
+  attic = add_shared_room(club.leader, "{name} attic", red_key)
+  everything = `{"keys":["red"],"switches":["moon"],"stars":1}`
+  _ = club.leader.put("/rooms/{attic}", room_body("{name} loft", everything))
+  draft = add_world(club.leader, "{name} draft", attic)
+  _ = club.leader.put("/worlds/{draft}", world_body(club.leader, "{name} fort", attic, everything))
+  for maker in [club.leader, club.ann] { _ = add_published(maker, "{name} castle", attic) }
+  _ = club.leader.put("/rooms/{attic}", room_body("{name} loft", nothing))
+  _ = club.leader.post("/rooms/{attic}/preview", room_body("{name} loft", nothing))
+  _ = club.leader.post("/clubs/{club.id}/members", "\{\"name\":\"{name} Cy\",\"role\":\"child\"}")
+
+  Customer {
+    people: [club.leader, club.ann, club.bo],
+    refused: [(club.ann, "GET /refused-edits/*"), (club.ann, "POST /rooms/:id/preview")],
+  }
+}
+
+// The access test goes by an id's number, so it would take one club's room 13 for the other club's
+// member 13.
+fn with_ids_apart(scene: fn()) {
+  inserts: Sql = """
+    select setval('member_id_seq', 1000), setval('room_id_seq', 2000), setval('world_id_seq', 3000)
+    """
+  test_db.run(main, database.Migrations.steps, inserts: [inserts], scene)
+}
+
+// This finds each route by itself, including any that are added later.
+test "each route keeps clubs apart" {
+  set_time_limit(5m)
+  access_test.run(with_ids_apart, set_up_club, [:untested("POST /clubs")])  // It's the operator's.
+}
+
+// Showing a published world panics if it can't be finished, so this also looks for one of those.
+test "no series of requests gets a 500" (seed: request_search.Seed) {
+  set_time_limit(5m)
+  request_search.run(with_server, seed, set_up_club, requests: 400)
 }
