@@ -1,0 +1,133 @@
+#!/usr/bin/env python3
+"""Runs the built server at its limits. A whole class publishes the largest worlds at once, an edit
+would then spoil them all, and each quota is filled. An argument sets how many worlds there are."""
+import json
+import os
+import subprocess
+import sys
+import time
+import urllib.error
+import urllib.request
+from concurrent.futures import ThreadPoolExecutor
+
+OPERATOR = "the-operator-token-for-this-test"
+ROOMS, DOORS, CHILDREN = 200, 500, 25
+WORLDS = int(sys.argv[1]) if len(sys.argv) > 1 else 50
+
+
+def call(token, method, path, body=None, status=200):
+    request = urllib.request.Request(
+        os.environ["URL"] + path,
+        method=method,
+        data=None if body is None else json.dumps(body, separators=(",", ":")).encode(),
+        headers={"authorization": f"Bearer {token}", "content-type": "application/json"},
+    )
+    try:
+        reply = urllib.request.urlopen(request, timeout=90)
+    except urllib.error.HTTPError as refusal:
+        reply = refusal
+    text = reply.read()
+    assert reply.status == status, (method, path, reply.status, text[:300])
+    return json.loads(text) if text.startswith(b"{") else None
+
+
+def timed(label, work):
+    began = time.monotonic()
+    result = work()
+    print(f"{label}: {time.monotonic() - began:.2f} s", flush=True)
+    return result
+
+
+def wait_until_up():
+    for _ in range(300):
+        try:
+            return call(OPERATOR, "GET", "/healthz")
+        except (OSError, AssertionError):
+            time.sleep(0.1)
+    raise SystemExit("the server didn't start")
+
+
+def add_member(club, role):
+    path = f"/clubs/{club}/members"
+    member = call(OPERATOR, "POST", path, {"name": role, "role": role}, 201)["id"]
+    return call(OPERATOR, "POST", f"{path}/{member}/token", status=201)["token"]
+
+
+def full_room(number, stars=1):
+    """The first room's labels are short, so that many doors can need them in one request."""
+    labels = [f"{number}-{i}-".ljust(30, "x") for i in range(10)] if number else list("abcdefghij")
+    return {"name": str(number).ljust(60, "x"),
+            "holds": {"keys": labels, "switches": labels, "stars": stars}}
+
+
+def slowest_layout(rooms):
+    """One room is found in each round, and the spare doors stay shut but are tried every time."""
+    doors = [{"from": rooms[i - 1], "to": rooms[i], "needs": {"stars": i}} for i in range(1, ROOMS)]
+    needs = {"keys": list("abcdefghij"), "switches": list("abcdefghiz")}
+    shut = {"from": rooms[0], "to": rooms[-1], "needs": needs}
+    doors += [shut] * (DOORS - len(doors))
+    return {"rooms": rooms, "start": rooms[0], "treasure": rooms[-1], "doors": doors}
+
+
+def largest_worlds():
+    club = call(OPERATOR, "POST", "/clubs", {"name": "Owls"}, 201)["id"]
+    leader, maker = add_member(club, "leader"), add_member(club, "child")
+    children = [add_member(club, "child") for _ in range(CHILDREN)]
+    rooms = [call(maker, "POST", "/rooms", full_room(i), 201)["id"] for i in range(ROOMS)]
+    for room in rooms:
+        call(maker, "PUT", f"/rooms/{room}/shared", status=204)
+    draft = {"name": "Maze", "layout": slowest_layout(rooms)}
+
+    def publish_share(child):
+        for _ in range(WORLDS // CHILDREN):
+            world = call(child, "POST", "/worlds", draft, 201)["id"]
+            assert len(call(child, "POST", f"/worlds/{world}/publish")["walkthrough"]) == ROOMS
+        return world
+
+    with ThreadPoolExecutor(CHILDREN) as pool:
+        worlds = timed("publishing all", lambda: list(pool.map(publish_share, children)))
+
+    check = f"/worlds/{worlds[0]}/check"
+    assert timed("one check", lambda: call(children[0], "GET", check))["can_finish"]
+    draft["layout"]["doors"].append({"from": rooms[0], "to": rooms[1]})
+    call(maker, "POST", "/worlds", draft, 400)
+
+    # Without this room's star, only the last door stays shut.
+    path = f"/rooms/{rooms[-2]}"
+    refusal = timed("a refused edit", lambda: call(maker, "PUT", path, full_room(198, 0), 409))
+    assert refusal["code"] == "would_spoil"
+    seen = timed("the leader's view", lambda: call(leader, "GET", f"/refused-edits/{rooms[-2]}"))
+    assert len(seen["would_spoil"]) == WORLDS
+    timed("a harmless edit", lambda: call(maker, "PUT", path, full_room(198, 2)))
+    assert len(call(leader, "GET", f"/published/{worlds[0]}")["walkthrough"]) == ROOMS
+
+
+def fill(most, token, path, body):
+    ids = [call(token, "POST", path, body, 201)["id"] for _ in range(most)]
+    assert call(token, "POST", path, body, 409)["code"] == "too_many"
+    return ids
+
+
+def quotas():
+    club = call(OPERATOR, "POST", "/clubs", {"name": "Foxes"}, 201)["id"]
+    makers = [add_member(club, "leader") for _ in range(3)]
+    fill(1000, makers[0], f"/clubs/{club}/members", {"name": "Cy", "role": "child"})
+    room = fill(2000, makers[0], "/rooms", {"name": "Hall", "holds": {}})[0]
+    call(makers[0], "PUT", f"/rooms/{room}/shared", status=204)
+    layout = {"rooms": [room], "start": room, "treasure": room, "doors": []}
+    worlds = [(maker, f"/worlds/{world}/publish") for maker in makers
+              for world in fill(200, maker, "/worlds", {"name": "Tiny", "layout": layout})]
+    for maker, path in worlds[:500]:
+        call(maker, "POST", path)
+    assert call(worlds[500][0], "POST", worlds[500][1], status=409)["code"] == "too_many"
+    call(worlds[0][0], "POST", worlds[0][1])  # Publishing again takes no new place.
+
+
+server = subprocess.Popen([os.environ["PROGRAM"]], env={**os.environ, "ADMIN_TOKEN": OPERATOR})
+try:
+    wait_until_up()
+    largest_worlds()
+    timed("filling the quotas", quotas)
+finally:
+    server.terminate()
+    server.wait()
