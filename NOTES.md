@@ -16,3 +16,22 @@
 4. I'm never told that my world can't be finished when it can, and a hint tells me the truth.
 5. My club leader sees exactly the published worlds that an edit would spoil.
 6. Only I change my rooms and drafts, and nobody outside my club sees anything of mine.
+
+## Other rules
+- A published world keeps the name and doors that it was published with until it's published again,
+  but it always has its rooms as they are now. Deleting a world unpublishes it.
+- Publishing a world shows all of its rooms to the club, even those that aren't shared. Only a
+  shared room can be linked.
+- A room can't be deleted while a published world has it, or unshared while a friend's does.
+- A draft isn't protected. If one of its rooms is deleted or unshared, saving, checking or
+  publishing it gets 409 `room_unavailable` until that room is taken out.
+- Only a room's latest refused edit is kept. It's forgotten when another edit is saved, or the room
+  is unshared or deleted, and it's never applied by itself.
+- Leaders can build as children do. They don't see a child's drafts or private rooms, but they hand
+  out the children's tokens, so they're trusted not to sign in as one.
+- A key and a switch are different things, even with the same name. Entering a room collects all
+  that it holds.
+- A walkthrough visits each room that it can, round by round, until it enters the treasure's. It
+  may not be the shortest way.
+- A hint follows one way to the treasure, through at most three locks, and names one missing thing
+  at each. Following its advice may uncover another blockage.

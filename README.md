@@ -1,4 +1,106 @@
 # Can My World Be Finished
 
 An HTTP service on Postgres that checks children's linked rooms, keys and switches before a world is
-published, and explains in simple words why the treasure can't be reached.
+published. It answers with a walkthrough, or explains in simple words why the treasure can't be
+reached. It also refuses any edit to a shared room that would spoil a friend's published world, and
+shows club leaders which worlds those are.
+
+## Running it
+It needs Postgres 14 or later.
+
+    stet build
+    export ADMIN_TOKEN=$(openssl rand -hex 16)
+    kit/bin/with-database tmp/main &
+
+That serves http://127.0.0.1:8080 on a development database. To use your own, set `DATABASE_URL` and
+run `tmp/main` by itself. `HOST` and `PORT` say where it listens, and `HOSTS` lists its public names.
+
+Once it's ready, add a club and a child, who builds a world but forgets its key:
+
+    call() { curl -s -X $2 127.0.0.1:8080$3 -H "Authorization: Bearer $1" ${4:+--json "$4"}; echo; }
+    call $ADMIN_TOKEN POST /clubs '{"name": "Owls"}'
+    call $ADMIN_TOKEN POST /clubs/1/members '{"name": "Ann", "role": "child"}'
+    ANN=$(call $ADMIN_TOKEN POST /clubs/1/members/1/token | cut -d'"' -f4)
+
+    call $ANN POST /rooms '{"name": "Hall", "holds": {"stars": 1}}'
+    call $ANN POST /rooms '{"name": "Vault", "holds": {}}'
+    call $ANN POST /worlds '{"name": "Castle", "layout": {"rooms": [1, 2], "start": 1, "treasure": 2,
+      "doors": [{"from": 1, "to": 2, "needs": {"keys": ["red"], "stars": 1}}]}}'
+    call $ANN GET /worlds/1/check
+
+> The treasure is in Vault, but you can't get there yet. The door from Hall to Vault needs the red
+> key. This world has no red key. Try adding one to a room that you can reach!
+
+    call $ANN PUT /rooms/1 '{"name": "Hall", "holds": {"keys": ["red"], "stars": 1}}'
+    call $ANN POST /worlds/1/publish
+
+> Start in Hall. Pick up the red key and 1 star.
+> The door opens with the red key and 1 star. Go into Vault. You found the treasure!
+
+## The API
+Send a bearer token. The operator's is `ADMIN_TOKEN`, and a member is a `child` or a `leader`.
+
+| Route | Who | What it does |
+|-|-|-|
+| `POST /clubs` | operator | Adds a club, from `{name}` |
+| `POST /clubs/:club_id/members` | operator, leader | Adds `{name, role}`. A leader adds only children |
+| `POST /clubs/:club_id/members/:id/token` | operator, leader | Replaces a member's token. A leader replaces only a child's |
+| `GET /members` | member | Lists the club |
+| `POST /rooms` | member | Adds a private room, from `{name, holds}` |
+| `GET /rooms`, `GET /rooms/:id` | member | Shows their own rooms, and the club's shared ones |
+| `PUT /rooms/:id` | its maker | Replaces the room, or gets 409 `would_spoil`. The reply's `unpublished` lists the maker's own worlds that it spoiled |
+| `PUT`, `DELETE /rooms/:id/shared` | its maker | Starts or stops sharing. Stopping may get 409 `in_use` |
+| `DELETE /rooms/:id` | its maker | Deletes it, or gets 409 `in_use` |
+| `POST /worlds`, `GET /worlds` | member | Adds a draft, from `{name, layout}`, or lists their own |
+| `GET`, `PUT`, `DELETE /worlds/:id` | its maker | Shows, replaces or deletes a draft |
+| `GET /worlds/:id/check` | its maker | Gives `can_finish`, and a `walkthrough` or a `blockage` |
+| `POST /worlds/:id/publish` | its maker | Publishes it with a `walkthrough`, or gets 409 `cannot_be_finished` with a `blockage` |
+| `GET /published`, `GET /published/:id` | member | Lists the club's worlds, or shows one with its rooms and walkthrough |
+| `DELETE /published/:id` | its maker, leader | Unpublishes it |
+| `POST /rooms/:id/preview` | leader | For an edit `{name, holds}`, gives the worlds that it `would_spoil` and whether it `is_allowed`. Saves nothing |
+| `GET /refused-edits`, `GET /refused-edits/:room_id` | leader | Lists the club's refused edits, or previews one |
+| `GET /healthz` | anyone | Says whether the server is up |
+
+- A room's `holds` and a door's `needs` are `{keys, switches, stars}`, each optional. A door needs
+  all that it lists. The names of keys and switches ignore case.
+- A `walkthrough` has a `{round, door, from, room, say}` for each room that's entered. `door` is a
+  position in the layout's `doors`, from 0. The first line is the start, and has no `door` or `from`.
+- A `blockage` has the `hint`, the rooms that were `reached`, and the `locks` around them, each with
+  what's `missing`.
+- A list is `{items, next}`. Pass `next` as `?after=` for the next page. An error is `{error, code}`,
+  where `code` is optional. A request that adds a row can be retried with an `Idempotency-Key`.
+
+| At most | |
+|-|-|
+| In a request | 64 KiB |
+| In a name | 60 characters, or 30 for a key or a switch |
+| In a room, or for a door | 10 keys, 10 switches and 10,000 stars |
+| In a world | 200 rooms and 500 doors |
+| For a member | 2,000 rooms and 200 worlds |
+| In a club | 1,000 children and 1,000 leaders |
+| Published with the same room | 500 worlds |
+
+Checking the slowest world takes about 20 ms, and editing a room that's in 500 of them about 8 s.
+
+## What's proved, and what's tested
+src/play.stet defines the rules of play. These are proved against it, for every world:
+- A walkthrough's steps reach the treasure, and collect everything before it's needed. Each star
+  counts once, and no step leads into a room that was already entered. (src/explore.stet)
+- Exploring gives up only if no way of playing reaches the treasure. (src/explore.stet)
+- The one function that publishes is only ever given a world with such a walkthrough.
+  (src/publishing.stet)
+- Of the published worlds that are loaded for an edit, those that it would make impossible are
+  listed as spoiled, and no others. (src/spoiling.stet)
+- The route that edits a room saves it only if each of those worlds that's someone else's can still
+  be finished. (src/rooms.stet)
+
+These are only tested:
+- Storing and loading worlds, and finding all the published worlds that a room is in.
+- Unpublishing the editor's own spoiled worlds, and keeping a room that's in use.
+- Publishing and editing at the same moment, which rests on Postgres's serializable transactions.
+- The words of a walkthrough, and all of a blockage, including its hint.
+- Who may see and change what, and the limits.
+- That exploring always ends, without a panic.
+
+Each time that a published world is shown, it's explored again, and the request fails if it can't be
+finished.

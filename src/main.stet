@@ -20,7 +20,7 @@ import ./rooms
 claim never uses access.own_publications except [publishing.save]
 claim never uses access.writable_links except [publishing.save]
 
-// Nothing saves an edit to a room but the handler that's proved to look at friends' worlds first.
+// Only the handler that's proved to look at friends' worlds first may call this.
 claim never uses rooms.save_edit except [rooms.edit_room]
 
 fn add_routes(edit router: http.Router<Text>) {
