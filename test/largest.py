@@ -1,6 +1,7 @@
 #!/usr/bin/env python3
 """Runs the built server at its limits. A whole class publishes the largest worlds at once, an edit
-would then spoil them all, and each quota is filled. An argument sets how many worlds there are."""
+would then spoil them all, two edits race, and each quota is filled. An argument sets how many worlds
+there are."""
 import json
 import os
 import subprocess
@@ -27,7 +28,7 @@ def call(token, method, path, body=None, status=200):
     except urllib.error.HTTPError as refusal:
         reply = refusal
     text = reply.read()
-    assert reply.status == status, (method, path, reply.status, text[:300])
+    assert status in (reply.status, None), (method, path, reply.status, text[:300])
     return json.loads(text) if text.startswith(b"{") else None
 
 
@@ -98,8 +99,18 @@ def largest_worlds():
     assert refusal["code"] == "would_spoil"
     seen = timed("the leader's view", lambda: call(leader, "GET", f"/refused-edits/{rooms[-2]}"))
     assert len(seen["would_spoil"]) == WORLDS
-    timed("a harmless edit", lambda: call(maker, "PUT", path, full_room(198, 2)))
+    first = f"/rooms/{rooms[0]}"
+    timed("a harmless edit", lambda: call(maker, "PUT", first, full_room(0, 2)))
     assert len(call(leader, "GET", f"/published/{worlds[0]}")["walkthrough"]) == ROOMS
+
+    # There's now one star to spare. Exploring these worlds takes so long that the edits overlap.
+    def remove_star(number):
+        body = full_room(number, 0)
+        return call(maker, "PUT", f"/rooms/{rooms[number]}", body, status=None).get("code", "saved")
+
+    with ThreadPoolExecutor(2) as pool:
+        assert sorted(pool.map(remove_star, [197, 198])) == ["saved", "would_spoil"]
+    call(leader, "GET", f"/published/{worlds[0]}")
 
 
 def fill(most, token, path, body):
