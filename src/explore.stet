@@ -90,9 +90,6 @@ pub fn explore(world: World) -> Outcome {
 
   var progress = Progress.at_start(world), round = 0
   while not progress.entered.has(world.treasure) {
-    invariant progress.follows_rules(world) and is_playable(world, progress.steps)
-    invariant play.repeats_no_room(world, progress.steps)
-
     round += 1
     steps = progress.next_steps(world, round)
     if steps.is_empty() {
@@ -104,6 +101,8 @@ pub fn explore(world: World) -> Outcome {
     for step in steps {
       invariant progress.follows_rules(world) and is_playable(world, progress.steps)
       invariant play.repeats_no_room(world, progress.steps)
+
+      // Nothing is lost during a round, so a step that was possible at its start still is.
       invariant play.is_within(world, earlier, progress.steps)
 
       // A second way into a room mustn't count its stars again.

@@ -72,10 +72,6 @@ pub spec fn can_be_finished(world: World) -> Bool {
 pub proof fn stars_at_start(world: World) {
   claim world.rooms.get(world.start) is some(room)
     and stars_collected(world, []) == room.holds.stars
-
-  ids = world.rooms.keys()
-  at = ids.find(world.start) else 0
-  sum_differs_at(ids, at, id => stars_taken_from(world, [], id), _ => 0)
 }
 
 pub proof fn new_room_adds_its_stars(world: World, steps: [Step], step: Step) {
