@@ -25,10 +25,13 @@ fn with_token(name: Str, token: Str) -> TestClient {
 
 fn operator() -> TestClient { with_token("operator", admin_token) }
 
+fn sign_in(club_id: Int, id: Int, name: Str) -> TestClient {
+  with_token(name, operator().post("/clubs/{club_id}/members/{id}/token", "").text_at("token"))
+}
+
 fn add_member(club_id: Int, name: Str, role: Str) -> TestClient {
   body = json.object().text("name", name).text("role", role).finish()
-  id = operator().post("/clubs/{club_id}/members", body).int_at("id")
-  with_token(name, operator().post("/clubs/{club_id}/members/{id}/token", "").text_at("token"))
+  sign_in(club_id, operator().post("/clubs/{club_id}/members", body).int_at("id"), name)
 }
 
 // Its members are added in this order, so in the first club their ids are 1, 2 and 3.
@@ -438,6 +441,166 @@ test "a refused edit is forgotten once its room is private or gone" {
     _ = club.ann.delete("/published/{castle}")
     expect club.bo.delete(each("/rooms/{attic}/shared", "/rooms/{attic}")).status() == 204
     expect club.leader.get("/refused-edits").int_at("items.size") == 0
+  })
+}
+
+// ## Names of keys and switches
+
+fn lines_of(reply: Reply) -> List<Text> {
+  List.filled_by(reply.int_at("walkthrough.size"), at => reply.text_at("walkthrough.{at}.say"))
+}
+
+const fetching_the_red_key: List<Text> = [
+  "Start in Hall.",
+  "Go into Attic. Pick up the red key.",
+  "Go back to Hall. The door opens with the red key. Go into Vault. You found the treasure!",
+]
+
+// Checks a world of Ann's whose side room is Bo's.
+fn check_with(club: Club, holds: Str, needs: Str) -> Reply {
+  id = add_world(club.ann, "Castle", add_shared_room(club.bo, "Attic", holds), needs)
+  club.ann.get("/worlds/{id}/check")
+}
+
+test "the key named red opens the door that needs the Red Key" {
+  with_server(() => {
+    club = add_club()
+    attic = add_shared_room(club.bo, "Attic", red_key)
+    id = add_world(club.ann, "Castle", attic, `{"keys":["Red Key"]}`)
+    checked = club.ann.get("/worlds/{id}/check")
+    expect checked.json_at("can_finish") == "true" and lines_of(checked) == fetching_the_red_key
+    published = publish(club.ann, id)
+    expect published.status() == 200 and lines_of(published) == fetching_the_red_key
+  })
+}
+
+test "a switch's last word is optional too, and two spaces count as one" {
+  with_server(() => {
+    holds = `{"switches":["moon switch"],"keys":["big  red"]}`
+    checked = check_with(add_club(), holds, `{"switches":["moon"],"keys":["big red key"]}`)
+    expect checked.json_at("can_finish") == "true"
+    expect lines_of(checked)[1] == "Go into Attic. Pick up the big red key. Press the moon switch."
+  })
+}
+
+test "nothing looser opens a door" {
+  with_server(() => {
+    club = add_club()
+    for (holds, needs) in [
+      (red_key, `{"switches":["red"]}`),
+      (red_key, `{"keys":["redkey"]}`),
+      (red_key, `{"keys":["red keys"]}`),
+      (red_key, `{"keys":["red key key"]}`),
+      (`{"keys":["mon"]}`, `{"keys":["monkey"]}`),
+    ] {
+      expect check_with(club, holds, needs).json_at("can_finish") == "false"
+    }
+  })
+}
+
+test "spelling a key another way spoils no world" {
+  with_castle((club, attic, castle) => {
+    respelled = `{"keys":["red key"]}`
+    seen = club.leader.post("/rooms/{attic}/preview", room_body("Attic", respelled))
+    expect seen.json_at("would_spoil") == "[]" and seen.json_at("is_allowed") == "true"
+    expect edit_room(club.bo, attic, respelled).status() == 200
+    expect lines_of(club.ann.get("/published/{castle}")) == fetching_the_red_key
+
+    refused = edit_room(club.bo, attic, `{"keys":["blue key"]}`)
+    expect refused.status() == 409 and refused.text_at("code") == "would_spoil"
+  })
+}
+
+test "a hint finds a key that's spelled another way" {
+  with_server(() => {
+    club = add_club()
+    expect add_shared_room(club.bo, "Attic", `{"keys":["red key"]}`) == 1
+    expect add_room(club.ann, "Hall") == 2 and add_room(club.ann, "Vault") == 3
+    id = club.ann.post(
+      "/worlds",
+      """
+        \{"name": "Castle", "layout": \{"rooms": [1, 2, 3], "start": 2, "treasure": 3,
+          "doors": [\{"from": 3, "to": 1}, \{"from": 2, "to": 3, "needs": {red_key}}]}}
+        """,
+    ).int_at("id")
+
+    hint = club.ann.get("/worlds/{id}/check").text_at("blockage.hint")
+    expect hint.contains("The red key is in Attic.") and not hint.contains("This world has no")
+  })
+}
+
+test "no request may list the same key or switch twice" {
+  with_castle((club, attic, castle) => {
+    for twice in [`{"keys":["red","red key"]}`, `{"switches":["moon","moon switch"]}`] {
+      (room, world) = (room_body("Attic", twice), world_body(club.ann, "Fort", attic, twice))
+      expect club.bo.post("/rooms", room).status() == 400
+      expect club.bo.put("/rooms/{attic}", room).status() == 400
+      expect club.leader.post("/rooms/{attic}/preview", room).status() == 400
+      expect club.ann.post("/worlds", world).status() == 400
+      expect club.ann.put("/worlds/{castle}", world).status() == 400
+    }
+  })
+}
+
+test "a room can be saved again with what was read from it" {
+  with_server(() => {
+    ann = add_club().ann
+    for holds in [
+      `{"keys":["red key"],"switches":["red switch"]}`,
+      `{"keys":["key"]}`,
+      `{"keys":["abcdefghijklmnopqrstuvwxyzabcd"]}`,
+      `{"keys":["red","red key key","key key"]}`,
+    ] {
+      added = ann.post("/rooms", room_body("Attic", holds))
+      expect added.status() == 201
+      id = added.int_at("id")
+      read_back = ann.get("/rooms/{id}").json_at("holds")
+      expect edit_room(ann, id, read_back).status() == 200
+      expect ann.get("/rooms/{id}").json_at("holds") == read_back
+    }
+  })
+}
+
+// These rows were saved when `red` and `red key` were different keys.
+const rows_with_both_spellings: Sql = """
+  insert into club (name) values ('Owls');
+  insert into member (club_id, name, role)
+    values (1, 'Leader', 'leader'), (1, 'Ann', 'child'), (1, 'Bo', 'child');
+  insert into room (club_id, owner_id, name, is_shared, holds) values
+    (1, 3, 'Attic', true, '\{"keys": ["red", "red key"], "switches": [], "stars": 0}'),
+    (1, 2, 'Hall', false, '\{"keys": [], "switches": [], "stars": 0}'),
+    (1, 2, 'Vault', false, '\{"keys": [], "switches": [], "stars": 0}');
+  insert into world (club_id, owner_id, name, layout) values (1, 2, 'Castle',
+    '\{"rooms": [1, 2, 3], "start": 2, "treasure": 3, "doors": [
+      \{"from": 2, "to": 1, "needs": \{"keys": [], "switches": [], "stars": 0}},
+      \{"from": 2, "to": 3, "needs": \{"keys": ["red", "red key"], "switches": [], "stars": 0}}]}');
+  insert into publication (id, club_id, owner_id, name, layout)
+    select id, club_id, owner_id, name, layout from world;
+  insert into link (club_id, room_id, world_id) select 1, id, 1 from room;
+  insert into refused_edit (room_id, club_id, name, holds) values
+    (1, 1, 'Attic', '\{"keys": ["red key"], "switches": ["moon", "moon  switch"], "stars": 0}')
+  """
+
+test "what was saved with two spellings of a name has that thing once" {
+  test_db.run(main, database.Migrations.steps, inserts: [rows_with_both_spellings], () => {
+    (leader, ann, bo) = (sign_in(1, 1, "leader"), sign_in(1, 2, "Ann"), sign_in(1, 3, "Bo"))
+    (room, draft) = (bo.get("/rooms/1"), ann.get("/worlds/1"))
+    expect room.status() == 200 and room.int_at("holds.keys.size") == 1
+    expect bo.get("/rooms").json_at("items.0.holds") == room.json_at("holds")
+    expect draft.status() == 200 and draft.int_at("layout.doors.1.needs.keys.size") == 1
+    for path in ["/published/1", "/worlds/1/check"] {
+      expect ann.get(path).status() == 200 and lines_of(ann.get(path)) == fetching_the_red_key
+    }
+
+    expect leader.get("/refused-edits").int_at("items.0.holds.switches.size") == 1
+    expect leader.get("/refused-edits/1").json_at("is_allowed") == "true"
+
+    expect edit_room(bo, 1, nothing).status() == 409
+    expect edit_room(bo, 1, room.json_at("holds")).status() == 200
+    expect lines_of(ann.get("/published/1")) == fetching_the_red_key
+    sent_back = "\{\"name\":\"Castle\",\"layout\":{draft.json_at("layout")}}"
+    expect ann.put("/worlds/1", sent_back).status() == 204
+    expect lines_of(publish(ann, 1)) == fetching_the_red_key
   })
 }
 
