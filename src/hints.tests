@@ -1,4 +1,5 @@
 import ./samples { Sketch, door, key, room, stars, switch, world_of }
+import ./walkthrough
 import ./world { Door, Room }
 
 fn blockage_of(world: World) -> Blockage? {
@@ -94,6 +95,24 @@ test "a hint only says what's true of the world" (sketch: Sketch) {
       if blockage.hint.contains("{color} switch is in {place.name}") { expect has_switch }
       if blockage.hint.contains("no {color} key") { expect not has_key }
       if blockage.hint.contains("no {color} switch") { expect not has_switch }
+    }
+  }
+}
+
+// This goes by the words alone, as a child does.
+test "a hint never denies a thing that a room says to pick up or press" (sketch: Sketch) {
+  world = sketch.world()
+  for way in world.doors {
+    // With only this door in front of the treasure, the hint has to be about what it needs.
+    doors: List<Door> = [door(world.start, world.treasure, way.needs)]
+    for asked in [copy world, World { ..world, doors }] {
+      blockage = blockage_of(asked) else continue
+      denial = blockage.hint.cut_text("This world has no ").1 else continue
+      denied = denial.cut('.').0
+      for id, _ in world.rooms {
+        said = walkthrough.tell(World { ..world, start: id }, [])[0].say
+        expect not said.contains("the {denied}.") and not said.contains("the {denied} and")
+      }
     }
   }
 }

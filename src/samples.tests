@@ -22,17 +22,26 @@ pub fn world_of(rooms: [Room], doors: [Door]) -> World {
 
 // For generated worlds, which have few rooms and colors so that they often overlap.
 pub type Color = red | blue
+pub type Spelling = short | with_noun | shouted | with_odd_spaces
 pub type Few = Int where 0 <= it <= 3
 pub type RoomNumber = Int where 0 <= it <= 5
-pub data FewThings { key: Color?, switch: Color?, stars: Few }
+pub data FewThings { key: (Color, Spelling)?, switch: (Color, Spelling)?, stars: Few }
 pub data Sketch { rooms: [FewThings; 6], doors: List<(RoomNumber, RoomNumber, FewThings?)> }
 
-fn colored(color: Color?) -> Labels {
-  if color is some(it_is) { labels([it_is.name]) } else { [] }
+fn spelled(thing: (Color, Spelling)?, noun: Str) -> Labels {
+  (color, spelling) = thing else return []
+  typed = match spelling {
+    :short => "{color.name}"
+    :with_noun => "{color.name} {noun}"
+    :shouted => "{color.name}  {noun}".upper_ascii()
+    :with_odd_spaces => " {color.name}\u{a0}{noun}\u{3000}"
+  }
+
+  labels([typed])
 }
 
 pub fn FewThings.things(self) -> Things {
-  Things { keys: colored(@key), switches: colored(@switch), stars: @stars }
+  Things { keys: spelled(@key, "key"), switches: spelled(@switch, "switch"), stars: @stars }
 }
 
 pub fn Sketch.world(self) -> World {
