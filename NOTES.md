@@ -16,6 +16,10 @@
 4. I'm never told that my world can't be finished when it can, and a hint tells me the truth.
 5. My club leader sees exactly the published worlds that an edit would spoil.
 6. Only I change my rooms and drafts, and nobody outside my club sees anything of mine.
+7. A hint never says that my world lacks a key or switch that one of its rooms would tell me to pick
+   up or press. Names that the service says in the same words are the same thing.
+8. A world that was published before a change to how names match stays published, and can be
+   finished.
 
 ## Other rules
 - A published world keeps the name and doors that it was published with until it's published again,
@@ -31,6 +35,10 @@
   out the children's tokens, so they're trusted not to sign in as one.
 - A key and a switch are different things, even with the same name. Entering a room collects all
   that it holds.
+- A saved room, draft, published world or refused edit that lists two names for one key or switch
+  has that thing once.
+- A name's 30 characters are counted before its spaces are merged, and include "key" or "switch"
+  only if that was typed. A tab or a line break inside a name gets 400.
 - A walkthrough visits each room that it can, round by round, until it enters the treasure's. It
   may not be the shortest way.
 - A hint follows one way to the treasure, through at most three locks, and names one missing thing

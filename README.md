@@ -15,6 +15,9 @@ It needs Postgres 14 or later.
 That serves http://127.0.0.1:8080 on a development database. To use your own, set `DATABASE_URL` and
 run `tmp/main` by itself. `HOST` and `PORT` say where it listens, and `HOSTS` lists its public names.
 
+Rooms and worlds are saved with `"stet_version": 2` in their lists of things. Older rows are still
+read, but a build from before that version can't read the new ones, so don't run one beside this.
+
 Once it's ready, add a club and a child, who builds a world but forgets its key:
 
     call() { curl -s -X $2 127.0.0.1:8080$3 -H "Authorization: Bearer $1" ${4:+--json "$4"}; echo; }
@@ -62,7 +65,11 @@ Send a bearer token. The operator's is `ADMIN_TOKEN`, and a member is a `child` 
 | `GET /healthz` | anyone | Says whether the server is up |
 
 - A room's `holds` and a door's `needs` are `{keys, switches, stars}`, each optional. A door needs
-  all that it lists. The names of keys and switches ignore case.
+  all that it lists.
+- Two keys are the same if their names match once case is ignored, each run of white space counts as
+  one space, and "key" is added to a name whose last word isn't "key". So `Red Key` is `red`, but
+  `red key key`, `redkey` and `red keys` aren't. Switches go likewise, with "switch". A request that
+  lists the same one twice gets 400. A reply's lists use the shortest spelling, such as `red`.
 - A `walkthrough` has a `{round, door, from, room, say}` for each room that's entered. `door` is a
   position in the layout's `doors`, from 0. The first line is the start, and has no `door` or `from`.
 - A `blockage` has the `hint`, the rooms that were `reached`, and the `locks` around them, each with
@@ -95,6 +102,7 @@ src/play.stet defines the rules of play. These are proved against it, for every 
   be finished. (src/rooms.stet)
 
 These are only tested:
+- Which typed names are the same key or switch, and reading rows that list one under two names.
 - Storing and loading worlds, and finding all the published worlds that a room is in.
 - Unpublishing the editor's own spoiled worlds, and keeping a room that's in use.
 - Publishing and editing at the same moment, which rests on Postgres's serializable transactions.

@@ -1,13 +1,13 @@
 // Explores a world outward from its start, in rounds.
-import ./names { Label }
+import ./names { KeyName, SwitchName }
 import ./play { Step, can_take, has_collected, has_entered, is_playable, is_walkthrough }
 import ./world { Things, World }
 
 // Where the player has been, and all that they've picked up there.
 pub data Progress {
   entered: Set<Int> = Set(),
-  keys: Set<Label> = Set(),
-  switches: Set<Label> = Set(),
+  keys: Set<KeyName> = Set(),
+  switches: Set<SwitchName> = Set(),
   stars: Int = 0,
   steps: List<Step> = [],
 }
@@ -17,8 +17,8 @@ pub type Outcome = finished(List<Step>) | stuck(Progress)
 // True if the player holds exactly what the rules of play give for these steps.
 spec fn Progress.follows_rules(self, world: World) -> Bool {
   (every id: Int { @entered.has(id) == has_entered(world, @steps, id) })
-    and (every key: Label { @keys.has(key) == play.has_key(world, @steps, key) })
-    and (every switch: Label {
+    and (every key: KeyName { @keys.has(key) == play.has_key(world, @steps, key) })
+    and (every switch: SwitchName {
       @switches.has(switch) == play.has_switch(world, @steps, switch)
     })
     and @stars == play.stars_collected(world, @steps)

@@ -84,12 +84,12 @@ data Lack { needed: Text, subject: Text, found_in: Int?, if_nowhere: Text }
 
 fn first_lack(world: World, stuck: Progress, lock: Lock) -> Lack {
   if lock.missing.keys.first() is some(key) {
-    return lack_of(words.named(key, "key"), room_with(world, stuck, holds => holds.keys.has(key)))
+    return lack_of(key.said, room_with(world, stuck, holds => holds.keys.has(key)))
   }
 
   if lock.missing.switches.first() is some(switch) {
     found_in = room_with(world, stuck, holds => holds.switches.has(switch))
-    return lack_of(words.named(switch, "switch"), found_in)
+    return lack_of(switch.said, found_in)
   }
 
   needed = world.doors[lock.door].needs.stars

@@ -16,9 +16,12 @@ type RoomIds = List<Int>
 
 type Doors = List<Door> where it.size <= max_doors, "must have at most 500 doors"
 
-pub data Layout is Json { rooms: RoomIds, start: Int, treasure: Int, doors: Doors }
+pub data Layout { rooms: RoomIds, start: Int, treasure: Int, doors: Doors }
   where names_only(rooms, start, treasure, doors),
     "must list in `rooms` the start, the treasure's room and both sides of each door"
+
+// It's marked as saved so that the needs of an older row's doors are upgraded.
+pub Layout is Json { is_saved = true }
 
 fn names_only(rooms: [Int], start: Int, treasure: Int, doors: [Door]) -> Bool {
   listed = Set.of(rooms)

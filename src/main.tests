@@ -531,7 +531,11 @@ test "a hint finds a key that's spelled another way" {
 
 test "no request may list the same key or switch twice" {
   with_castle((club, attic, castle) => {
-    for twice in [`{"keys":["red","red key"]}`, `{"switches":["moon","moon switch"]}`] {
+    for twice in [
+      `{"keys":["red","red key"]}`,
+      `{"switches":["moon","moon switch"]}`,
+      `{"stet_version":1,"keys":["red","red key"]}`,
+    ] {
       (room, world) = (room_body("Attic", twice), world_body(club.ann, "Fort", attic, twice))
       expect club.bo.post("/rooms", room).status() == 400
       expect club.bo.put("/rooms/{attic}", room).status() == 400

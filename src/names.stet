@@ -12,8 +12,8 @@ pub type Name = Text
 expect Name.of("Zoë's Attic") is not none
 expect Name.of(each("", "  ", "two\nlines", "a".repeat(61))) is none
 
-// Which key or switch this is, such as "red". It's kept in lower case, so that the "Red" key opens
-// the door that needs the "red" one.
+// What was typed for a key or a switch, in lower case. Several labels can name the same thing, so
+// only a Named says which thing it is.
 pub type Label { folded: Text }
 
 pub Label is Shown, FromText {
@@ -33,3 +33,40 @@ expect Label.read(each("", " ", "a\tb", "a".repeat(31))) is none
 test "a label reads back as it was stored" (typed: Text) {
   if Label.read(typed) is some(label) { expect Label.read("{label}") == label }
 }
+
+// Keys and switches are named in the same way, but have different types, so one is never the other.
+pub trait Kind { const noun: Str }
+
+pub type OfKey {}
+pub OfKey is Kind { noun = "key" }
+
+pub type OfSwitch {}
+pub OfSwitch is Kind { noun = "switch" }
+
+// Which key or switch this is. It's nothing but the words that the service says for it, such as
+// "big red key", so two that are said alike are the same thing.
+pub type Named<K: Kind> { pub readonly said: Text }
+
+pub type KeyName = Named<OfKey>
+pub type SwitchName = Named<OfSwitch>
+
+pub fn Label.named<K: Kind>(self) -> Named<K> {
+  var words = unicode.words(@folded)
+  if words.last() != K.noun { words.push(K.noun) }
+  Named { said: words.join(" ") }
+}
+
+pub Named<K: Kind> is Shown, FromText {
+  misfit = Label.misfit
+
+  // This is the shortest spelling, so it's sure to fit in a Label when it's sent back. The noun is
+  // left off only if reading would add it again, which it wouldn't for "key" or "red key key".
+  fn text(self) -> Text {
+    (short, _) = @said.cut_last(' ')
+    if short.words().last() == K.noun { @said } else { short }
+  }
+
+  fn read(text: Str) -> Named<K>? { Label.read(text).map(label => label.named<K>()) }
+}
+
+expect KeyName.read(each("Big Key", "big", "big  key"))?.said == "big key"

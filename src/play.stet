@@ -1,6 +1,6 @@
 // The rules of play, as slow and obvious definitions. The claims about exploring and editing are
 // stated in these terms, and they share no code with what they judge.
-import ./names { Label }
+import ./names { KeyName, SwitchName }
 import ./world { Door, Things, World }
 
 // Going through the world's door at position `door`, from one room into another. The round only
@@ -11,11 +11,11 @@ pub spec fn has_entered(world: World, steps: [Step], room_id: Int) -> Bool {
   room_id == world.start or any step in steps { step.to == room_id }
 }
 
-pub spec fn has_key(world: World, steps: [Step], key: Label) -> Bool {
+pub spec fn has_key(world: World, steps: [Step], key: KeyName) -> Bool {
   any id, room in world.rooms { has_entered(world, steps, id) and room.holds.keys.has(key) }
 }
 
-pub spec fn has_switch(world: World, steps: [Step], switch: Label) -> Bool {
+pub spec fn has_switch(world: World, steps: [Step], switch: SwitchName) -> Bool {
   any id, room in world.rooms {
     has_entered(world, steps, id) and room.holds.switches.has(switch)
   }

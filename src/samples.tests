@@ -1,13 +1,11 @@
 // Small worlds for tests.
-import ./names { Label, Name }
-import ./world { Door, Labels, Room, Stars, Things, World }
+import ./names { Kind, Name, Named }
+import ./world { Door, Names, Room, Stars, Things, World }
 
-fn labels(names: [Str]) -> Labels {
-  names.map(name => Label.read(name) else panic("a bad label"))
-}
+fn just<K: Kind>(name: Str) -> Names<K> { [Named<K>.read(name) else panic("a bad name")] }
 
-pub fn key(name: Str) -> Things { Things { keys: labels([name]) } }
-pub fn switch(name: Str) -> Things { Things { switches: labels([name]) } }
+pub fn key(name: Str) -> Things { Things { keys: just(name) } }
+pub fn switch(name: Str) -> Things { Things { switches: just(name) } }
 pub fn stars(count: Stars) -> Things { Things { stars: count } }
 
 pub fn room(name: Str, holds: Things = Things {}) -> Room { Room { name: Name(name), holds } }
@@ -28,20 +26,20 @@ pub type RoomNumber = Int where 0 <= it <= 5
 pub data FewThings { key: (Color, Spelling)?, switch: (Color, Spelling)?, stars: Few }
 pub data Sketch { rooms: [FewThings; 6], doors: List<(RoomNumber, RoomNumber, FewThings?)> }
 
-fn spelled(thing: (Color, Spelling)?, noun: Str) -> Labels {
+fn spelled<K: Kind>(thing: (Color, Spelling)?) -> Names<K> {
   (color, spelling) = thing else return []
   typed = match spelling {
     :short => "{color.name}"
-    :with_noun => "{color.name} {noun}"
-    :shouted => "{color.name}  {noun}".upper_ascii()
-    :with_odd_spaces => " {color.name}\u{a0}{noun}\u{3000}"
+    :with_noun => "{color.name} {K.noun}"
+    :shouted => "{color.name}  {K.noun}".upper_ascii()
+    :with_odd_spaces => " {color.name}\u{a0}{K.noun}\u{3000}"
   }
 
-  labels([typed])
+  just(typed)
 }
 
 pub fn FewThings.things(self) -> Things {
-  Things { keys: spelled(@key, "key"), switches: spelled(@switch, "switch"), stars: @stars }
+  Things { keys: spelled(@key), switches: spelled(@switch), stars: @stars }
 }
 
 pub fn Sketch.world(self) -> World {

@@ -1,18 +1,12 @@
 // Phrases that walkthroughs and hints share.
-import ./names { Label }
 import ./world { Things }
-
-// A key that's labeled "big key" isn't called "the big key key".
-pub fn named(label: Label, noun: Str) -> Text {
-  if "{label}".words().last() == noun { "{label}" } else { "{label} {noun}" }
-}
 
 pub fn stars(count: Int) -> Text { count.with_noun("star", "stars") }
 
 // Returns a phrase for each key and switch, and one for all of the stars.
 pub fn phrases(things: Things) -> List<Text> {
-  var found = things.keys.map(key => "the {named(key, "key")}")
-  found.append(things.switches.map(switch => "the {named(switch, "switch")}"))
+  var found = things.keys.map(key => "the {key.said}")
+  found.append(things.switches.map(switch => "the {switch.said}"))
   if things.stars > 0 { found.push(stars(things.stars)) }
   found
 }
@@ -25,4 +19,3 @@ pub fn listed(items: [Text]) -> Text? {
 expect listed([]) is none
 expect listed(["a"]) == "a" and listed(["a", "b", "c"]) == "a, b and c"
 expect phrases(Things { stars: 1 }) == ["1 star"]
-expect Label.read("Big Key").map(label => named(label, "key")) == "big key"

@@ -1,18 +1,37 @@
 // What a world is made of.
 import json { Json }
-import ./names { Label, Name }
+import ./names { Kind, Label, Name, Named, OfKey, OfSwitch }
 
 const max_labels = 10
 const max_stars = 10_000
 
 pub type Stars = Int where 0 <= it <= max_stars
 
-pub type Labels = List<Label>
+pub type Names<K: Kind> = List<Named<K>>
   where it.size <= max_labels and Set.of(it).size == it.size,
     "must have at most 10 names, and none twice"
 
 // What a room holds, or what a door needs. A door needs all of it, and uses none of it up.
-pub data Things is Json { keys: Labels = [], switches: Labels = [], stars: Stars = 0 }
+pub data Things { keys: Names<OfKey> = [], switches: Names<OfSwitch> = [], stars: Stars = 0 }
+
+// Only a column's JSON has versions. Inside a request or a reply, it's always the latest.
+pub Things is Json {
+  is_saved = true
+  version = 2
+  fn upgrade(take old: ThingsV1) -> Things {
+    Things { keys: once_each(old.keys), switches: once_each(old.switches), stars: old.stars }
+  }
+}
+
+// Rows that were saved in this form may list one thing under two labels, which a request may not.
+data ThingsV1 { keys: Labels = [], switches: Labels = [], stars: Stars = 0 }
+pub ThingsV1 is Json
+
+type Labels = List<Label> where it.size <= max_labels and Set.of(it).size == it.size
+
+fn once_each<K: Kind>(labels: Labels) -> Names<K> {
+  Set.of(labels.map(label => label.named<K>())).keys()
+}
 
 pub data Room is Json { name: Name, holds: Things }
 

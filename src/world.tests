@@ -4,13 +4,18 @@ import ./explore
 import ./samples { door, room, world_of }
 import ./words
 
-table Kind | field: Str {
+table Noun | field: Str {
   key      | "keys"
   switch   | "switches"
 }
 
-fn listing(kind: Kind, names: [Text]) -> Text { json.object().put(kind.field, names).finish() }
-fn sent(kind: Kind, names: [Text]) -> Things? { json.try_decode<Things>(listing(kind, names)) }
+fn listing(kind: Noun, names: [Text]) -> Text { json.object().put(kind.field, names).finish() }
+fn sent(kind: Noun, names: [Text]) -> Things? { in_request(listing(kind, names)) }
+
+// On its own, the JSON of Things is read as a saved row.
+fn in_request(holds: Str) -> Things? {
+  json.try_decode<Room>("\{\"name\":\"Hall\",\"holds\":{holds}}")?.holds
+}
 
 fn opens(holds: Things, needs: Things) -> Bool {
   explore.explore(world_of([room("Hall", holds), room("Vault")], [door(0, 1, needs)]))
@@ -46,7 +51,7 @@ fn few_names() -> List<List<Str>> {
   names
 }
 
-fn in_full(kind: Kind, name: [Str]) -> List<Str> {
+fn in_full(kind: Noun, name: [Str]) -> List<Str> {
   if name.last() == kind.name { copy name } else { name + [kind.name] }
 }
 
@@ -54,7 +59,7 @@ test "two names are one thing just if they have the same words in full" (
   one: Typing,
   other: Typing,
 ) {
-  (held_kind, needed_kind) = (sim.one_of(Kind.all), sim.one_of(Kind.all))
+  (held_kind, needed_kind) = (sim.one_of(Noun.all), sim.one_of(Noun.all))
   names = few_names()
   held = sim.one_of(names)
   holds = sent(held_kind, [one.of(held)]) else panic("a name was refused")
@@ -69,7 +74,7 @@ test "two names are one thing just if they have the same words in full" (
   }
 }
 
-test "a child can copy a name from what a room says, whatever it is" (kind: Kind, typed: Text) {
+test "a child can copy a name from what a room says, whatever it is" (kind: Noun, typed: Text) {
   holds = sent(kind, [typed]) else return
   said = words.phrases(holds)[0].trim_prefix("the ")
   if said.char_count() <= 30 {
@@ -77,13 +82,28 @@ test "a child can copy a name from what a room says, whatever it is" (kind: Kind
   }
 }
 
-test "a name in a reply can be sent back, and means the same" (
-  kind: Kind,
-  typed: Text,
-  how: Typing,
-) {
+test "a name can be sent back or saved, and means the same" (kind: Noun, typed: Text, how: Typing) {
   for name in few_names().map(name => how.of(name)) + [typed, "{typed} {kind.name}"] {
     holds = sent(kind, [name]) else continue
-    expect json.try_decode<Things>(json.encode(holds)) == holds
+    hall = room("Hall", holds)
+    expect json.try_decode<Room>(json.encode(hall)) == hall
+    expect json.decode_saved<Things>(json.encode(holds)) == holds
+  }
+}
+
+test "a row of version 1 has each thing once, and opens every door that it did" (
+  kind: Noun,
+  typings: [Typing; 10],
+) {
+  names = few_names()
+  drawn = typings.map(how => (sim.one_of(names), how))
+  labels =
+    Set.of(drawn.map(((name, how)) => "{Label.read(how.of(name)) else panic("a bad label")}"))
+  holds = json.decode_saved<Things>(listing(kind, labels.keys()))
+
+  expected = Set.of(drawn.map(((name, _)) => "the {in_full(kind, name).join(" ")}"))
+  expect words.phrases(holds) == expected.keys()
+  for label in labels {
+    expect opens(holds, json.decode_saved<Things>(listing(kind, [label])))
   }
 }
