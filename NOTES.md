@@ -1,13 +1,7 @@
 # Notes
 
 ## Open questions
-- **Who is a friend?** The spec doesn't say. Here, friends are the members of one club, and nothing
-  crosses from one club to another, not even a published world. So a leader sees every world that an
-  edit could spoil.
-- **May an edit spoil the editor's own published world?** The spec protects only someone else's.
-  Here the edit is saved, that world is unpublished in the same step, and the reply says so.
-- **May a leader overrule a refused edit?** The spec says "never", so no. A leader can unpublish the
-  worlds that are in the way, and the child can then send the edit again.
+None.
 
 ## Rules that must always hold
 1. My world is published only with a walkthrough that collects everything before it's needed.
@@ -22,6 +16,11 @@
    finished.
 
 ## Other rules
+- Friends are the members of one club, and nothing crosses from one club to another, not even a
+  published world.
+- An edit that spoils only the editor's own published worlds is saved, and unpublishes them.
+- A leader can't overrule a refused edit. They can unpublish the worlds that are in its way, and the
+  child can then send it again.
 - A published world keeps the name and doors that it was published with until it's published again,
   but it always has its rooms as they are now. Deleting a world unpublishes it.
 - Publishing a world shows all of its rooms to the club, even those that aren't shared. Only a
