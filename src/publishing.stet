@@ -21,7 +21,12 @@ import ./world { Things, World }
 const max_worlds_per_room = 500
 
 pub fn add_routes(edit router: http.Router<Text>) {
-  router.change("POST /worlds/:id/publish", publish, key: :ignored)
+  // When a class publishes at once, transactions conflict, and each try explores the world again.
+  // Without a time limit of its own, the route is stopped once those add up to 250 ms of CPU time.
+  router.with(http.Options { time_limit: 30s }, group => {
+    group.change("POST /worlds/:id/publish", publish, key: :ignored)
+  })
+
   router.query("GET /published", list_published)
   router.query("GET /published/:id", show_published)
   router.change("DELETE /published/:id", unpublish)
