@@ -8,3 +8,6 @@ limits src/main.stet
   // One file says which rows a statement can reach.
   only src/access may use server/tables
   nobody may use db.unchecked
+
+  // A handler's check of published worlds is only true at its commit if all are serializable.
+  nobody may use db.all_read_committed, db.read_committed

@@ -6,7 +6,7 @@ import tasks
 import server/access_test { Customer }
 import server/db { Schema }
 import server/request_search
-import server/scenarios { Reply, TestClient, anonymous, as_user }
+import server/scenarios { Reply, TestClient, anonymous, as_user, wait }
 import server/test_db
 
 with scenarios
@@ -348,18 +348,53 @@ test "a room stays, and stays shared, while a friend's published world has it" {
   })
 }
 
+// ## Two requests at once
+
+// A simulation tries many orders, but seldom the worst, in which both requests have read all that
+// they need before either writes. Only the isolation level keeps the rules then.
+type Race = in_any_order | both_read_first
+
+// Sends the requests for turns 0 and 1 at the same time, and returns their statuses.
+fn Race.run(self, send: concurrent fn(Int) -> Reply) -> List<Int> {
+  if self is :in_any_order {
+    return simulate(only: [], () => tasks.map_index(2, turn => send(turn).status()))
+  }
+
+  (_, statuses) = tasks.all(
+    () => hold_writes_until_two_wait(),
+    () => {
+      wait(100ms)
+      tasks.map_index(2, turn => send(turn).status())
+    },
+  )
+
+  statuses
+}
+
+// This lock lets a request read rooms, and stops it when it first changes or links one.
+fn hold_writes_until_two_wait() {
+  with db.Pool = db.new_pool(), db.Db = test_db.of_scene() {
+    db.transaction_no_retry(tx => {
+      _ = tx.execute_and_count("lock table room in exclusive mode")
+      waiting: Sql = "select pid from pg_locks where not granted and relation = 'room'::regclass"
+      wait(1s)
+      expect test_db.rows(waiting).size == 2
+    })
+  }
+}
+
 test "when a world is published as its room is emptied, unshared or deleted, only one succeeds" {
   with_server(() => {
     club = add_club()
     attic = add_shared_room(club.bo, "Attic", red_key)
     castle = add_world(club.ann, "Castle", attic)
     way = each(0..3)
-    statuses = simulate(only: [], () => tasks.map_index(2, turn => match (turn, way) {
-      (0, _) => publish(club.ann, castle).status()
-      (_, 0) => edit_room(club.bo, attic, nothing).status()
-      (_, 1) => club.bo.delete("/rooms/{attic}/shared").status()
-      else => club.bo.delete("/rooms/{attic}").status()
-    }))
+    statuses = each(Race.all).run(turn => match (turn, way) {
+      (0, _) => publish(club.ann, castle)
+      (_, 0) => edit_room(club.bo, attic, nothing)
+      (_, 1) => club.bo.delete("/rooms/{attic}/shared")
+      else => club.bo.delete("/rooms/{attic}")
+    })
 
     expect statuses.count(status => status == 409) == 1
     expect statuses.count(status => status < 300) == 1
@@ -382,10 +417,7 @@ test "when two friends each remove one of a world's two stars at once, the last 
     ).int_at("id")
     expect publish(club.ann, castle).status() == 200
 
-    statuses = simulate(only: [], () => {
-      tasks.map_index(2, turn => edit_room(friends[turn], turn + 1, nothing).status())
-    })
-
+    statuses = each(Race.all).run(turn => edit_room(friends[turn], turn + 1, nothing))
     expect statuses.sorted() == [200, 409]
     expect club.ann.get("/published/{castle}").status() == 200
   })
