@@ -1,5 +1,6 @@
 // The tables.
 import server/db
+import server/db_rules
 import server/idempotency_sql
 
 pub type Migrations {}
@@ -85,5 +86,16 @@ pub Migrations is db.Schema {
         create index refused_edit_by_club on refused_edit (club_id, room_id)
         """,
     ),
+
+    // An edit finds the worlds to check by their links, so a missing link would let it spoil one.
+    // A spare link would keep a room in use. Earlier builds keep this rule too.
+    db_rules.always(
+      "links_match_layout",
+      "publication",
+      """
+        array(select room_id from link where world_id = publication.id order by room_id)
+          = array(select jsonb_array_elements_text(publication.layout -> 'rooms')::bigint order by 1)
+        """,
+    ).ignorable(),
   ]
 }

@@ -348,6 +348,34 @@ test "a room stays, and stays shared, while a friend's published world has it" {
   })
 }
 
+fn try_to_commit(statement: sql.Statement) -> Text {
+  with db.Pool = db.new_pool(), db.Db = test_db.of_scene() {
+    db.transaction(tx => tx.execute(statement)) catch e { return "{e}" }
+  }
+
+  "committed"
+}
+
+// No route sends these, so they stand for a later bug, or for another program.
+test "the database refuses a published world whose links aren't exactly its rooms" {
+  with_castle((club, attic, castle) => {
+    den = add_room(club.ann, "Den")
+    draft = add_world(club.ann, "Fort", attic)
+    before = test_db.rows("select * from link order by room_id")
+    slips: List<sql.Statement> = [
+      "delete from link where room_id = {attic}",
+      "delete from link where world_id = {castle}",
+      "update link set room_id = {den} where room_id = {attic}",
+      "insert into link (club_id, room_id, world_id) values ({club.id}, {den}, {castle})",
+      "update publication set layout = (select layout from world where id = {draft})",
+      "insert into publication select * from world where id = {draft}",
+    ]
+    for slip in slips { expect try_to_commit(slip).contains("links_match_layout") }
+    expect test_db.rows("select * from link order by room_id") == before
+    expect edit_room(club.bo, attic, nothing).status() == 409
+  })
+}
+
 // ## Two requests at once
 
 // A simulation tries many orders, but seldom the worst, in which both requests have read all that
@@ -618,7 +646,9 @@ const rows_with_both_spellings: Sql = """
   """
 
 test "what was saved with two spellings of a name has that thing once" {
-  test_db.run(main, database.Migrations.steps, inserts: [rows_with_both_spellings], () => {
+  // The database is as that build left it, so the server also has to add the later rules to it.
+  steps_then = database.Migrations.steps[..8]
+  test_db.run(main, steps_then, inserts: [rows_with_both_spellings], () => {
     (leader, ann, bo) = (sign_in(1, 1, "leader"), sign_in(1, 2, "Ann"), sign_in(1, 3, "Bo"))
     (room, draft) = (bo.get("/rooms/1"), ann.get("/worlds/1"))
     expect room.status() == 200 and room.int_at("holds.keys.size") == 1
