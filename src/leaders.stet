@@ -8,6 +8,8 @@ import server/verbs { Verbs }
 import ./access { Leader }
 import ./api { Paging }
 import ./names { Name }
+import ./play
+import ./publishing
 import ./spoiling { Spoiled }
 import ./world { Room, Things }
 
@@ -37,11 +39,34 @@ fn show_refused(leader: Leader, edit tx: Tx, room_id: Int) -> Preview {
 }
 
 fn preview(leader: Leader, edit tx: Tx, id: Int, edited: Room) -> Preview {
-  owner_id = error.found(
-    tx.one<Int>("select owner_id from {access.linkable_rooms(leader.member)} where id = {id}")
-  )
+  // The leader is shown just what an edit's own search would find.
+  claim if succeeds {
+    any spoiling.find(_, _, room_id, tried) returned spoiled {
+      room_id == id and tried == edited and result.would_spoil == spoiled
+    }
+  }
 
+  // It's allowed just if it spoils no world of anyone but the room's maker, as for a real edit.
+  claim if succeeds {
+    any maker_of(_, _, room_id) returned maker_id {
+      room_id == id
+        and result.is_allowed == every publishing.load(_, _, _) returned found {
+          found.owner_id == maker_id
+            or play.can_be_finished(spoiling.with_edit(found.world, id, edited))
+        }
+    }
+  }
+
+  claim if fails { maker_of failed _ or spoiling.find failed _ }
+
+  owner_id = maker_of(edit tx, leader, id)
   would_spoil = spoiling.find(edit tx, leader.member, id, edited)
   is_allowed = not spoiling.harms_a_friend(would_spoil, owner_id)
   Preview { room_id: id, edited, would_spoil, is_allowed }
+}
+
+fn maker_of(edit tx: Tx, leader: Leader, room_id: Int) -> Int {
+  error.found(
+    tx.one<Int>("select owner_id from {access.linkable_rooms(leader.member)} where id = {room_id}")
+  )
 }

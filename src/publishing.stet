@@ -89,6 +89,8 @@ data Publication is Row { id: Int, owner_id: Int, name: Name, layout: json.AsTex
 pub data Published { id: Int, owner_id: Int, name: Name, world: World }
 
 pub fn load(edit tx: Tx, me: Member, id: Int) -> Published {
+  claim if succeeds { result.id == id }
+
   found = error.found(tx.find<Publication>(access.publications(me), id))
   world = found.layout.value.load(edit tx, access.rooms_of_publication(me, id))
   Published { id, owner_id: found.owner_id, name: found.name, world }
@@ -122,4 +124,4 @@ fn show_published(me: Member, edit tx: Tx, id: Int) -> PublishedView {
   }
 }
 
-fn unpublish(me: Member, edit tx: Tx, id: Int) { tx.must_change(access.unpublish(me, id)) }
+pub fn unpublish(me: Member, edit tx: Tx, id: Int) { tx.must_change(access.unpublish(me, id)) }

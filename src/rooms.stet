@@ -70,6 +70,37 @@ fn edit_room(me: Member, edit tx: Tx, id: Int, edited: Room) -> Attempt<http.Res
       }
   }
 
+  // By then, any that it spoils has been unpublished, so none is left that can't be finished.
+  claim before save_edit(_, _, room_id, saved) {
+    every publishing.load(_, _, _) returned found {
+      play.can_be_finished(spoiling.with_edit(found.world, room_id, saved))
+        or publishing.unpublish(id: found.id) returned _
+    }
+  }
+
+  // It never unpublishes a friend's world, or one that could still be finished.
+  claim before publishing.unpublish(_, _, world_id) {
+    any publishing.load(_, _, _) returned found {
+      found.id == world_id
+        and found.owner_id == me.id
+        and not play.can_be_finished(spoiling.with_edit(found.world, id, edited))
+    }
+  }
+
+  // An edit is refused only if it would spoil a friend's world, and then no world or room changes.
+  claim if succeeds and result is :refused(_) {
+    save_edit never called
+      and publishing.unpublish never called
+      and any publishing.load(_, _, _) returned found {
+        found.owner_id != me.id
+          and not play.can_be_finished(spoiling.with_edit(found.world, id, edited))
+      }
+  }
+
+  // Any other is saved as it was sent, unless the room isn't the caller's or a read fails.
+  claim if succeeds and result is :passed(_) { save_edit(id: id, edited: edited) returned _ }
+  claim if fails { check_is_own failed _ or spoiling.find failed _ }
+
   check_is_own(edit tx, me, id)
   spoiled = spoiling.find(edit tx, me, id, edited)
   forget_refused_edit(edit tx, me, id)
@@ -83,7 +114,12 @@ fn edit_room(me: Member, edit tx: Tx, id: Int, edited: Room) -> Attempt<http.Res
     )
   }
 
-  for world in spoiled { tx.must_change(access.unpublish(me, world.id)) }
+  for at, world in spoiled {
+    invariant every i in 0..at { publishing.unpublish(id: spoiled[i].id) returned _ }
+
+    publishing.unpublish(me, edit tx, world.id)
+  }
+
   save_edit(edit tx, me, id, edited)
   :passed(http.json(200, json.encode(Edited { unpublished: spoiled })))
 }
