@@ -12,6 +12,7 @@ import ./explore
 import ./hints { Blockage }
 import ./layout { Layout }
 import ./names { Name }
+import ./play
 import ./walkthrough { Line }
 
 const max_worlds_each = 200
@@ -73,6 +74,16 @@ pub data Verdict is Json {
 }
 
 fn check_world(me: Member, edit tx: Tx, id: Int) -> Verdict {
+  // A child is told that their world can be finished just if it can.
+  claim if succeeds {
+    any Layout.load(_, _, _) returned world { result.can_finish == play.can_be_finished(world) }
+  }
+
+  claim if succeeds {
+    (result.walkthrough is not none) == result.can_finish
+      and (result.blockage is none) == result.can_finish
+  }
+
   world = find(edit tx, me, id).layout.value.load(edit tx, access.linkable_rooms(me))
   match explore.explore(world) {
     :finished(steps) => Verdict { can_finish: true, walkthrough: walkthrough.tell(world, steps) }

@@ -31,6 +31,10 @@ fn names_only(rooms: [Int], start: Int, treasure: Int, doors: [Door]) -> Bool {
 }
 
 pub fn Layout.of(world: World) -> Layout {
+  claim result.doors == world.doors
+  claim result.start == world.start and result.treasure == world.treasure
+  claim every id: Int { result.rooms.has(id) == world.rooms.has(id) }
+
   Layout {
     rooms: world.rooms.keys(),
     start: world.start,
@@ -43,6 +47,14 @@ data RoomRow is Row { id: Int, name: Name, holds: json.AsText<Things> }
 
 // Fails with 409 if one of the layout's rooms isn't among `allowed`.
 pub fn Layout.load(self, edit tx: Tx, allowed: sql.Rows<Rooms>) -> World {
+  claim if succeeds {
+    result.doors == @doors and result.start == @start and result.treasure == @treasure
+  }
+
+  claim if succeeds {
+    every id in @rooms { result.rooms.has(id) }
+  }
+
   rows =
     tx.all<RoomRow>("select id, name, holds from {allowed} where id = any({@rooms}) order by id")
 

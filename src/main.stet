@@ -23,6 +23,18 @@ claim never uses access.writable_links except [publishing.save]
 // Only the handler that's proved to look at friends' worlds first may call this.
 claim never uses rooms.save_edit except [rooms.edit_room]
 
+// A new route can't write to rooms in another way unless it's listed here. Of these, only save_edit
+// may change what a room holds.
+claim never uses access.own_rooms except [
+  rooms.add_room,
+  rooms.save_edit,
+  rooms.delete_room,
+  rooms.share_room,
+  rooms.stop_sharing,
+  rooms.check_is_own,
+  access.own_refused_edits,
+]
+
 fn add_routes(edit router: http.Router<Text>) {
   clubs.add_routes(edit router)
   rooms.add_routes(edit router)

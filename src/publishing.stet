@@ -35,6 +35,17 @@ pub fn add_routes(edit router: http.Router<Text>) {
 data Refusal is Json { error: Text, code: Text, blockage: Blockage }
 
 fn publish(me: Member, edit tx: Tx, id: Int) -> http.Response {
+  // What's published is the draft that was loaded, under its own id.
+  claim before save(_, _, saved_id, _, saved, _) {
+    saved_id == id and any Layout.load(_, _, _) returned world { identical(world, saved) }
+  }
+
+  // A world that can be finished isn't refused, unless a read fails or `save` is at its limit.
+  claim every Layout.load(_, _, _) returned world { play.can_be_finished(world) == save called }
+  claim if fails {
+    drafts.find failed _ or Layout.load failed _ or save failed _
+  }
+
   draft = drafts.find(edit tx, me, id)
   world = draft.layout.value.load(edit tx, access.linkable_rooms(me))
   match explore.explore(world) {
