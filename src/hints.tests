@@ -1,3 +1,4 @@
+import random
 import ./samples { Sketch, door, key, room, stars, switch, world_of }
 import ./walkthrough
 import ./world { Door, Room }
@@ -114,5 +115,130 @@ test "a hint never denies a thing that a room says to pick up or press" (sketch:
         expect not said.contains("the {denied}.") and not said.contains("the {denied} and")
       }
     }
+  }
+}
+
+// ## Every sentence of a hint
+
+// What a player can get in a world. It's found by asking for each room in turn.
+data Survey { world: World, reached: Set<Int>, held: List<Things> }
+
+fn Survey.of(world: World) -> Survey {
+  reached = world.rooms.keys().filter(id => {
+    explore.explore(World { ..world, treasure: id }) is :finished(_)
+  })
+
+  Survey { world, reached: Set.of(reached), held: reached.map(id => copy world.room(id).holds) }
+}
+
+// True if doors, locked or not, lead from one room to the other without entering any of `avoided`.
+fn Survey.joins(self, from: Int, to: Int, avoided: Set<Int>) -> Bool {
+  doors = @world.doors
+    .filter(way => not avoided.has(way.from) and not avoided.has(way.to))
+    .map(way => door(way.from, way.to))
+  explore.explore(World { rooms: @world.rooms, doors, start: from, treasure: to }) is :finished(_)
+}
+
+// True if `story` is a true account of why `goal` is out of reach, after telling of these doors.
+fn Survey.bears_out(self, story: Str, goal: Int, told: [Int]) -> Bool {
+  if @reached.has(goal) { return false }
+  if story == "No doors join Room {goal} to the start. Try adding a door!" {
+    return not @joins(@world.start, goal, Set())
+  }
+
+  for at, way in @world.doors {
+    for (from, to) in [(way.from, way.to), (way.to, way.from)] {
+      if not @reached.has(from) or not @joins(to, goal, @reached) { continue }
+      named = "door from Room {from} to Room {to}"
+      is_true = if told.has(at) {
+        story == "That's behind the {named} too! Try moving it to a room that you can reach."
+      } else if told.size == 3 {
+        story == "Another locked door is in the way. Try making a door easier to open!"
+      } else {
+        story.strip_prefix("The {named} needs ") is some(rest)
+          and @bears_out_need(rest, way.needs, told + [at])
+      }
+
+      if is_true { return true }
+    }
+  }
+
+  false
+}
+
+fn said_for(things: Things) -> List<Text> {
+  things.keys.map(name => copy name.said) + things.switches.map(name => copy name.said)
+}
+
+fn counted(count: Int) -> Text {
+  if count == 1 { "1 star" } else { "{count} stars" }
+}
+
+// The same, for the rest of a story from the words for what a door needs.
+fn Survey.bears_out_need(self, story: Str, needs: Things, told: [Int]) -> Bool {
+  for thing in said_for(needs) {
+    if @held.any(holds => said_for(holds).has(thing)) { continue }
+    rest = story.strip_prefix("the {thing}. ") else continue
+    places = @world.rooms.keys().filter(id => said_for(@world.room(id).holds).has(thing))
+    if places.is_empty() {
+      return rest == "This world has no {thing}. Try adding one to a room that you can reach!"
+    }
+
+    return @bears_out_place(rest, "The {thing}", places, told)
+  }
+
+  collected = @held.sum(holds => holds.stars)
+  in_world = @world.rooms.values().sum(place => place.holds.stars)
+  if needs.stars <= collected { return false }
+  rest = story.strip_prefix("{counted(needs.stars)}, and you can collect {collected}. ")
+    else return false
+  if in_world < needs.stars {
+    return rest
+      == "Each star counts once, and this world has {counted(in_world)}. "
+        + "Try adding {counted(needs.stars - collected)} to a room that you can reach!"
+  }
+
+  places = @world.rooms.keys().filter(id => @world.room(id).holds.stars > 0)
+  @bears_out_place(rest, "Another star", places, told)
+}
+
+fn Survey.bears_out_place(self, story: Str, subject: Str, places: [Int], told: [Int]) -> Bool {
+  places.any(id => {
+    story.strip_prefix("{subject} is in Room {id}. ") is some(rest) and @bears_out(rest, id, told)
+  })
+}
+
+// Returns the world's hint, if it has one.
+fn checked_hint(world: World) -> Text? {
+  hint = (try blockage_of(world)).hint
+  opening = "The treasure is in Room {world.treasure}, but you can't get there yet. "
+  expect hint.strip_prefix(opening) is some(story)
+    and Survey.of(world).bears_out(story, world.treasure, [])
+  hint
+}
+
+test "each sentence of a hint is true, with its numbers" (sketch: Sketch, seed: u64) {
+  var rng = random.new(seed)
+  _ = checked_hint(sketch.world())
+  _ = checked_hint(samples.tangled_world(edit rng))
+}
+
+test "every kind of sentence is checked, in many worlds" {
+  var rng = random.new(1), hints = List<Text>()
+  for _ in 0..10_000 {
+    if checked_hint(samples.tangled_world(edit rng)) is some(hint) { hints.push(hint) }
+  }
+
+  for kind in [
+    "No doors join",
+    "key is in",
+    "switch is in",
+    "Another star is in",
+    "This world has no",
+    "Each star counts once",
+    "That's behind",
+    "Another locked door",
+  ] {
+    expect hints.count(hint => hint.contains(kind)) >= 5
   }
 }

@@ -1,4 +1,5 @@
 // Small worlds for tests.
+import random
 import ./names { Kind, Name, Named }
 import ./world { Door, Names, Room, Stars, Things, World }
 
@@ -47,4 +48,34 @@ pub fn Sketch.world(self) -> World {
     List.filled_by(6, id => room("Room {id}", @rooms[id].things())),
     @doors.map(((from, to, needs)) => door(from, to, needs?.things() else Things {})),
   )
+}
+
+// A Sketch seldom has a chain of locks, or a door that needs two keys. These worlds often do.
+pub fn tangled_world(edit rng: random.Rng) -> World {
+  rooms =
+    List.filled_by(7, id => room("Room {id}", some_things(edit rng, one_in: 7, most_stars: 2)))
+  doors = List.filled_by(4 + rng.below(8), _ => {
+    (from, to) = (rng.below(2) * rng.below(7), rng.below(7))
+    needs = some_things(edit rng, one_in: 5, most_stars: 8)
+    if rng.below(2) == 0 { door(from, to, needs) } else { door(to, from, needs) }
+  })
+
+  world_of(rooms, doors)
+}
+
+fn some_things(edit rng: random.Rng, one_in: Int, most_stars: Stars) -> Things {
+  Things {
+    keys: some_names(edit rng, one_in),
+    switches: some_names(edit rng, one_in),
+    stars: if rng.below(2) == 0 { rng.below(most_stars + 1) } else { 0 },
+  }
+}
+
+fn some_names<K: Kind>(edit rng: random.Rng, one_in: Int) -> Names<K> {
+  var names = List<Named<K>>()
+  for color in ["red", "blue", "green"] {
+    if rng.below(one_in) == 0 { names.append(just<K>(color)) }
+  }
+
+  names
 }
