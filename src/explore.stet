@@ -24,6 +24,19 @@ spec fn Progress.follows_rules(self, world: World) -> Bool {
     and @stars == play.stars_collected(world, @steps)
 }
 
+// True if the player has all that any way of playing could get, and can open no more doors.
+pub spec fn Progress.is_final(self, world: World) -> Bool {
+  (every id: Int { @entered.has(id) == play.can_reach(world, id) })
+    and (every key: KeyName { @keys.has(key) == play.can_get_key(world, key) })
+    and (every switch: SwitchName { @switches.has(switch) == play.can_get_switch(world, switch) })
+    and play.is_most_stars(world, @stars)
+    and @entered.has(world.start)
+    and not @entered.has(world.treasure)
+    and every door in world.doors {
+      @entered.has(door.from) == @entered.has(door.to) or not @has_all(door.needs)
+    }
+}
+
 fn Progress.at_start(world: World) -> Progress {
   claim result.follows_rules(world) and result.steps.is_empty()
 
@@ -88,12 +101,16 @@ pub fn explore(world: World) -> Outcome {
   // Exploring only gives up if no way of playing reaches the treasure.
   claim if result is :stuck(_) { not play.can_be_finished(world) }
 
+  // It has then found all that can be found, which is what a blockage is worked out from.
+  claim if result is :stuck(stuck) { stuck.is_final(world) }
+
   var progress = Progress.at_start(world), round = 0
   while not progress.entered.has(world.treasure) {
     round += 1
     steps = progress.next_steps(world, round)
     if steps.is_empty() {
       proof play.dead_end_is_final(world, progress.steps)
+      proof play.dead_end_gets_everything(world, progress.steps)
       return :stuck(progress)
     }
 

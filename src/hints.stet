@@ -1,59 +1,31 @@
 // Explains, in a child's words, why the treasure can't be reached.
 import json { Json }
+import ./border { Lock }
 import ./explore { Progress }
+import ./play
 import ./words
 import ./world { Things, World }
 
 // A longer story would be hard for a child to follow.
 const max_locks_in_hint = 3
 
-// A door that stays shut. The player can reach `from`, and not `to`.
-pub data Lock is Json { door: Int, from: Int, to: Int, missing: Things }
-
 pub data Blockage is Json { hint: Text, reached: List<Int>, locks: List<Lock> }
 
 pub fn explain(world: World, stuck: Progress) -> Blockage {
-  locks = find_locks(world, stuck)
+  proved require stuck.is_final(world)
+
+  // A blockage lists exactly the rooms that can be reached, and the locks around them.
+  claim every id: Int { result.reached.has(id) == play.can_reach(world, id) }
+  claim border.are_the_locks(world, result.locks)
+
+  locks = border.find_locks(world, stuck)
   Blockage { hint: hint(world, stuck, locks), reached: stuck.entered.keys(), locks }
-}
-
-fn find_locks(world: World, stuck: Progress) -> List<Lock> {
-  var locks = List<Lock>()
-  for at, door in world.doors {
-    (from, to) = door.way_out_of(stuck.entered) else continue
-    missing = Things {
-      keys: door.needs.keys.filter(key => not stuck.keys.has(key)),
-      switches: door.needs.switches.filter(switch => not stuck.switches.has(switch)),
-      stars: max(door.needs.stars - stuck.stars, 0),
-    }
-
-    locks.push(Lock { door: at, from, to, missing })
-  }
-
-  locks
-}
-
-// Gives each room that's out of reach the position of a lock that it lies behind. A room is left
-// out if no doors join it to the start.
-fn locks_by_room(world: World, stuck: Progress, locks: [Lock]) -> Map<Int, Int> {
-  var behind = Map<Int, Int>(), waiting = Deque<(Int, Int)>()
-  for at, lock in locks { waiting.push_back((lock.to, at)) }
-  while waiting.pop_front() is some((room_id, lock_at)) {
-    if stuck.entered.has(room_id) or behind.has(room_id) { continue }
-    behind[room_id] = lock_at
-    for door in world.doors {
-      if door.from == room_id { waiting.push_back((door.to, lock_at)) }
-      if door.to == room_id { waiting.push_back((door.from, lock_at)) }
-    }
-  }
-
-  behind
 }
 
 // Follows the trouble back from the treasure: to the lock in front of it, to the room with what
 // that lock needs, to the lock in front of that room, and so on. It ends with something to try.
 fn hint(world: World, stuck: Progress, locks: [Lock]) -> Text {
-  behind = locks_by_room(world, stuck, locks)
+  behind = border.locks_by_room(world, stuck, locks)
   var goal = world.treasure, told = List<Int>()
   var story = "The treasure is in {world.room(goal).name}, but you can't get there yet."
   loop {

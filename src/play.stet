@@ -37,12 +37,15 @@ pub spec fn has_collected(world: World, steps: [Step], needs: Things) -> Bool {
     and (every switch in needs.switches { has_switch(world, steps, switch) })
 }
 
+pub spec fn joins(door: Door, one: Int, other: Int) -> Bool {
+  (door.from == one and door.to == other) or (door.to == one and door.from == other)
+}
+
 // A step may begin in any room that was entered earlier. Doors work both ways and nothing is used
 // up, so the player can always walk back there.
 pub spec fn can_take(world: World, earlier: [Step], step: Step) -> Bool {
   door = world.doors.get(step.door) else return false
-  ((door.from == step.from and door.to == step.to)
-      or (door.to == step.from and door.from == step.to))
+  joins(door, step.from, step.to)
     and has_entered(world, earlier, step.from)
     and has_collected(world, earlier, door.needs)
 }
@@ -65,6 +68,32 @@ pub spec fn repeats_no_room(world: World, steps: [Step]) -> Bool {
 
 pub spec fn can_be_finished(world: World) -> Bool {
   any steps: [Step] { is_walkthrough(world, steps) }
+}
+
+// ## What a player could get, by any way of playing
+
+pub spec fn can_reach(world: World, room_id: Int) -> Bool {
+  any steps: [Step] {
+    is_playable(world, steps) and has_entered(world, steps, room_id)
+  }
+}
+
+pub spec fn can_get_key(world: World, key: KeyName) -> Bool {
+  any id, room in world.rooms { can_reach(world, id) and room.holds.keys.has(key) }
+}
+
+pub spec fn can_get_switch(world: World, switch: SwitchName) -> Bool {
+  any id, room in world.rooms { can_reach(world, id) and room.holds.switches.has(switch) }
+}
+
+// True if some way of playing collects this many stars, and none collects more.
+pub spec fn is_most_stars(world: World, count: Int) -> Bool {
+  (any steps: [Step] {
+    is_playable(world, steps) and stars_collected(world, steps) == count
+  })
+    and (every steps: [Step] {
+      if is_playable(world, steps) { stars_collected(world, steps) <= count }
+    })
 }
 
 // ## What follows from the rules
@@ -136,5 +165,25 @@ pub proof fn dead_end_is_final(world: World, dead_end: [Step]) {
 
   prove every other: [Step] { not is_walkthrough(world, other) } by {
     nothing_passes_a_dead_end(world, dead_end, other)
+  }
+}
+
+pub proof fn dead_end_gets_everything(world: World, dead_end: [Step]) {
+  require is_playable(world, dead_end), is_dead_end(world, dead_end)
+  claim every id: Int { has_entered(world, dead_end, id) == can_reach(world, id) }
+  claim is_most_stars(world, stars_collected(world, dead_end))
+
+  prove every other: [Step] {
+    if is_playable(world, other) {
+      is_within(world, other, dead_end)
+        and stars_collected(world, other) <= stars_collected(world, dead_end)
+    }
+  } by {
+    nothing_passes_a_dead_end(world, dead_end, other)
+    sum_le(
+      world.rooms.keys(),
+      id => stars_taken_from(world, other, id),
+      id => stars_taken_from(world, dead_end, id),
+    )
   }
 }
