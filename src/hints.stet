@@ -3,11 +3,9 @@ import json { Json }
 import ./border { Lock }
 import ./explore { Progress }
 import ./play
+import ./trail { Ending, Lack, Trail }
 import ./words
-import ./world { Things, World }
-
-// A longer story would be hard for a child to follow.
-const max_locks_in_hint = 3
+import ./world { World }
 
 pub data Blockage is Json { hint: Text, reached: List<Int>, locks: List<Lock> }
 
@@ -19,79 +17,62 @@ pub fn explain(world: World, stuck: Progress) -> Blockage {
   claim border.are_the_locks(world, result.locks)
 
   locks = border.find_locks(world, stuck)
-  Blockage { hint: hint(world, stuck, locks), reached: stuck.entered.keys(), locks }
+  hint = tell(world, trail.follow(world, stuck, locks))
+  Blockage { hint, reached: stuck.entered.keys(), locks }
 }
 
-// Follows the trouble back from the treasure: to the lock in front of it, to the room with what
-// that lock needs, to the lock in front of that room, and so on. It ends with something to try.
-fn hint(world: World, stuck: Progress, locks: [Lock]) -> Text {
-  behind = border.locks_by_room(world, stuck, locks)
-  var goal = world.treasure, told = List<Int>()
-  var story = "The treasure is in {world.room(goal).name}, but you can't get there yet."
-  loop {
-    goal_name = world.room(goal).name
-    lock_at = behind.get(goal)
-      else return "{story} No doors join {goal_name} to the start. Try adding a door!"
+fn tell(world: World, found: Trail) -> Text {
+  var story = "The treasure is in {world.room(world.treasure).name}, but you can't get there yet."
+  for clue in found.clues {
+    story += " {what_it_needs(world, clue.lock, clue.lack)}"
+    story += " {subject(clue.lack)} is in {world.room(clue.found_in).name}."
+  }
 
-    lock = locks[lock_at]
-    door = "door from {world.room(lock.from).name} to {world.room(lock.to).name}"
-    if told.has(lock_at) {
-      return "{story} That's behind the {door} too! Try moving it to a room that you can reach."
-    }
+  "{story} {last_words(world, found.ending)}"
+}
 
-    if told.size == max_locks_in_hint {
-      return "{story} Another locked door is in the way. Try making a door easier to open!"
-    }
-
-    told.push(lock_at)
-    lack = first_lack(world, stuck, lock)
-    story += " The {door} needs {lack.needed}."
-    goal = lack.found_in else return "{story} {lack.if_nowhere}"
-    story += " {lack.subject} is in {world.room(goal).name}."
+// A hint ends with something to try.
+fn last_words(world: World, ending: Ending) -> Text {
+  match ending {
+    :no_doors(room) => "No doors join {world.room(room).name} to the start. Try adding a door!"
+    :same_lock(lock) =>
+      "That's behind the {door_of(world, lock)} too! Try moving it to a room that you can reach."
+    :another_lock => "Another locked door is in the way. Try making a door easier to open!"
+    :not_in_world(lock, lack) => "{what_it_needs(world, lock, lack)} {what_to_add(lack)}"
   }
 }
 
-// One thing that a lock is missing, the words for it, and a room out of reach that would help.
-data Lack { needed: Text, subject: Text, found_in: Int?, if_nowhere: Text }
+fn door_of(world: World, lock: Lock) -> Text {
+  "door from {world.room(lock.from).name} to {world.room(lock.to).name}"
+}
 
-fn first_lack(world: World, stuck: Progress, lock: Lock) -> Lack {
-  if lock.missing.keys.first() is some(key) {
-    return lack_of(key.said, room_with(world, stuck, holds => holds.keys.has(key)))
+fn what_it_needs(world: World, lock: Lock, lack: Lack) -> Text {
+  needed = match lack {
+    :key(key) => "the {key.said}"
+    :switch(switch) => "the {switch.said}"
+    :stars(counts) => "{words.stars(counts.needed)}, and you can collect {counts.collected}"
   }
 
-  if lock.missing.switches.first() is some(switch) {
-    found_in = room_with(world, stuck, holds => holds.switches.has(switch))
-    return lack_of(switch.said, found_in)
-  }
+  "The {door_of(world, lock)} needs {needed}."
+}
 
-  needed = world.doors[lock.door].needs.stars
-  in_world = world.rooms.values().sum(room => room.holds.stars)
-  Lack {
-    needed: "{words.stars(needed)}, and you can collect {stuck.stars}",
-    subject: "Another star",
-    found_in: if in_world >= needed {
-      room_with(world, stuck, holds => holds.stars > 0)
-    } else {
-      none
-    },
-    if_nowhere: "Each star counts once, and this world has {words.stars(in_world)}. "
-      + "Try adding {words.stars(lock.missing.stars)} to a room that you can reach!",
+fn subject(lack: Lack) -> Text {
+  match lack {
+    :key(key) => "The {key.said}"
+    :switch(switch) => "The {switch.said}"
+    :stars(_) => "Another star"
   }
 }
 
-fn lack_of(thing: Str, found_in: Int?) -> Lack {
-  Lack {
-    needed: "the {thing}",
-    subject: "The {thing}",
-    found_in,
-    if_nowhere: "This world has no {thing}. Try adding one to a room that you can reach!",
-  }
-}
-
-fn room_with(world: World, stuck: Progress, is_wanted: fn(Things) -> Bool) -> Int? {
-  for id, room in world.rooms {
-    if not stuck.entered.has(id) and is_wanted(room.holds) { return id }
+fn what_to_add(lack: Lack) -> Text {
+  (shortage, addition) = match lack {
+    :key(key) => ("This world has no {key.said}", "one")
+    :switch(switch) => ("This world has no {switch.said}", "one")
+    :stars(counts) => (
+      "Each star counts once, and this world has {words.stars(counts.in_world)}",
+      words.stars(counts.missing),
+    )
   }
 
-  none
+  "{shortage}. Try adding {addition} to a room that you can reach!"
 }

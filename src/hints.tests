@@ -1,7 +1,7 @@
 import random
 import ./samples { Sketch, door, key, room, stars, switch, world_of }
 import ./walkthrough
-import ./world { Door, Room }
+import ./world { Door, Room, Things }
 
 fn blockage_of(world: World) -> Blockage? {
   :stuck(progress) = explore.explore(world) else return none
