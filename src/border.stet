@@ -3,6 +3,7 @@ import json { Json }
 import ./explore { Progress }
 import ./names { KeyName, SwitchName }
 import ./play
+import ./ways
 import ./world { Things, World }
 
 // A door that stays shut. The player can reach `from`, and not `to`.
@@ -22,7 +23,7 @@ spec fn is_what_lacks(world: World, needs: Things, missing: Things) -> Bool {
     }
 }
 
-spec fn Lock.is_true(self, world: World) -> Bool {
+pub spec fn Lock.is_true(self, world: World) -> Bool {
   door = world.doors.get(@door) else return false
   play.joins(door, @from, @to)
     and play.can_reach(world, @from)
@@ -67,16 +68,78 @@ pub fn find_locks(world: World, stuck: Progress) -> List<Lock> {
 // Gives each room that's out of reach the position of a lock that it lies behind. A room is left
 // out if no doors join it to the start.
 pub fn locks_by_room(world: World, stuck: Progress, locks: [Lock]) -> Map<Int, Int> {
+  proved require stuck.is_final(world) and are_the_locks(world, locks)
+  claim every id, at in result { is_behind(world, locks, at, id) }
+  claim every id: Int {
+    if ways.is_joined_to_start(world, id) { stuck.entered.has(id) or result.has(id) }
+  }
+
   var behind = Map<Int, Int>(), waiting = Deque<(Int, Int)>()
-  for at, lock in locks { waiting.push_back((lock.to, at)) }
+  for at, lock in locks {
+    invariant waiting.size == at
+    invariant every i in 0..at { waiting.items()[i] == (locks[i].to, i) }
+    invariant every item in waiting.items() { is_behind(world, locks, item.1, item.0) }
+
+    proof ways.entrance_lies_beyond(world, lock.to)
+    waiting.push_back((lock.to, at))
+  }
+
   while waiting.pop_front() is some((room_id, lock_at)) {
+    invariant every id, at in behind { is_behind(world, locks, at, id) }
+    invariant every item in waiting.items() {
+      stuck.entered.has(item.0) or is_behind(world, locks, item.1, item.0)
+    }
+
+    invariant every door in world.doors {
+      (not (stuck.entered.has(door.from) or behind.has(door.from))
+          or is_noted(stuck, behind, waiting, door.to))
+        and (not (stuck.entered.has(door.to) or behind.has(door.to))
+          or is_noted(stuck, behind, waiting, door.from))
+    }
+
     if stuck.entered.has(room_id) or behind.has(room_id) { continue }
     behind[room_id] = lock_at
-    for door in world.doors {
-      if door.from == room_id { waiting.push_back((door.to, lock_at)) }
-      if door.to == room_id { waiting.push_back((door.from, lock_at)) }
+    spec earlier = waiting.items()
+    for at, door in world.doors {
+      invariant earlier.is_prefix_of(waiting.items())
+      invariant every item in waiting.items() {
+        stuck.entered.has(item.0) or is_behind(world, locks, item.1, item.0)
+      }
+
+      invariant every i in 0..at {
+        (world.doors[i].from != room_id or is_noted(stuck, behind, waiting, world.doors[i].to))
+          and (world.doors[i].to != room_id
+            or is_noted(stuck, behind, waiting, world.doors[i].from))
+      }
+
+      if door.from == room_id {
+        proof ways.neighbor_lies_beyond(world, locks[lock_at].to, room_id, door, door.to)
+        waiting.push_back((door.to, lock_at))
+      }
+
+      if door.to == room_id {
+        proof ways.neighbor_lies_beyond(world, locks[lock_at].to, room_id, door, door.from)
+        waiting.push_back((door.from, lock_at))
+      }
     }
   }
 
+  proof ways.no_way_out(world, stuck.entered, behind)
   behind
+}
+
+pub spec fn is_behind(world: World, locks: [Lock], lock_at: Int, room_id: Int) -> Bool {
+  locks.get(lock_at) is some(lock) and ways.lies_beyond(world, lock.to, room_id)
+}
+
+// True if the search has come to this room, or is going to.
+spec fn is_noted(
+  stuck: Progress,
+  behind: Map<Int, Int>,
+  waiting: Deque<(Int, Int)>,
+  room_id: Int,
+) -> Bool {
+  stuck.entered.has(room_id)
+    or behind.has(room_id)
+    or any item in waiting.items() { item.0 == room_id }
 }

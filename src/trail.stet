@@ -27,6 +27,8 @@ pub type Ending =
 pub data Trail { clues: List<Clue>, ending: Ending }
 
 pub fn follow(world: World, stuck: Progress, locks: [Lock]) -> Trail {
+  proved require stuck.is_final(world) and border.are_the_locks(world, locks)
+
   behind = border.locks_by_room(world, stuck, locks)
   var goal = world.treasure, clues = List<Clue>()
   loop {
