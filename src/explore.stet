@@ -26,7 +26,9 @@ spec fn Progress.follows_rules(self, world: World) -> Bool {
 
 // True if the player has all that any way of playing could get, and can open no more doors.
 pub spec fn Progress.is_final(self, world: World) -> Bool {
-  (every id: Int { @entered.has(id) == play.can_reach(world, id) })
+  @follows_rules(world)
+    and is_playable(world, @steps)
+    and (every id: Int { @entered.has(id) == play.can_reach(world, id) })
     and (every key: KeyName { @keys.has(key) == play.can_get_key(world, key) })
     and (every switch: SwitchName { @switches.has(switch) == play.can_get_switch(world, switch) })
     and play.is_most_stars(world, @stars)

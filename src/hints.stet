@@ -16,12 +16,18 @@ pub fn explain(world: World, stuck: Progress) -> Blockage {
   claim every id: Int { result.reached.has(id) == play.can_reach(world, id) }
   claim border.are_the_locks(world, result.locks)
 
+  // Its hint is the words for a true trail.
+  claim any tell(about, _) returned told { identical(about, world) and result.hint == told }
+
   locks = border.find_locks(world, stuck)
   hint = tell(world, trail.follow(world, stuck, locks))
   Blockage { hint, reached: stuck.entered.keys(), locks }
 }
 
+// Only a true trail is ever told. That these words say the same as the trail is only tested.
 fn tell(world: World, found: Trail) -> Text {
+  proved require found.is_true(world)
+
   var story = "The treasure is in {world.room(world.treasure).name}, but you can't get there yet."
   for clue in found.clues {
     story += " {what_it_needs(world, clue.lock, clue.lack)}"
