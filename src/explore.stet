@@ -39,6 +39,13 @@ pub spec fn Progress.is_final(self, world: World) -> Bool {
     }
 }
 
+// These bounds are why exploring ends, and why its counts can't overflow.
+spec fn Progress.is_bounded(self, world: World) -> Bool {
+  @steps.size <= world.rooms.size
+    and @stars <= 10_000 * (@steps.size + 1)
+    and every step in @steps { world.rooms.has(step.to) }
+}
+
 fn Progress.at_start(world: World) -> Progress {
   claim result.follows_rules(world) and result.steps.is_empty()
 
@@ -50,7 +57,9 @@ fn Progress.at_start(world: World) -> Progress {
 
 fn Progress.take_step(edit self, world: World, step: Step) {
   proved require @follows_rules(world) and not @entered.has(step.to)
+  proved require @is_bounded(world) and world.rooms.has(step.to)
   claim @follows_rules(world) and @steps == old @steps + [step]
+  claim never panics
 
   proof play.new_room_adds_its_stars(world, @steps, step)
   @enter(world, step.to)
@@ -106,8 +115,15 @@ pub fn explore(world: World) -> Outcome {
   // It has then found all that can be found, which is what a blockage is worked out from.
   claim if result is :stuck(stuck) { stuck.is_final(world) }
 
+  // So no world can leave a child without an answer.
+  claim terminates
+  claim never panics
+
   var progress = Progress.at_start(world), round = 0
   while not progress.entered.has(world.treasure) {
+    invariant round <= progress.steps.size and progress.is_bounded(world)
+    decreases world.rooms.size - progress.steps.size
+
     round += 1
     steps = progress.next_steps(world, round)
     if steps.is_empty() {
@@ -117,9 +133,13 @@ pub fn explore(world: World) -> Outcome {
     }
 
     spec earlier = progress.steps
-    for step in steps {
+    for at, step in steps {
       invariant progress.follows_rules(world) and is_playable(world, progress.steps)
       invariant play.repeats_no_room(world, progress.steps)
+
+      invariant progress.is_bounded(world) and progress.steps.size >= earlier.size
+      invariant if at > 0 { progress.steps.size > earlier.size }
+      invariant if at == 0 { progress.steps == earlier }
 
       // Nothing is lost during a round, so a step that was possible at its start still is.
       invariant play.is_within(world, earlier, progress.steps)
@@ -127,7 +147,9 @@ pub fn explore(world: World) -> Outcome {
       // A second way into a room mustn't count its stars again.
       if progress.entered.has(step.to) { continue }
       proof play.step_stays_possible(world, earlier, progress.steps, step)
+      prove world.rooms.has(step.to)
       progress.take_step(world, step)
+      proof play.steps_are_few(world, progress.steps)
       if step.to == world.treasure { break }
     }
   }

@@ -195,3 +195,10 @@ pub proof fn every_star_is_collected(world: World, steps: [Step]) {
   prove world.rooms.keys().map(id => stars_taken_from(world, steps, id))
     == world.rooms.values().map(room => Int(room.holds.stars))
 }
+
+pub proof fn steps_are_few(world: World, steps: [Step]) {
+  require repeats_no_room(world, steps), every step in steps { world.rooms.has(step.to) }
+  claim steps.size <= world.rooms.size
+
+  pigeonhole(steps, step => step.to, world.rooms.keys())
+}
