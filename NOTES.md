@@ -1,7 +1,10 @@
 # Notes
 
 ## Open questions
-None.
+- Should a gap in the ids be hidden too? Ids come from counters that all clubs share, so whoever adds
+  a room, a world or a member can tell how many others were added since their last. They can't tell
+  whose those are, in which club, or whether they still exist. For now that isn't counted as seeing
+  anything of mine (rule 6), since random ids would change the API and the order of its lists.
 
 ## Rules that must always hold
 1. My world is published only with a walkthrough that collects everything before it's needed.
@@ -9,7 +12,8 @@ None.
 3. A friend's edit to a shared room never makes my published world impossible to finish.
 4. I'm never told that my world can't be finished when it can, and a hint tells me the truth.
 5. My club leader sees exactly the published worlds that an edit would spoil.
-6. Only I change my rooms and drafts, and nobody outside my club sees anything of mine.
+6. Only I change my rooms and drafts, and nobody outside my club sees anything of mine. No reply to
+   a friend or a leader depends on my drafts, or on a private room that I haven't published.
 7. A hint never says that my world lacks a key or switch that one of its rooms would tell me to pick
    up or press. Names that the service says in the same words are the same thing.
 8. A world that was published before a change to how names match stays published, and can be
