@@ -1,6 +1,7 @@
 // These tests run the real server beside an empty database, on a simulated network and clock.
 import json
 import keys { FakeKeys }
+import random
 import sql
 import tasks
 import server/access_test { Customer }
@@ -502,6 +503,133 @@ test "a refused edit is forgotten once its room is private or gone" {
     _ = club.ann.delete("/published/{castle}")
     expect club.bo.delete(each("/rooms/{attic}/shared", "/rooms/{attic}")).status() == 204
     expect club.leader.get("/refused-edits").int_at("items.size") == 0
+  })
+}
+
+// ## The server against a plain model
+// The proofs stop at the SQL, so this goes through it. Ann and Bo each have two rooms of stars and
+// two worlds. A world's last door needs some stars, so it can be finished if its rooms have enough.
+
+// Slots 0 and 2 are Ann's, and 1 and 3 are Bo's.
+type Slot = Int where 0 <= it <= 3
+
+fn has_same_maker(one: Slot, other: Slot) -> Bool { one % 2 == other % 2 }
+
+data Plan { rooms: List<Slot>, needs: Int }
+
+data Model {
+  stars: [Int; 4] = [1; 4],
+  is_shared: [Bool; 4] = [true; 4],
+  published: [Plan?; 4] = [none, none, none, none],
+}
+
+fn Model.can_finish(self, plan: Plan) -> Bool { plan.rooms.sum(room => @stars[room]) >= plan.needs }
+
+fn Model.worlds_where(self, is_wanted: fn(Plan) -> Bool) -> List<Slot> {
+  var worlds = List<Slot>()
+  for world, plan in @published {
+    if plan is some(found) and is_wanted(found) { worlds.push(world) }
+  }
+
+  worlds
+}
+
+// A slot's room or world has the id slot + 1. Each maker's vault comes after those rooms.
+fn plan_body(world: Slot, plan: Plan) -> Text {
+  (ids, vault) = (plan.rooms.map(room => room + 1), 5 + world % 2)
+  doors = ids.map(id => "\{\"from\": {ids[0]}, \"to\": {id}}").join(", ")
+  """
+    \{"name": "Castle", "layout": \{
+      "rooms": {json.encode(ids + [vault])}, "start": {ids[0]}, "treasure": {vault},
+      "doors": [{doors}, \{"from": {ids[0]}, "to": {vault}, "needs": \{"stars": {plan.needs}}}]}}
+    """
+}
+
+fn slots_in(reply: Reply, list: Str) -> List<Int> {
+  List.filled_by(reply.int_at("{list}.size"), at => reply.int_at("{list}.{at}.id") - 1)
+}
+
+fn Model.publish_plan(edit self, maker: TestClient, world: Slot, plan: Plan) {
+  drafted = maker.put("/worlds/{world + 1}", plan_body(world, plan))
+  if plan.rooms.any(room => not @is_shared[room] and not has_same_maker(room, world)) {
+    expect drafted.text_at("code") == "room_unavailable"
+    return
+  }
+
+  expect publish(maker, world + 1).status() == if @can_finish(plan) { 200 } else { 409 }
+  if @can_finish(plan) { @published[world] = plan }
+}
+
+fn Model.set_stars(edit self, maker: TestClient, leader: TestClient, room: Slot, stars: Int) {
+  var after = copy self
+  after.stars[room] = stars
+  spoiled = after.worlds_where(plan => not after.can_finish(plan))
+  is_allowed = spoiled.all(world => has_same_maker(world, room))
+
+  holds = "\{\"stars\": {stars}}"
+  seen = leader.post("/rooms/{room + 1}/preview", room_body("Attic", holds))
+  if @is_shared[room] {
+    expect slots_in(seen, "would_spoil") == spoiled and seen.json_at("is_allowed") == "{is_allowed}"
+  } else {
+    expect seen.status() == 404
+  }
+
+  edited = edit_room(maker, room + 1, holds)
+  expect leader.get("/refused-edits/{room + 1}").status() == if is_allowed { 404 } else { 200 }
+  if not is_allowed {
+    expect edited.text_at("code") == "would_spoil"
+    return
+  }
+
+  expect slots_in(edited, "unpublished") == spoiled
+  @stars[room] = stars
+  for world in spoiled { @published[world] = none }
+}
+
+fn Model.switch_sharing(edit self, maker: TestClient, room: Slot) {
+  path = "/rooms/{room + 1}/shared"
+  reply = if @is_shared[room] { maker.delete(path) } else { maker.put(path, "") }
+  users = @worlds_where(plan => plan.rooms.has(room))
+  is_allowed = users.all(world => has_same_maker(world, room))
+  expect reply.status() == if is_allowed { 204 } else { 409 }
+  if is_allowed { @is_shared[room] = not @is_shared[room] }
+}
+
+test "publishing and editing agree with a plain model" (seed: u64) {
+  set_time_limit(5m)
+  with_server(() => {
+    club = add_club()
+    makers = [club.ann, club.bo, club.ann, club.bo]
+    for maker in makers { _ = add_shared_room(maker, "Attic", `{"stars":1}`) }
+    for maker in makers[..2] { _ = add_room(maker, "Vault") }
+    for world, maker in makers {
+      _ = maker.post("/worlds", plan_body(world, Plan { rooms: [0], needs: 0 }))
+    }
+
+    var model = Model {}, rng = random.new(seed)
+    for _ in 0..30 {
+      slot = rng.below(4)
+      match rng.below(10) {
+        0..=3 => {
+          rooms = Set.of([Slot(rng.below(4)), Slot(rng.below(4))]).keys()
+          model.publish_plan(makers[slot], slot, Plan { rooms, needs: 1 + rng.below(2) })
+        }
+        4..=7 => model.set_stars(makers[slot], club.leader, slot, max(rng.below(4) - 1, 0))
+        8 => model.switch_sharing(makers[slot], slot)
+        else => {
+          status = makers[slot].delete("/published/{slot + 1}").status()
+          expect status == if model.published[slot] is none { 404 } else { 204 }
+          model.published[slot] = none
+        }
+      }
+
+      expect slots_in(club.leader.get("/published"), "items") == model.worlds_where(_ => true)
+    }
+
+    // Showing a world fails if it can't be finished.
+    for world in model.worlds_where(_ => true) {
+      expect club.leader.get("/published/{world + 1}").status() == 200
+    }
   })
 }
 
