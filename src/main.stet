@@ -20,6 +20,9 @@ import ./rooms
 claim never uses access.own_publications except [publishing.save]
 claim never uses access.writable_links except [publishing.save]
 
+// The claims on an edit go by its calls of publishing.unpublish, so it mustn't go round that.
+claim never uses access.unpublish except [publishing.unpublish, publishing.save]
+
 // Only the handler that's proved to look at friends' worlds first may call this.
 claim never uses rooms.save_edit except [rooms.edit_room]
 
