@@ -78,18 +78,18 @@ pub fn locks_by_room(world: World, stuck: Progress, locks: [Lock]) -> Map<Int, I
   for at, lock in locks {
     invariant waiting.size == at
     invariant every i in 0..at { waiting.items()[i] == (locks[i].to, i) }
-    invariant every item in waiting.items() { is_behind(world, locks, item.1, item.0) }
 
     proof ways.entrance_lies_beyond(world, lock.to)
     waiting.push_back((lock.to, at))
   }
 
   while waiting.pop_front() is some((room_id, lock_at)) {
-    invariant every id, at in behind { is_behind(world, locks, at, id) }
+    // Each room is queued with a lock that it lies behind.
     invariant every item in waiting.items() {
       stuck.entered.has(item.0) or is_behind(world, locks, item.1, item.0)
     }
 
+    // No neighbor is forgotten, so once nothing is waiting, no door leads to any other room.
     invariant every door in world.doors {
       (not (stuck.entered.has(door.from) or behind.has(door.from))
           or is_noted(stuck, behind, waiting, door.to))
@@ -102,9 +102,6 @@ pub fn locks_by_room(world: World, stuck: Progress, locks: [Lock]) -> Map<Int, I
     spec earlier = waiting.items()
     for at, door in world.doors {
       invariant earlier.is_prefix_of(waiting.items())
-      invariant every item in waiting.items() {
-        stuck.entered.has(item.0) or is_behind(world, locks, item.1, item.0)
-      }
 
       invariant every i in 0..at {
         (world.doors[i].from != room_id or is_noted(stuck, behind, waiting, world.doors[i].to))

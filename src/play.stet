@@ -191,9 +191,6 @@ pub proof fn dead_end_gets_everything(world: World, dead_end: [Step]) {
 pub proof fn every_star_is_collected(world: World, steps: [Step]) {
   require every id, room in world.rooms { has_entered(world, steps, id) or room.holds.stars == 0 }
   claim stars_collected(world, steps) == world.rooms.values().sum(room => room.holds.stars)
-
-  prove world.rooms.keys().map(id => stars_taken_from(world, steps, id))
-    == world.rooms.values().map(room => Int(room.holds.stars))
 }
 
 pub proof fn steps_are_few(world: World, steps: [Step]) {

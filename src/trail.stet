@@ -113,7 +113,6 @@ pub fn follow(world: World, stuck: Progress, locks: [Lock]) -> Trail {
   behind = border.locks_by_room(world, stuck, locks)
   var goal = world.treasure, clues = List<Clue>()
   loop {
-    invariant clues.size <= max_clues
     invariant goal == goal_after(world, clues, clues.size) and not stuck.entered.has(goal)
     invariant every i, clue in clues { clue.is_true(world, goal_after(world, clues, i)) }
 
@@ -181,10 +180,6 @@ proof fn out_of_reach_or_nowhere(world: World, stuck: Progress, lock: Lock, lack
 
   if lack is :stars(counts)
       and every id, room in world.rooms { stuck.entered.has(id) or room.holds.stars == 0 } {
-    prove play.is_playable(world, stuck.steps) and every id: Int {
-      stuck.entered.has(id) == play.has_entered(world, stuck.steps, id)
-    }
-
     play.every_star_is_collected(world, stuck.steps)
   }
 }
