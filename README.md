@@ -87,28 +87,58 @@ Send a bearer token. The operator's is `ADMIN_TOKEN`, and a member is a `child` 
 | In a club | 1,000 children and 1,000 leaders |
 | Published with the same room | 500 worlds |
 
-Checking the slowest world takes about 20 ms, and editing a room that's in 500 of them about 8 s.
+Checking the slowest world takes 20 to 30 ms. Editing a room that's in 500 of them, or previewing
+that edit, has taken 10 to 17 s on four cores, and may take 60 s before it's stopped. Both times are
+printed by slow/crowded.sh.
 
 ## What's proved, and what's tested
-src/play.stet defines the rules of play. These are proved against it, for every world:
+### Proved
+src/play.stet defines the rules of play, and src/ways.stet which rooms the doors join. These are
+proved against them, for every world:
 - A walkthrough's steps reach the treasure, and collect everything before it's needed. Each star
   counts once, and no step leads into a room that was already entered. (src/explore.stet)
-- Exploring gives up only if no way of playing reaches the treasure. (src/explore.stet)
-- The one function that publishes is only ever given a world with such a walkthrough.
-  (src/publishing.stet)
-- Of the published worlds that are loaded for an edit, those that it would make impossible are
-  listed as spoiled, and no others. (src/spoiling.stet)
-- The route that edits a room saves it only if each of those worlds that's someone else's can still
-  be finished. (src/rooms.stet)
+- Exploring always ends, without a panic, and gives up only if no way of playing reaches the
+  treasure. (src/explore.stet)
+- A blockage lists exactly the rooms that can be reached and the locks around them. Each lock is
+  missing something, and lists just what no way of playing gets. (src/hints.stet, src/border.stet)
+- The facts that a hint is made from are true: what a door needs, which room has it, which door a
+  room is behind, that no doors lead somewhere, that the world lacks a thing, and each count of
+  stars. (src/trail.stet)
 
-These are only tested:
+These are proved of the routes. A proof can't see what a SQL statement does, so each stops at the
+worlds that were read, and at the call of the function that writes.
+- A check says that the world can be finished just if it can. (src/drafts.stet)
+- The one function that publishes is only ever given a world with a walkthrough, and a draft that
+  can be finished is always passed to it. It may still refuse one at a limit. (src/publishing.stet)
+- An edit loads every published world that the database lists for its room. Those that it would make
+  impossible are listed as spoiled, and no others. (src/spoiling.stet)
+- An edit is refused just if it spoils someone else's world. Otherwise it's saved as it was sent,
+  and exactly the editor's own spoiled worlds are unpublished. It only fails if the room isn't
+  found among the caller's, or a world can't be read, or the database fails. (src/rooms.stet)
+- A leader's preview has that same list, and `is_allowed` just if it spoils no world of anyone but
+  the room's maker. (src/leaders.stet)
+
+### Checked by the compiler
+Only the functions that src/main.stet lists can publish, unpublish or write to a room. package.stet
+forbids transactions at read committed.
+
+### Checked as it runs
+- Postgres refuses any commit that leaves a published world's links different from the rooms in its
+  layout, or a link to a room that's gone. An edit finds its worlds by those links. The first start
+  of this build checks the stored worlds too, and stops if one breaks the rule. (src/database.stet)
+- Each time that a published world is shown, it's explored again, and the request fails if it can't
+  be finished.
+
+### Only tested
 - Which typed names are the same key or switch, and reading rows that list one under two names.
-- Storing and loading worlds, and finding all the published worlds that a room is in.
-- Unpublishing the editor's own spoiled worlds, and keeping a room that's in use.
+- What each statement reads and writes, including the one that lists a room's worlds, and that a
+  reply has the right status and JSON. Drawn series of requests are compared with a plain model.
+- Keeping a room that's in use, and keeping a refused edit for the leaders.
 - Publishing and editing at the same moment, which rests on Postgres's serializable transactions.
-- The words of a walkthrough, and all of a blockage, including its hint.
+  The races include one in which both requests read before either writes.
+- The words of a walkthrough and of a hint, and that working out a hint ends without a panic. Every
+  sentence of a hint is checked in drawn worlds. A hint's advice isn't promised to be enough.
 - Who may see and change what, and the limits.
-- That exploring always ends, without a panic.
-
-Each time that a published world is shown, it's explored again, and the request fails if it can't be
-finished.
+- That no reply to a friend or a leader depends on a child's drafts or unpublished private rooms,
+  and none to another club on this one's rooms, worlds or refused edits. That leaves out how long a
+  reply takes, and the gaps in ids, which do show how many things were added (NOTES.md).
