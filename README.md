@@ -119,8 +119,9 @@ worlds that were read, and at the call of the function that writes.
   the room's maker. (src/leaders.stet)
 
 ### Checked by the compiler
-Only the functions that src/main.stet lists can publish, unpublish or write to a room. package.stet
-forbids transactions at read committed.
+Only the functions that src/main.stet lists get src/access.stet's means to publish, unpublish or
+write to a room. Deleting a draft also unpublishes it, by a foreign key. package.stet forbids
+transactions at read committed.
 
 ### Checked as it runs
 - Postgres refuses any commit that leaves a published world's links different from the rooms in its
