@@ -453,6 +453,38 @@ test "when two friends each remove one of a world's two stars at once, the last 
   })
 }
 
+// ## Slow requests
+
+// For a second, this holds up whatever needs the lock, as slow work would.
+fn hold(lock: sql.Statement) {
+  with db.Pool = db.new_pool(), db.Db = test_db.of_scene() {
+    db.transaction_no_retry(tx => {
+      _ = tx.execute_and_count(lock)
+      wait(1s)
+    })
+  }
+}
+
+test "a slow edit isn't saved after its token has been replaced" {
+  with_server(() => {
+    club = add_club()
+    attic = add_shared_room(club.ann, "Attic", red_key)
+    (_, _, seen) = tasks.all(
+      () => hold("lock table room in exclusive mode"),
+      () => {
+        wait(100ms)
+        edit_room(club.ann, attic, nothing)
+      },
+      () => {
+        wait(200ms)
+        sign_in(club.id, 2, "Ann again").get("/rooms/{attic}").body
+      },
+    )
+
+    expect club.bo.get("/rooms/{attic}").body == seen
+  })
+}
+
 // ## Leaders
 
 test "a leader sees exactly the published worlds that an edit would spoil" {
