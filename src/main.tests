@@ -485,6 +485,67 @@ test "a slow edit isn't saved after its token has been replaced" {
   })
 }
 
+data Change { method: Text, path: Text, body: Text = "\{}" }
+
+fn Change.send(self, sender: TestClient) -> Reply { sender.call(@method, @path, @body) }
+
+const kinds_of_change = 12
+
+// Sets up a request by the club's leader to each route that writes. They succeed in any order.
+fn every_change(club: Club) -> [Change; kinds_of_change] {
+  (me, members) = (club.leader, "/clubs/{club.id}/members")
+  (attic, child) = (add_shared_room(me, "Attic", red_key), `{"name":"Cy","role":"child"}`)
+  (room, world) = (room_body("Loft", red_key), world_body(me, "Fort", attic))
+  [
+    Change { method: "POST", path: "/rooms", body: room },
+    Change { method: "PUT", path: "/rooms/{attic}", body: room },
+    Change { method: "DELETE", path: "/rooms/{add_room(me, "Den")}" },
+    Change { method: "PUT", path: "/rooms/{add_room(me, "Den")}/shared" },
+    Change { method: "DELETE", path: "/rooms/{add_shared_room(me, "Den")}/shared" },
+    Change { method: "POST", path: "/worlds", body: world },
+    Change { method: "PUT", path: "/worlds/{add_world(me, "Castle", attic)}", body: world },
+    Change { method: "DELETE", path: "/worlds/{add_published(me, "Castle", attic)}" },
+    Change { method: "POST", path: "/worlds/{add_world(me, "Castle", attic)}/publish" },
+    Change { method: "DELETE", path: "/published/{add_published(me, "Castle", attic)}" },
+    Change { method: "POST", path: members, body: child },
+    Change { method: "POST", path: "{members}/{me.post(members, child).int_at("id")}/token" },
+  ]
+}
+
+fn all_rows() -> List<List<Text?>> {
+  test_db.rows("""
+    select member::text from member union select room::text from room
+    union select world::text from world union select publication::text from publication order by 1
+    """)
+}
+
+// A slow body holds a request up after its token is looked up, and a lock does so as it writes.
+type Delay = slow_body | slow_write
+
+test "once a token has been replaced, nothing that it began changes anything" {
+  with_server(() => {
+    club = add_club()
+    changes = every_change(club)
+    (change, delay) = (changes[each(0..kinds_of_change)], each(Delay.all))
+    (_, _, rows_then) = tasks.all(
+      () => if delay is :slow_write {
+        hold("lock table room, world, publication in exclusive mode")
+      },
+      () => {
+        wait(100ms)
+        change.send(club.leader.with_slow_body(if delay is :slow_body { 300ms } else { 0s }))
+      },
+      () => {
+        wait(200ms)
+        _ = sign_in(club.id, 1, "the leader again")
+        all_rows()
+      },
+    )
+
+    expect all_rows() == rows_then
+  })
+}
+
 // ## Leaders
 
 test "a leader sees exactly the published worlds that an edit would spoil" {
