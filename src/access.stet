@@ -21,72 +21,93 @@ pub type Role = child | leader
 pub Role is Json
 pub Role is Row
 
-data TokenOwner is Row { id: Int }
+// Who sent a request. A member's has the hash of the token that they sent.
+pub type Identity = operator | member(Seat, token_hash: [u8; 32])
+
+pub data Seat is Row { id: Int, club_id: Int, role: Role }
+
+fn account_id(identity: Identity) -> Text {
+  if identity is :member(seat, _) { "{seat.id}" } else { "operator" }
+}
 
 // The operator's token is a setting. Every other is stored, as its hash.
-pub fn sign_in(request: http.SignInRequest, admin_token: keys.Key) -> auth.SignIn<Text> {
+pub fn sign_in(request: http.SignInRequest, admin_token: keys.Key) -> auth.SignIn<Identity> {
   proof = auth.verify_key("ADMIN_TOKEN", request.bearer(), admin_token) catch e {
     return auth.key_unavailable(e)
   }
 
   if proof is not none {
-    return auth.by_proof_lookup(proof, _ => :found("operator", operator_rank))
+    return auth.by_proof_lookup_with_id(
+      proof,
+      _ => :found(Identity.operator, operator_rank),
+      account_id,
+    )
   }
 
-  auth.by_hash(request.bearer(), hash => {
-    owner = Members.whole().find_by_token<TokenOwner>("token_hash", hash) else return :unknown
-    :found("{owner.id}", member_rank)
-  })
+  auth.by_hash_with_id(request.bearer(), find_token_owner, account_id)
 }
 
-data NoInput {}
-data Seat is Row { id: Int, club_id: Int, role: Role }
+fn find_token_owner(hash: [u8; 32]) -> auth.LookupResult<Identity> {
+  seat = Members.whole().find_by_token<Seat>("token_hash", hash) else return :unknown
+  :found(:member(seat, hash), member_rank)
+}
+
+data Sent { request: http.Request }
 
 // A child or a leader.
 pub check Member { pub id: Int, pub club_id: Int, role: Role }
 
-fn find_member(edit tx: Tx, caller: SignedIn<Text>) -> Member {
-  if caller.role == operator_rank { fail error.forbidden("Only a club's members can do this.") }
-  id = caller.id.to_int() else panic("a member signs in under their id")
-  seat = tx.find<Seat>(Members.rows(), id) else panic("a member is never deleted")
+fn find_member(edit tx: Tx, caller: SignedIn<Identity>, request: http.Request) -> Member {
+  :member(seat, token_hash) =
+    caller.id else fail error.forbidden("Only a club's members can do this.")
+
+  // The token may have been replaced since it was looked up. The lock keeps that from happening
+  // until this change has ended.
+  if request.may_write() {
+    _ = tx.one<Int>("select id from {Members.rows()} where id = {seat.id} for share")
+  }
+
+  id = tx.one<Int>("select id from {Members.rows()} where token_hash = {token_hash}")
+    else fail error.new(401, "This token has been replaced.")
+
   Member { id, club_id: seat.club_id, role: seat.role }
 }
 
-pub Member is verbs.Caller<Text> {
+pub Member is verbs.Caller<Identity> {
   checks = ["member"]
-  fn admit(take by: SignedIn<Text>, _given: NoInput, edit tx: Tx) -> Member {
-    find_member(edit tx, by)
+  fn admit(take by: SignedIn<Identity>, given: Sent, edit tx: Tx) -> Member {
+    find_member(edit tx, by, given.request)
   }
 }
 
-fn find_leader(edit tx: Tx, caller: SignedIn<Text>) -> Member {
-  member = find_member(edit tx, caller)
+fn find_leader(edit tx: Tx, caller: SignedIn<Identity>, request: http.Request) -> Member {
+  member = find_member(edit tx, caller, request)
   if member.role is not :leader { fail error.forbidden("Only a club leader can do this.") }
   member
 }
 
 pub check Leader { pub member: Member }
 
-pub Leader is verbs.Caller<Text> {
+pub Leader is verbs.Caller<Identity> {
   checks = ["member", "leader"]
-  fn admit(take by: SignedIn<Text>, _given: NoInput, edit tx: Tx) -> Leader {
-    Leader { member: find_leader(edit tx, by) }
+  fn admit(take by: SignedIn<Identity>, given: Sent, edit tx: Tx) -> Leader {
+    Leader { member: find_leader(edit tx, by, given.request) }
   }
 }
 
 // The operator, or a leader of the club in the path.
 pub check Organizer { pub club_id: Int, is_operator: Bool }
 
-data InClub { club_id: Int }
+data InClub { club_id: Int, request: http.Request }
 
-pub Organizer is verbs.Caller<Text> {
+pub Organizer is verbs.Caller<Identity> {
   checks = ["organizer"]
-  fn admit(take by: SignedIn<Text>, given: InClub, edit tx: Tx) -> Organizer {
-    is_operator = by.role == operator_rank
+  fn admit(take by: SignedIn<Identity>, given: InClub, edit tx: Tx) -> Organizer {
+    is_operator = by.id is :operator
     is_theirs = if is_operator {
       tx.one<Int>("select id from {Clubs.rows()} where id = {given.club_id}") is not none
     } else {
-      find_leader(edit tx, by).club_id == given.club_id
+      find_leader(edit tx, by, given.request).club_id == given.club_id
     }
 
     if not is_theirs { fail error.not_found() }
@@ -106,7 +127,7 @@ Members is tables.Shared {
   fixed = ["club_id", "role"]
 }
 
-pub fn all_clubs(_: Staff<Text>) -> sql.Writable<Clubs, sql.Everyone> { Clubs.rows() }
+pub fn all_clubs(_: Staff<Identity>) -> sql.Writable<Clubs, sql.Everyone> { Clubs.rows() }
 
 pub fn clubmates(member: Member) -> sql.Rows<Members> {
   Members.rows().where("club_id = {member.club_id}").read_only()

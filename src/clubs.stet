@@ -6,13 +6,13 @@ import server/db { Page, Tx }
 import server/http { Created, Staff }
 import server/row
 import server/verbs { Verbs }
-import ./access { Member, Organizer, Role }
+import ./access { Identity, Member, Organizer, Role }
 import ./api { Added, Paging }
 import ./names { Name }
 
 const max_members_in_role = 1000
 
-pub fn add_routes(edit router: http.Router<Text>) {
+pub fn add_routes(edit router: http.Router<Identity>) {
   router.change("POST /clubs", add_club)
   router.change("POST /clubs/:club_id/members", add_member)
   router.query("GET /members", list_members)
@@ -23,7 +23,7 @@ pub fn add_routes(edit router: http.Router<Text>) {
 
 data NewClub is Json { name: Name }
 
-fn add_club(operator: Staff<Text>, edit tx: Tx, new: NewClub) -> Created<Added> {
+fn add_club(operator: Staff<Identity>, edit tx: Tx, new: NewClub) -> Created<Added> {
   id = row.required(
     tx.execute_one<Int>(
       "insert into {access.all_clubs(operator)} (name) values ({new.name}) returning id"

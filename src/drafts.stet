@@ -6,7 +6,7 @@ import server/db { Page, Tx }
 import server/http { Created }
 import server/row
 import server/verbs { Verbs }
-import ./access { Member }
+import ./access { Identity, Member }
 import ./api { Added, Paging }
 import ./explore
 import ./hints { Blockage }
@@ -17,7 +17,7 @@ import ./walkthrough { Line }
 
 const max_worlds_each = 200
 
-pub fn add_routes(edit router: http.Router<Text>) {
+pub fn add_routes(edit router: http.Router<Identity>) {
   router.change("POST /worlds", add_world)
   router.query("GET /worlds", list_worlds)
   router.query("GET /worlds/:id", show_world)

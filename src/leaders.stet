@@ -5,7 +5,7 @@ import sql { Row }
 import server/db { Page, Tx }
 import server/http
 import server/verbs { Verbs }
-import ./access { Leader }
+import ./access { Identity, Leader }
 import ./api { Paging }
 import ./names { Name }
 import ./play
@@ -13,7 +13,7 @@ import ./publishing
 import ./spoiling { Spoiled }
 import ./world { Room, Things }
 
-pub fn add_routes(edit router: http.Router<Text>) {
+pub fn add_routes(edit router: http.Router<Identity>) {
   router.query("GET /refused-edits", list_refused)
   router.with(spoiling.route_options, group => {
     group.query("GET /refused-edits/:room_id", show_refused)

@@ -8,7 +8,7 @@ import system
 import server/config
 import server/db { Db }
 import server/http
-import ./access
+import ./access { Identity }
 import ./clubs
 import ./database
 import ./drafts
@@ -38,7 +38,7 @@ claim never uses access.own_rooms except [
   access.own_refused_edits,
 ]
 
-fn add_routes(edit router: http.Router<Text>) {
+fn add_routes(edit router: http.Router<Identity>) {
   clubs.add_routes(edit router)
   rooms.add_routes(edit router)
   drafts.add_routes(edit router)

@@ -6,7 +6,7 @@ import sql { Row }
 import server/db { Page, Tx }
 import server/http
 import server/verbs { Verbs }
-import ./access { Member }
+import ./access { Identity, Member }
 import ./api { Paging }
 import ./drafts { Verdict }
 import ./explore
@@ -20,7 +20,7 @@ import ./world { Things, World }
 // An edit to a room explores each of these worlds again, so this bounds its work.
 const max_worlds_per_room = 500
 
-pub fn add_routes(edit router: http.Router<Text>) {
+pub fn add_routes(edit router: http.Router<Identity>) {
   // When a class publishes at once, transactions conflict, and each try explores the world again.
   // Without a time limit of its own, the route is stopped once those add up to 250 ms of CPU time.
   router.with(http.Options { time_limit: 30s }, group => {

@@ -6,7 +6,7 @@ import server/db { Page, Tx }
 import server/http { Attempt, Created }
 import server/row
 import server/verbs { Verbs }
-import ./access { Member }
+import ./access { Identity, Member }
 import ./api { Added, Paging }
 import ./names { Name }
 import ./play
@@ -16,7 +16,7 @@ import ./world { Room, Things }
 
 const max_rooms_each = 2000
 
-pub fn add_routes(edit router: http.Router<Text>) {
+pub fn add_routes(edit router: http.Router<Identity>) {
   router.change("POST /rooms", add_room)
   router.query("GET /rooms", list_rooms)
   router.query("GET /rooms/:id", show_room)
