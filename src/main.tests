@@ -546,6 +546,38 @@ test "once a token has been replaced, nothing that it began changes anything" {
   })
 }
 
+// More than the server has connections to the database.
+const flood_size = 40
+
+// Runs `scene` during a flood of requests, which are slow if they need a room or a world.
+fn during_flood(send: concurrent fn(Int) -> Reply, scene: concurrent fn()) {
+  _ = tasks.all(
+    () => hold("lock table room, world, publication"),
+    () => {
+      wait(100ms)
+      tasks.map_index(flood_size, turn => send(turn))
+    },
+    () => {
+      wait(300ms)
+      scene()
+    },
+  )
+}
+
+fn is_served_at_once(club: Club) -> Bool {
+  began = Clock.monotonic()
+  club.ann.get("/members").status() == 200
+    and club.leader.post("/clubs/{club.id}/members", `{"name":"Cy","role":"child"}`).status() == 201
+    and Clock.monotonic() - began < 200ms
+}
+
+test "one child's slow edits don't hold up another club" {
+  with_castle((club, attic, _) => {
+    foxes = add_club("Foxes")
+    during_flood(_ => edit_room(club.bo, attic, red_key), () => { expect is_served_at_once(foxes) })
+  })
+}
+
 // ## Leaders
 
 test "a leader sees exactly the published worlds that an edit would spoil" {
