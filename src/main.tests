@@ -485,30 +485,30 @@ test "a slow edit isn't saved after its token has been replaced" {
   })
 }
 
-data Change { method: Text, path: Text, body: Text = "\{}" }
+data Request { method: Text, path: Text, body: Text = "\{}" }
 
-fn Change.send(self, sender: TestClient) -> Reply { sender.call(@method, @path, @body) }
+fn Request.send(self, sender: TestClient) -> Reply { sender.call(@method, @path, @body) }
 
 const kinds_of_change = 12
 
 // Sets up a request by the club's leader to each route that writes. They succeed in any order.
-fn every_change(club: Club) -> [Change; kinds_of_change] {
+fn every_change(club: Club) -> [Request; kinds_of_change] {
   (me, members) = (club.leader, "/clubs/{club.id}/members")
   (attic, child) = (add_shared_room(me, "Attic", red_key), `{"name":"Cy","role":"child"}`)
   (room, world) = (room_body("Loft", red_key), world_body(me, "Fort", attic))
   [
-    Change { method: "POST", path: "/rooms", body: room },
-    Change { method: "PUT", path: "/rooms/{attic}", body: room },
-    Change { method: "DELETE", path: "/rooms/{add_room(me, "Den")}" },
-    Change { method: "PUT", path: "/rooms/{add_room(me, "Den")}/shared" },
-    Change { method: "DELETE", path: "/rooms/{add_shared_room(me, "Den")}/shared" },
-    Change { method: "POST", path: "/worlds", body: world },
-    Change { method: "PUT", path: "/worlds/{add_world(me, "Castle", attic)}", body: world },
-    Change { method: "DELETE", path: "/worlds/{add_published(me, "Castle", attic)}" },
-    Change { method: "POST", path: "/worlds/{add_world(me, "Castle", attic)}/publish" },
-    Change { method: "DELETE", path: "/published/{add_published(me, "Castle", attic)}" },
-    Change { method: "POST", path: members, body: child },
-    Change { method: "POST", path: "{members}/{me.post(members, child).int_at("id")}/token" },
+    Request { method: "POST", path: "/rooms", body: room },
+    Request { method: "PUT", path: "/rooms/{attic}", body: room },
+    Request { method: "DELETE", path: "/rooms/{add_room(me, "Den")}" },
+    Request { method: "PUT", path: "/rooms/{add_room(me, "Den")}/shared" },
+    Request { method: "DELETE", path: "/rooms/{add_shared_room(me, "Den")}/shared" },
+    Request { method: "POST", path: "/worlds", body: world },
+    Request { method: "PUT", path: "/worlds/{add_world(me, "Castle", attic)}", body: world },
+    Request { method: "DELETE", path: "/worlds/{add_published(me, "Castle", attic)}" },
+    Request { method: "POST", path: "/worlds/{add_world(me, "Castle", attic)}/publish" },
+    Request { method: "DELETE", path: "/published/{add_published(me, "Castle", attic)}" },
+    Request { method: "POST", path: members, body: child },
+    Request { method: "POST", path: "{members}/{me.post(members, child).int_at("id")}/token" },
   ]
 }
 
@@ -575,6 +575,44 @@ test "one child's slow edits don't hold up another club" {
   with_castle((club, attic, _) => {
     foxes = add_club("Foxes")
     during_flood(_ => edit_room(club.bo, attic, red_key), () => { expect is_served_at_once(foxes) })
+  })
+}
+
+test "no kind of slow request holds up another club, however many members send it" {
+  with_castle((club, attic, castle) => {
+    (foxes, changes) = (add_club("Foxes"), every_change(club))
+    expect edit_room(club.bo, attic, nothing).status() == 409
+    crowd = List.filled_by(flood_size, at => add_member(club.id, "Member {at}", "leader"))
+    reads = [
+      Request { method: "POST", path: "/rooms/{attic}/preview", body: room_body("Attic", nothing) },
+      Request { method: "GET", path: "/refused-edits/{attic}", body: "" },
+      Request { method: "GET", path: "/worlds/{castle}/check", body: "" },
+      Request { method: "GET", path: "/published/{castle}", body: "" },
+    ]
+
+    for request in changes[..] + reads[..] {
+      during_flood(turn => request.send(crowd[turn]), () => { expect is_served_at_once(foxes) })
+    }
+  })
+}
+
+test "a child doesn't wait behind all of a friend's requests" {
+  with_server(() => {
+    club = add_club()
+    during_flood(
+      _ => club.bo.post("/rooms", room_body("Attic", nothing)),
+      () => { expect add_room(club.ann, "Hall") <= 4 },
+    )
+  })
+}
+
+test "a friend's slow upload holds nobody up" {
+  with_server(() => {
+    club = add_club()
+    during_flood(
+      _ => club.leader.with_slow_body(800ms).post("/rooms", room_body("Attic", nothing)),
+      () => { expect is_served_at_once(club) },
+    )
   })
 }
 
