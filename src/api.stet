@@ -3,6 +3,8 @@ import error
 import json { Json }
 import server/owned
 
+pub const max_body = 65_536
+
 // The reply to a request that adds a row.
 pub data Added is Json { id: Int }
 

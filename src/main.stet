@@ -9,11 +9,13 @@ import server/config
 import server/db { Db }
 import server/http
 import ./access { Identity }
+import ./api
 import ./clubs
 import ./database
 import ./drafts
 import ./leaders
 import ./publishing
+import ./queues
 import ./rooms
 
 // There's no way to publish but through the function that demands a walkthrough.
@@ -57,7 +59,7 @@ fn main() {
     fail config.invalid("ADMIN_TOKEN", "it's under 16 bytes, so it could be guessed")
   }
 
-  http_config = http.Config { max_body: 65_536, staff_role: access.operator_rank }
+  http_config = http.Config { max_body: api.max_body, staff_role: access.operator_rank }
 
   // Check the settings first, since a migration can't be undone.
   http_config.validate(host)
@@ -76,6 +78,7 @@ fn main() {
         request => access.sign_in(request, admin_token),
         http.json_errors,
         add_routes,
+        order: queues.ByClub {},
       )
     }
   })

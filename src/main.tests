@@ -416,19 +416,23 @@ fn hold_writes_until_two_wait() {
 test "when a world is published as its room is emptied, unshared or deleted, only one succeeds" {
   with_server(() => {
     club = add_club()
-    attic = add_shared_room(club.bo, "Attic", red_key)
+
+    // Two children wait in one queue, so only a child and a leader can meet in the database.
+    race = each(Race.all)
+    friend = if race is :in_any_order { club.bo } else { club.leader }
+    attic = add_shared_room(friend, "Attic", red_key)
     castle = add_world(club.ann, "Castle", attic)
     way = each(0..3)
-    statuses = each(Race.all).run(turn => match (turn, way) {
+    statuses = race.run(turn => match (turn, way) {
       (0, _) => publish(club.ann, castle)
-      (_, 0) => edit_room(club.bo, attic, nothing)
-      (_, 1) => club.bo.delete("/rooms/{attic}/shared")
-      else => club.bo.delete("/rooms/{attic}")
+      (_, 0) => edit_room(friend, attic, nothing)
+      (_, 1) => friend.delete("/rooms/{attic}/shared")
+      else => friend.delete("/rooms/{attic}")
     })
 
     expect statuses.count(status => status == 409) == 1
     expect statuses.count(status => status < 300) == 1
-    expect club.bo.get("/published/{castle}").status() == if statuses[0] == 200 { 200 } else { 404 }
+    expect friend.get("/published/{castle}").status() == if statuses[0] == 200 { 200 } else { 404 }
   })
 }
 
@@ -455,12 +459,14 @@ test "when two friends each remove one of a world's two stars at once, the last 
 
 // ## Slow requests
 
-// For a second, this holds up whatever needs the lock, as slow work would.
-fn hold(lock: sql.Statement) {
+// This holds up whatever needs the lock, as slow work would.
+fn hold(lock: sql.Statement, seconds: Int = 1) {
   with db.Pool = db.new_pool(), db.Db = test_db.of_scene() {
     db.transaction_no_retry(tx => {
-      _ = tx.execute_and_count(lock)
-      wait(1s)
+      for _ in 0..seconds {
+        _ = tx.execute_and_count(lock)  // An idle transaction would be ended.
+        wait(1s)
+      }
     })
   }
 }
@@ -613,6 +619,26 @@ test "a friend's slow upload holds nobody up" {
       _ => club.leader.with_slow_body(800ms).post("/rooms", room_body("Attic", nothing)),
       () => { expect is_served_at_once(club) },
     )
+  })
+}
+
+test "a request that waits too long for its turn is told to try again, and changes nothing" {
+  with_castle((club, attic, _) => {
+    _ = tasks.all(
+      () => hold("lock table room in exclusive mode", seconds: 27),
+      () => {
+        wait(100ms)
+        expect edit_room(club.bo, attic, red_key).status() == 200
+      },
+      () => {
+        wait(200ms)
+        expect club.ann.get("/rooms/{attic}").status() == 200
+        refused = club.ann.post("/rooms", room_body("Den", nothing))
+        expect refused.status() == 429 and refused.text_at("code") == "busy"
+      },
+    )
+
+    expect not club.ann.get("/rooms").contains("Den")
   })
 }
 

@@ -1,0 +1,45 @@
+// Keeps one club from using all of the connections to the database. Its requests wait their turn
+// here, where they don't hold one.
+import error
+import server/http
+import server/slots
+import ./access { Identity }
+import ./api
+
+// This leaves a request some of its 30 s to run in.
+const max_wait = 25s
+
+pub data ByClub {}
+
+pub ByClub is http.Order<Identity> {
+  fn answer(
+    self,
+    edit arrived: http.Arrived<Identity>,
+    steps: http.OrderSteps<Identity>,
+  ) -> http.Response {
+    route = arrived.require_route()
+    some(:member(seat, _)) = arrived.caller() else return arrived.run(steps, route)
+
+    // A slow upload mustn't hold up the queue.
+    arrived.read_body(steps, api.max_body)
+
+    // A club has four queues, so a read doesn't wait for a write, or a leader behind the children.
+    // Each member has at most one request in a queue, and their others wait behind that.
+    queue = "{seat.club_id} {seat.role.name} {route.writes}"
+    deadline = Clock.monotonic() + max_wait
+    in_turn("{queue} {seat.id}", deadline, () => {
+      in_turn(queue, deadline, () => arrived.run(steps, route))
+    })
+  }
+}
+
+fn in_turn(
+  queue: Str,
+  deadline: MonotonicTime,
+  run: fn() -> http.Response fails error.Error,
+) -> http.Response {
+  slots.run_when_free(queue, () => 1, deadline - Clock.monotonic(), run) else {
+    busy = error.new(429, "Your club is very busy. Try again soon!", code: "busy")
+    fail error.with_retry_after(busy, 5s)
+  }
+}
