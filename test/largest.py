@@ -70,6 +70,27 @@ def slowest_layout(rooms):
     return {"rooms": rooms, "start": rooms[0], "treasure": rooms[-1], "doors": doors}
 
 
+def beside_another_club(work):
+    """Runs `work` while four children in a new club keep building and publishing."""
+    club = call(OPERATOR, "POST", "/clubs", {"name": "Hares"}, 201)["id"]
+    children = [add_member(club, "child") for _ in range(4)]
+
+    def build(child):
+        while not running.done():
+            room = call(child, "POST", "/rooms", full_room(0), 201)["id"]
+            layout = {"rooms": [room], "start": room, "treasure": room, "doors": []}
+            world = call(child, "POST", "/worlds", {"name": "Tiny", "layout": layout}, 201)["id"]
+            call(child, "POST", f"/worlds/{world}/publish")
+            call(child, "PUT", f"/rooms/{room}", full_room(1))
+            call(child, "DELETE", f"/worlds/{world}", status=204)
+            time.sleep(0.5)
+
+    with ThreadPoolExecutor(5) as pool:
+        running = pool.submit(work)
+        list(pool.map(build, children))
+        return running.result()
+
+
 def largest_worlds():
     club = call(OPERATOR, "POST", "/clubs", {"name": "Owls"}, 201)["id"]
     leader, maker = add_member(club, "leader"), add_member(club, "child")
@@ -101,6 +122,8 @@ def largest_worlds():
     assert len(seen["would_spoil"]) == WORLDS
     first = f"/rooms/{rooms[0]}"
     timed("a harmless edit", lambda: call(maker, "PUT", first, full_room(0, 2)))
+    timed("the same beside another club",
+          lambda: beside_another_club(lambda: call(maker, "PUT", first, full_room(0, 2))))
     assert len(call(leader, "GET", f"/published/{worlds[0]}")["walkthrough"]) == ROOMS
 
     # There's now one star to spare. Exploring these worlds takes so long that the edits overlap.
