@@ -642,6 +642,50 @@ test "a request that waits too long for its turn is told to try again, and chang
   })
 }
 
+// A sequence isn't rolled back, so this counts every transaction that comes to a write.
+const counting_tries: Sql = """
+  create sequence tries;
+  grant all on tries to public;
+  create function count_try() returns trigger language plpgsql as $$ begin
+    if current_setting('test.is_counted', true) is distinct from 'yes' then
+      perform nextval('tries'), set_config('test.is_counted', 'yes', true);
+    end if;
+    return null;
+  end $$;
+  create trigger counted before insert or update or delete on member execute function count_try();
+  create trigger counted before insert or update or delete on room execute function count_try();
+  create trigger counted before insert or update or delete on world execute function count_try();
+  create trigger counted before insert or delete on publication execute function count_try()
+  """
+
+// A change that has to be run again may lose every time, if it's slower than the other club's.
+test "no change is run again because of another club's" {
+  test_db.run(main, database.Migrations.steps, inserts: [counting_tries], () => {
+    clubs = [add_club("Owls"), add_club("Foxes")]
+    changes = clubs.map(club => every_change(club))
+    shift = each(0..kinds_of_change)
+    for kind in 0..kinds_of_change {
+      before = tries_so_far()
+      _ = tasks.all(
+        () => hold("lock table member, room, world, publication in share mode"),
+        () => {
+          wait(100ms)
+          tasks.map_index(2, turn => {
+            change = changes[turn][(kind + turn * shift) % kinds_of_change]
+            expect change.send(clubs[turn].leader).status() < 300
+          })
+        },
+      )
+
+      expect tries_so_far() - before == 2
+    }
+  })
+}
+
+fn tries_so_far() -> Int {
+  test_db.rows("select last_value from tries")[0][0]?.to_int() else panic("it's a number")
+}
+
 // ## Leaders
 
 test "a leader sees exactly the published worlds that an edit would spoil" {
