@@ -9,5 +9,8 @@ limits src/main.stet
   only src/access may use server/tables
   nobody may use db.unchecked
 
-  // A handler's check of published worlds is only true at its commit if all are serializable.
-  nobody may use db.all_read_committed, db.read_committed
+  // A write has to be in the transaction that admitted its caller, since that has the club's lock.
+  only deps/server may use db.change, db.transaction, db.execute, db.execute_one, db.execute_all, db.must_change
+
+  // A serializable transaction wouldn't see what was saved while it waited for that lock.
+  nobody may use db.all_serializable, db.serializable

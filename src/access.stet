@@ -52,21 +52,28 @@ fn find_token_owner(hash: [u8; 32]) -> auth.LookupResult<Identity> {
   :found(:member(seat, hash), member_rank)
 }
 
+// A club's changes run one at a time, across all copies of the server, since each takes this lock
+// before it reads. So what a handler has checked is still true when it commits. Fails with 404 if
+// there's no such club.
+fn lock_club(edit tx: Tx, id: Int) {
+  _ = error.found(tx.one<Int>("select id from {Clubs.rows()} where id = {id} for update"))
+}
+
 data Sent { request: http.Request }
 
 // A child or a leader.
 pub check Member { pub id: Int, pub club_id: Int, role: Role }
 
 fn find_member(edit tx: Tx, caller: SignedIn<Identity>, request: http.Request) -> Member {
+  // A handler can't reach a room or a world without a Member, so none can change one unlocked.
+  claim if succeeds and request.may_write() { lock_club(id: result.club_id) returned _ }
+
   :member(seat, token_hash) =
     caller.id else fail error.forbidden("Only a club's members can do this.")
 
-  // The token may have been replaced since it was looked up. The lock keeps that from happening
-  // until this change has ended.
-  if request.may_write() {
-    _ = tx.one<Int>("select id from {Members.rows()} where id = {seat.id} for share")
-  }
+  if request.may_write() { lock_club(edit tx, seat.club_id) }
 
+  // The token may have been replaced since it was looked up.
   id = tx.one<Int>("select id from {Members.rows()} where token_hash = {token_hash}")
     else fail error.new(401, "This token has been replaced.")
 
@@ -103,14 +110,15 @@ data InClub { club_id: Int, request: http.Request }
 pub Organizer is verbs.Caller<Identity> {
   checks = ["organizer"]
   fn admit(take by: SignedIn<Identity>, given: InClub, edit tx: Tx) -> Organizer {
+    claim if succeeds and given.request.may_write() { lock_club(id: result.club_id) returned _ }
+
     is_operator = by.id is :operator
-    is_theirs = if is_operator {
-      tx.one<Int>("select id from {Clubs.rows()} where id = {given.club_id}") is not none
-    } else {
-      find_leader(edit tx, by, given.request).club_id == given.club_id
+    if is_operator {
+      lock_club(edit tx, given.club_id)
+    } else if find_leader(edit tx, by, given.request).club_id != given.club_id {
+      fail error.not_found()
     }
 
-    if not is_theirs { fail error.not_found() }
     Organizer { club_id: given.club_id, is_operator }
   }
 }

@@ -381,7 +381,7 @@ test "the database refuses a published world whose links aren't exactly its room
 // ## Two requests at once
 
 // A simulation tries many orders, but seldom the worst, in which both requests have read all that
-// they need before either writes. Only the isolation level keeps the rules then.
+// they need before either writes. Only the club's lock prevents that.
 type Race = in_any_order | both_read_first
 
 // Sends the requests for turns 0 and 1 at the same time, and returns their statuses.
@@ -401,12 +401,16 @@ fn Race.run(self, send: concurrent fn(Int) -> Reply) -> List<Int> {
   statuses
 }
 
-// This lock lets a request read rooms, and stops it when it first changes or links one.
+// This lock lets a request read rooms, and stops it when it first changes or links one. The other
+// then waits for the club's lock, or without that would read too, and wait here.
 fn hold_writes_until_two_wait() {
   with db.Pool = db.new_pool(), db.Db = test_db.of_scene() {
     db.transaction_no_retry(tx => {
       _ = tx.execute_and_count("lock table room in exclusive mode")
-      waiting: Sql = "select pid from pg_locks where not granted and relation = 'room'::regclass"
+      waiting: Sql = """
+        select pid from pg_locks join pg_stat_activity using (pid)
+        where not granted and datname = current_database()
+        """
       wait(1s)
       expect test_db.rows(waiting).size == 2
     })
@@ -602,6 +606,22 @@ test "no kind of slow request holds up another club, however many members send i
   })
 }
 
+test "the operator's requests to a busy club don't hold up another" {
+  with_castle((club, attic, _) => {
+    foxes = add_club("Foxes")
+    during_flood(
+      turn => {
+        if turn == 0 { return edit_room(club.bo, attic, red_key) }
+        wait(100ms)
+        operator().post("/clubs/{club.id}/members", `{"name":"Cy","role":"child"}`)
+      },
+      () => {
+        expect is_served_at_once(Club { ..foxes, leader: operator() })
+      },
+    )
+  })
+}
+
 test "a child doesn't wait behind all of a friend's requests" {
   with_server(() => {
     club = add_club()
@@ -639,6 +659,29 @@ test "a request that waits too long for its turn is told to try again, and chang
     )
 
     expect not club.ann.get("/rooms").contains("Den")
+  })
+}
+
+test "when the operator and a leader fill a club's last place at once, only one succeeds" {
+  with_server(() => {
+    club = add_club()
+    expect try_to_commit("""
+      insert into member (club_id, name, role) select 1, 'Cy', 'child' from generate_series(3, 999)
+      """)
+      == "committed"
+
+    organizers = [operator(), club.leader]
+    (_, statuses) = tasks.all(
+      () => hold("lock table member in share mode"),
+      () => {
+        wait(100ms)
+        tasks.map_index(2, turn => {
+          organizers[turn].post("/clubs/1/members", `{"name":"Di","role":"child"}`).status()
+        })
+      },
+    )
+
+    expect statuses.sorted() == [201, 409]
   })
 }
 

@@ -18,15 +18,21 @@ pub ByClub is http.Order<Identity> {
     steps: http.OrderSteps<Identity>,
   ) -> http.Response {
     route = arrived.require_route()
-    some(:member(seat, _)) = arrived.caller() else return arrived.run(steps, route)
+    caller = arrived.caller() else return arrived.run(steps, route)
 
     // A slow upload mustn't hold up the queue.
     arrived.read_body(steps, api.max_body)
 
+    deadline = Clock.monotonic() + max_wait
+    :member(seat, _) = caller else {
+      // The operator may have to wait for a club's lock too, and so has a queue for each.
+      club_id = arrived.values(route).first_where(((name, _)) => name == "club_id")?.1 else ""
+      return in_turn("operator {club_id}", deadline, () => arrived.run(steps, route))
+    }
+
     // A club has four queues, so a read doesn't wait for a write, or a leader behind the children.
     // Each member has at most one request in a queue, and their others wait behind that.
     queue = "{seat.club_id} {seat.role.name} {route.writes}"
-    deadline = Clock.monotonic() + max_wait
     in_turn("{queue} {seat.id}", deadline, () => {
       in_turn(queue, deadline, () => arrived.run(steps, route))
     })
