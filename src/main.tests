@@ -645,7 +645,7 @@ test "a friend's slow upload holds nobody up" {
 test "a request that waits too long for its turn is told to try again, and changes nothing" {
   with_castle((club, attic, _) => {
     _ = tasks.all(
-      () => hold("lock table room in exclusive mode", seconds: 27),
+      () => hold("lock table room in exclusive mode", seconds: 50),
       () => {
         wait(100ms)
         expect edit_room(club.bo, attic, red_key).status() == 200
@@ -727,6 +727,15 @@ test "no change is run again because of another club's" {
 
 fn tries_so_far() -> Int {
   test_db.rows("select last_value from tries")[0][0]?.to_int() else panic("it's a number")
+}
+
+test "the queues don't change which refusal comes first" {
+  with_server(() => {
+    (ann, too_large) = (add_club().ann, " ".repeat(65_537))
+    expect ann.post("/rooms", too_large).status() == 413
+    expect ann.post("/clubs", too_large).status() == 403
+    expect ann.get("/rooms/../members").status() == 400
+  })
 }
 
 // ## Leaders

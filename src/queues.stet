@@ -17,11 +17,12 @@ pub ByClub is http.Order<Identity> {
     edit arrived: http.Arrived<Identity>,
     steps: http.OrderSteps<Identity>,
   ) -> http.Response {
+    arrived.require_path()
     route = arrived.require_route()
     caller = arrived.caller() else return arrived.run(steps, route)
 
-    // A slow upload mustn't hold up the queue.
-    arrived.read_body(steps, api.max_body)
+    // A slow upload mustn't hold up the queue. If it's too large, `run` refuses it.
+    arrived.read_body(steps, api.max_body) catch error.Error { status: 413, .. } {}
 
     deadline = Clock.monotonic() + max_wait
     :member(seat, _) = caller else {
