@@ -16,13 +16,15 @@ ROOMS, DOORS, CHILDREN = 200, 500, 25
 WORLDS = int(sys.argv[1]) if len(sys.argv) > 1 else 50
 
 
-def call(token, method, path, body=None, status=200):
+def call(token, method, path, body=None, status=200, key=None):
     request = urllib.request.Request(
         os.environ["URL"] + path,
         method=method,
         data=None if body is None else json.dumps(body, separators=(",", ":")).encode(),
         headers={"authorization": f"Bearer {token}", "content-type": "application/json"},
     )
+    if key is not None:
+        request.add_header("idempotency-key", key)
     try:
         reply = urllib.request.urlopen(request, timeout=90)
     except urllib.error.HTTPError as refusal:
@@ -157,11 +159,25 @@ def quotas():
     call(worlds[0][0], "POST", worlds[0][1])  # Publishing again takes no new place.
 
 
+def idempotency_keys():
+    """Each is stored for a day. Adding, sharing and publishing all that one may takes 5,400."""
+    club = call(OPERATOR, "POST", "/clubs", {"name": "Moles"}, 201)["id"]
+    maker, friend = add_member(club, "child"), add_member(club, "child")
+    path = f"/rooms/{call(maker, 'POST', '/rooms', full_room(0), 201)['id']}/shared"
+    for number in range(6000):
+        call(maker, "PUT", path, status=204, key=f"first-{number}")
+    more = [call(maker, "PUT", path, status=None, key=f"more-{number}") for number in range(300)]
+    assert any(reply and reply["code"] == "rate_limited" for reply in more), "every key was stored"
+    call(maker, "PUT", path, status=204)
+    call(friend, "POST", "/rooms", full_room(0), 201, key="mine")
+
+
 server = subprocess.Popen([os.environ["PROGRAM"]], env={**os.environ, "ADMIN_TOKEN": OPERATOR})
 try:
     wait_until_up()
     largest_worlds()
     timed("filling the quotas", quotas)
+    timed("using up a member's idempotency keys", idempotency_keys)
 finally:
     server.terminate()
     server.wait()
