@@ -1,13 +1,17 @@
-// Keeps one club from using all of the connections to the database. Its requests wait their turn
-// here, where they don't hold one.
+// Keeps one club from using up the database that all of them share. Its requests wait their turn
+// here, where they don't hold a connection.
 import error
 import server/http
+import server/rate
 import server/slots
 import ./access { Identity }
 import ./api
 
 // This leaves a request some of its 30 s to run in.
 const max_wait = 25s
+
+// Each is stored for a day. The burst is enough for a member to fill all of their quotas at once.
+const idempotency_keys = rate.Rate { name: "idempotency_keys", n: 1, per: 1s, burst: 6000 }
 
 pub data ByClub {}
 
@@ -29,6 +33,10 @@ pub ByClub is http.Order<Identity> {
       // The operator may have to wait for a club's lock too, and so has a queue for each.
       club_id = arrived.values(route).first_where(((name, _)) => name == "club_id")?.1 else ""
       return in_turn("operator {club_id}", deadline, () => arrived.run(steps, route))
+    }
+
+    if route.writes and arrived.request().header("idempotency-key") is not none {
+      rate.enforce(idempotency_keys, "{seat.id}")
     }
 
     // A club has four queues, so a read doesn't wait for a write, or a leader behind the children.

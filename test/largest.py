@@ -167,7 +167,7 @@ def idempotency_keys():
     for number in range(6000):
         call(maker, "PUT", path, status=204, key=f"first-{number}")
     more = [call(maker, "PUT", path, status=None, key=f"more-{number}") for number in range(300)]
-    assert any(reply and reply["code"] == "rate_limited" for reply in more), "every key was stored"
+    assert any(reply and reply["code"] == "too_many" for reply in more), "every key was stored"
     call(maker, "PUT", path, status=204)
     call(friend, "POST", "/rooms", full_room(0), 201, key="mine")
 
