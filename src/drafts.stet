@@ -84,6 +84,28 @@ fn check_world(me: Member, edit tx: Tx, id: Int) -> Verdict {
       and (result.blockage is none) == result.can_finish
   }
 
+  // The answer is about the draft that was asked for.
+  claim before Layout.load(loaded, _, _) {
+    any find(_, _, asked) returned draft { asked == id and loaded == draft.layout.value }
+  }
+
+  // The walkthrough that's sent is a true one, and so is the blockage.
+  claim before walkthrough.tell(about, steps) {
+    any Layout.load(_, _, _) returned world {
+      identical(world, about) and play.is_walkthrough(about, steps)
+    }
+  }
+
+  claim if succeeds and result.walkthrough is some(lines) {
+    any walkthrough.tell(_, _) returned told { lines == told }
+  }
+
+  claim if succeeds and result.blockage is some(blockage) {
+    any Layout.load(_, _, _) returned world {
+      any hints.explain(about, _) returned found { identical(world, about) and blockage == found }
+    }
+  }
+
   world = find(edit tx, me, id).layout.value.load(edit tx, access.linkable_rooms(me))
   match explore.explore(world) {
     :finished(steps) => Verdict { can_finish: true, walkthrough: walkthrough.tell(world, steps) }

@@ -40,7 +40,14 @@ fn publish(me: Member, edit tx: Tx, id: Int) -> http.Response {
     saved_id == id and any Layout.load(_, _, _) returned world { identical(world, saved) }
   }
 
+  claim before Layout.load(loaded, _, _) {
+    any drafts.find(_, _, asked) returned draft { asked == id and loaded == draft.layout.value }
+  }
+
+  claim before walkthrough.tell(about, steps) { play.is_walkthrough(about, steps) }
+
   // A world that can be finished isn't refused, unless a read fails or `save` is at its limit.
+  claim if succeeds { Layout.load returned _ }
   claim every Layout.load(_, _, _) returned world { play.can_be_finished(world) == save called }
   claim if fails {
     drafts.find failed _ or Layout.load failed _ or save failed _
@@ -119,6 +126,8 @@ data PublishedView is Json {
 }
 
 fn show_published(me: Member, edit tx: Tx, id: Int) -> PublishedView {
+  claim before walkthrough.tell(about, steps) { play.is_walkthrough(about, steps) }
+
   Published { owner_id, name, world, .. } = load(edit tx, me, id)
   :finished(steps) = explore.explore(world) else panic("a published world can be finished")
   PublishedView {
