@@ -5,6 +5,19 @@
   a room, a world or a member can tell how many others were added since their last. They can't tell
   whose those are, in which club, or whether they still exist. For now that isn't counted as seeing
   anything of mine (rule 6), since random ids would change the API and the order of its lists.
+- Should names that only look alike be the same? `❤️` and `❤` differ by an invisible character, and
+  `Bo’s` and `Bo's` by the keyboard's apostrophe. For now they're different keys, since nothing
+  looser than case and spaces may match. So to a child's eye, a hint can break rule 7. The other way
+  is to ignore invisible characters, and count all apostrophes as one.
+- Should a key keep the spelling that was typed? Ignoring case also respells some names, so `Weiß`
+  is said as "weiss" and `οδός` as "οδόσ". The 30 characters are counted after that, so 30 with a
+  `ß` among them get 400. Keeping the spelling would need a new version of the saved rows.
+- Should a draft's request be allowed more than 64 KiB? A reply writes out each door's `needs` in
+  full, which can add 22 KiB, so a very large draft gets 413 if it's sent back just as it was read.
+  Fitting every draft would take over 1 MB, and make the slowest edit several times slower.
+- Should a leader be able to sign in as a child? They can, with the token that they hand out, and
+  then see and change that child's drafts despite rule 6. The child's old token stops working. The
+  other way is that only the operator hands out tokens.
 
 ## Rules that must always hold
 1. My world is published only with a walkthrough that collects everything before it's needed.
@@ -18,11 +31,15 @@
    up or press. Names that the service says in the same words are the same thing.
 8. A world that was published before a change to how names match stays published, and can be
    finished.
+9. Once my token has been replaced, the old one changes nothing, even by a request that it began.
+10. Another club's changes never conflict with mine, and no one club can use all of the connections
+    to the database.
 
 ## Other rules
 - Friends are the members of one club, and nothing crosses from one club to another, not even a
   published world.
 - An edit that spoils only the editor's own published worlds is saved, and unpublishes them.
+- An edit that's sent again is run again, so its `unpublished` doesn't repeat the first one's.
 - A leader can't overrule a refused edit. They can unpublish the worlds that are in its way, and the
   child can then send it again.
 - A published world keeps the name and doors that it was published with until it's published again,

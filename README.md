@@ -17,6 +17,8 @@ run `tmp/main` by itself. `HOST` and `PORT` say where it listens, and `HOSTS` li
 
 Rooms and worlds are saved with `"stet_version": 2` in their lists of things. Older rows are still
 read, but a build from before that version can't read the new ones, so don't run one beside this.
+Nor may a build without `lock_club` (src/access.stet) run beside one with it, since they could
+publish and edit at the same moment. Stop every copy of one before you start the other.
 
 Once it's ready, add a club and a child, who builds a world but forgets its key:
 
@@ -76,6 +78,9 @@ Send a bearer token. The operator's is `ADMIN_TOKEN`, and a member is a `child` 
   what's `missing`.
 - A list is `{items, next}`. Pass `next` as `?after=` for the next page. An error is `{error, code}`,
   where `code` is optional. A request that adds a row can be retried with an `Idempotency-Key`.
+  A member may send 6,000 writes with a key at once, and then one a second, or gets 429 `too_many`.
+- A club's changes are made one at a time, and its members take turns. So do its children's reads,
+  and its leaders'. A request that has waited 25 s for its turn gets 429 `busy`, and changes nothing.
 
 | At most | |
 |-|-|
@@ -89,7 +94,7 @@ Send a bearer token. The operator's is `ADMIN_TOKEN`, and a member is a `child` 
 
 Checking the slowest world takes 20 to 30 ms. Editing a room that's in 500 of them, or previewing
 that edit, has taken 10 to 17 s on four cores, and may take 60 s before it's stopped. Both times are
-printed by slow/crowded.sh.
+printed by slow/crowded.sh. The same club's other changes wait for such an edit.
 
 ## What's proved, and what's tested
 ### Proved
@@ -107,7 +112,10 @@ proved against them, for every world:
 
 These are proved of the routes. A proof can't see what a SQL statement does, so each stops at the
 worlds that were read, and at the call of the function that writes.
-- A check says that the world can be finished just if it can. (src/drafts.stet)
+- A check is of the draft that was asked for, and says that it can be finished just if it can. The
+  steps of its walkthrough, or its blockage, are true of that world. (src/drafts.stet)
+- Admitting a member or an organizer to a route that writes calls the function that locks their
+  club. (src/access.stet)
 - The one function that publishes is only ever given a world with a walkthrough, and a draft that
   can be finished is always passed to it. It may still refuse one at a limit. (src/publishing.stet)
 - An edit loads every published world that the database lists for its room. Those that it would make
@@ -121,7 +129,8 @@ worlds that were read, and at the call of the function that writes.
 ### Checked by the compiler
 Only the functions that src/main.stet lists get src/access.stet's means to publish, unpublish or
 write to a room. Deleting a draft also unpublishes it, by a foreign key. package.stet forbids
-transactions at read committed.
+serializable transactions, which the club's lock wouldn't keep apart, and the usual calls for
+writing outside a route's own transaction.
 
 ### Checked as it runs
 - Postgres refuses any commit that leaves a published world's links different from the rooms in its
@@ -135,8 +144,10 @@ transactions at read committed.
 - What each statement reads and writes, including the one that lists a room's worlds, and that a
   reply has the right status and JSON. Drawn series of requests are compared with a plain model.
 - Keeping a room that's in use, and keeping a refused edit for the leaders.
-- Publishing and editing at the same moment, which rests on Postgres's serializable transactions.
-  The races include one in which both requests read before either writes.
+- Publishing and editing at the same moment, which rests on the club's lock. The races include one
+  in which both requests would otherwise read before either writes.
+- That a replaced token changes nothing, and that one club's slow requests don't hold up another's
+  or conflict with them. Several very busy clubs at once can still slow the rest.
 - The words of a walkthrough and of a hint, and that working out a hint ends without a panic. Every
   sentence of a hint is checked in drawn worlds. A hint's advice isn't promised to be enough.
 - Who may see and change what, and the limits.
