@@ -79,8 +79,8 @@ Send a bearer token. The operator's is `ADMIN_TOKEN`, and a member is a `child` 
 - A list is `{items, next}`. Pass `next` as `?after=` for the next page. An error is `{error, code}`,
   where `code` is optional. A request that adds a row can be retried with an `Idempotency-Key`.
   A member may send 6,000 writes with a key at once, and then one a second, or gets 429 `too_many`.
-- A club's changes are made one at a time, and its members take turns. So do its children's reads,
-  and its leaders'. A request that has waited 25 s for its turn gets 429 `busy`, and changes nothing.
+- A club's members take turns, and its changes are made one at a time. Reads don't wait for changes.
+  A request that has waited 25 s for its turn gets 429 `busy`, and changes nothing.
 
 | At most | |
 |-|-|
@@ -93,7 +93,7 @@ Send a bearer token. The operator's is `ADMIN_TOKEN`, and a member is a `child` 
 | Published with the same room | 500 worlds |
 
 Checking the slowest world takes 20 to 30 ms. Editing a room that's in 500 of them, or previewing
-that edit, has taken 10 to 17 s on four cores, and may take 60 s before it's stopped. Both times are
+that edit, has taken 8 to 17 s on four cores, and may take 60 s before it's stopped. Both times are
 printed by slow/crowded.sh. The same club's other changes wait for such an edit.
 
 ## What's proved, and what's tested
