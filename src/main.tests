@@ -1003,14 +1003,18 @@ test "a hint finds a key that's spelled another way" {
   })
 }
 
-test "no request may list the same key or switch twice" {
+test "no request may list the same key or switch twice, or one with nothing left of its name" {
   with_castle((club, attic, castle) => {
-    for twice in [
+    for things in [
       `{"keys":["red","red key"]}`,
       `{"switches":["moon","moon switch"]}`,
       `{"stet_version":1,"keys":["red","red key"]}`,
+      `{"keys":["bo's","bo\u2019s"]}`,
+      `{"stet_version":2,"keys":["bo's","bo\u2019s"]}`,
+      `{"keys":["\u200b"]}`,
+      `{"switches":["\ufe0f \u2060"]}`,
     ] {
-      (room, world) = (room_body("Attic", twice), world_body(club.ann, "Fort", attic, twice))
+      (room, world) = (room_body("Attic", things), world_body(club.ann, "Fort", attic, things))
       expect club.bo.post("/rooms", room).status() == 400
       expect club.bo.put("/rooms/{attic}", room).status() == 400
       expect club.leader.post("/rooms/{attic}/preview", room).status() == 400
@@ -1028,6 +1032,7 @@ test "a room can be saved again with what was read from it" {
       `{"keys":["key"]}`,
       `{"keys":["abcdefghijklmnopqrstuvwxyzabcd"]}`,
       `{"keys":["red","red key key","key key"]}`,
+      `{"keys":["bo's"],"switches":["bo\u2019s"]}`,
     ] {
       added = ann.post("/rooms", room_body("Attic", holds))
       expect added.status() == 201
@@ -1081,6 +1086,135 @@ test "what was saved with two spellings of a name has that thing once" {
     sent_back = "\{\"name\":\"Castle\",\"layout\":{draft.json_at("layout")}}"
     expect ann.put("/worlds/1", sent_back).status() == 204
     expect lines_of(publish(ann, 1)) == fetching_the_red_key
+  })
+}
+
+// ## Names that look alike
+
+fn keys_named(names: [Str]) -> Text { json.object().put("keys", names).finish() }
+
+test "the dragon's key from a tablet opens the dragon's door" {
+  with_server(() => {
+    club = add_club()
+    for apostrophe in "\u{2019}\u{2018}\u{2bc}\u{60}\u{b4}".chars {
+      (curled, plain) = (keys_named(["Dragon{apostrophe}s"]), keys_named(["dragon's key"]))
+      for (holds, needs) in [(curled, plain), (plain, curled)] {
+        id = add_world(club.ann, "Castle", add_shared_room(club.bo, "Attic", holds), needs)
+        expect club.ann.get("/worlds/{id}/check").json_at("can_finish") == "true"
+        published = publish(club.ann, id)
+        expect published.status() == 200
+        expect lines_of(published)
+          == fetching_the_red_key.map(say => say.replace("red", "dragon's"))
+      }
+    }
+  })
+}
+
+test "a heart matches in either style, and so do double quotes" {
+  with_server(() => {
+    holds = `{"keys":["\u2764\ufe0f"],"switches":["\u201cmoon\u201d"]}`
+    needs = `{"keys":["\u2764"],"switches":["\"moon\" switch"]}`
+    expect check_with(add_club(), holds, needs).json_at("can_finish") == "true"
+  })
+}
+
+test "an invisible character is ignored before a name's words are found" {
+  with_server(() => {
+    club = add_club()
+    checked = check_with(club, keys_named(["red key\u{200b}"]), keys_named(["\u{feff}red"]))
+    expect checked.json_at("can_finish") == "true" and lines_of(checked) == fetching_the_red_key
+    expect key_opens(club, "big \u{200b} red", "big red")
+    expect not key_opens(club, "big\u{200b}red", "big red")
+    expect key_opens(club, "big\u{200b}red", "bigred")
+  })
+}
+
+fn key_opens(club: Club, held: Str, needed: Str) -> Bool {
+  check_with(club, keys_named([held]), keys_named([needed])).json_at("can_finish") == "true"
+}
+
+test "apostrophes, accents and joiners still count" {
+  with_server(() => {
+    (club, pirate_flag) = (add_club(), "\u{1f3f4}\u{200d}\u{2620}\u{fe0f}")
+    expect not key_opens(club, "dragon's", "dragons")
+    expect not key_opens(club, "café", "cafe")
+    expect not key_opens(club, pirate_flag, "\u{1f3f4}\u{2620}")
+    expect key_opens(club, pirate_flag, "\u{1f3f4}\u{200d}\u{2620}")
+  })
+}
+
+test "curling a key's apostrophe spoils no world, and a room's name keeps its own" {
+  with_server(() => {
+    club = add_club()
+    (plain, curled) = (keys_named(["dragon's"]), keys_named(["dragon\u{2019}s"]))
+    attic = add_shared_room(club.bo, "Attic", plain)
+    _ = add_published(club.ann, "Castle", attic, plain)
+    seen = club.leader.post("/rooms/{attic}/preview", room_body("Attic", curled))
+    expect seen.json_at("would_spoil") == "[]" and seen.json_at("is_allowed") == "true"
+    expect club.bo.put("/rooms/{attic}", room_body("Bo\u{2019}s Attic", curled)).status() == 200
+    expect club.bo.get("/rooms/{attic}").text_at("name") == "Bo\u{2019}s Attic"
+
+    refused = edit_room(club.bo, attic, keys_named(["dragons"]))
+    expect refused.status() == 409 and refused.text_at("code") == "would_spoil"
+  })
+}
+
+// These rows were saved when each apostrophe and each invisible character counted.
+const rows_with_look_alikes: Sql = """
+  insert into club (name) values ('Owls');
+  insert into member (club_id, name, role)
+    values (1, 'Leader', 'leader'), (1, 'Ann', 'child'), (1, 'Bo', 'child');
+  insert into room (club_id, owner_id, name, is_shared, holds) values
+    (1, 3, 'Attic', true, '\{"stet_version": 2, "keys": ["bo''s", "bo\u{2019}s", "\u{200b}"]}'),
+    (1, 3, 'Attic', true, '\{"stet_version": 2, "keys": ["dragon''s"]}'),
+    (1, 2, 'Hall', false, '\{"stet_version": 2}'),
+    (1, 2, 'Vault', false, '\{"stet_version": 2}');
+  insert into world (club_id, owner_id, name, layout) values
+    (1, 2, 'Castle', '\{"rooms": [1, 3, 4], "start": 3, "treasure": 4, "doors": [
+      \{"from": 3, "to": 1, "needs": \{"stet_version": 2}},
+      \{"from": 3, "to": 4,
+        "needs": \{"stet_version": 2, "keys": ["bo''s", "bo\u{2019}s", "\u{200b}"]}}]}'),
+    (1, 2, 'Lair', '\{"rooms": [2, 3, 4], "start": 3, "treasure": 4, "doors": [
+      \{"from": 3, "to": 2, "needs": \{"stet_version": 2}},
+      \{"from": 3, "to": 4, "needs": \{"stet_version": 2, "keys": ["dragon''s"]}}]}');
+  with published as (insert into publication select * from world returning id, layout)
+    insert into link (club_id, room_id, world_id)
+    select 1, jsonb_array_elements_text(layout -> 'rooms')::bigint, id from published;
+  insert into refused_edit (room_id, club_id, name, holds) values
+    (2, 1, 'Loft', '\{"stet_version": 2, "keys": ["dragon\u{2019}s"]}')
+  """
+
+fn with_saved_look_alikes(scene: fn(Club)) {
+  test_db.run(main, database.Migrations.steps, inserts: [rows_with_look_alikes], () => {
+    (leader, ann, bo) = (sign_in(1, 1, "leader"), sign_in(1, 2, "Ann"), sign_in(1, 3, "Bo"))
+    scene(Club { id: 1, leader, ann, bo })
+  })
+}
+
+test "what was saved with names that look alike, or can't be seen, has each thing once" {
+  with_saved_look_alikes(club => {
+    (room, draft) = (club.bo.get("/rooms/1"), club.ann.get("/worlds/1"))
+    published = club.ann.get("/published/1")
+    expect room.status() == 200 and draft.status() == 200 and published.status() == 200
+    expect room.json_at("holds.keys") == `["bo's","key"]`
+    expect draft.json_at("layout.doors.1.needs") == room.json_at("holds")
+    expect lines_of(published)[2].ends_with("You found the treasure!")
+
+    expect edit_room(club.bo, 1, room.json_at("holds")).status() == 200
+    sent_back = "\{\"name\":\"Castle\",\"layout\":{draft.json_at("layout")}}"
+    expect club.ann.put("/worlds/1", sent_back).status() == 204
+    expect lines_of(publish(club.ann, 1)) == lines_of(published)
+  })
+}
+
+test "an edit that was refused for its apostrophe is allowed, once it's sent again" {
+  with_saved_look_alikes(club => {
+    seen = club.leader.get("/refused-edits/2")
+    expect seen.json_at("would_spoil") == "[]" and seen.json_at("is_allowed") == "true"
+    expect club.bo.get("/rooms/2").text_at("name") == "Attic"
+    expect club.bo.put("/rooms/2", room_body("Loft", keys_named(["dragon\u{2019}s"]))).status()
+      == 200
+    expect club.bo.get("/rooms/2").text_at("name") == "Loft"
   })
 }
 
