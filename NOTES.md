@@ -5,10 +5,6 @@
   a room, a world or a member can tell how many others were added since their last. They can't tell
   whose those are, in which club, or whether they still exist. For now that isn't counted as seeing
   anything of mine (rule 6), since random ids would change the API and the order of its lists.
-- Should names that only look alike be the same? `❤️` and `❤` differ by an invisible character, and
-  `Bo’s` and `Bo's` by the keyboard's apostrophe. For now they're different keys, since nothing
-  looser than case and spaces may match. So to a child's eye, a hint can break rule 7. The other way
-  is to ignore invisible characters, and count all apostrophes as one.
 - Should a key keep the spelling that was typed? Ignoring case also respells some names, so `Weiß`
   is said as "weiss" and `οδός` as "οδόσ". The 30 characters are counted after that, so 30 with a
   `ß` among them get 400. Keeping the spelling would need a new version of the saved rows.
@@ -27,8 +23,9 @@
 5. My club leader sees exactly the published worlds that an edit would spoil.
 6. Only I change my rooms and drafts, and nobody outside my club sees anything of mine. No reply to
    a friend or a leader depends on my drafts, or on a private room that I haven't published.
-7. A hint never says that my world lacks a key or switch that one of its rooms would tell me to pick
-   up or press. Names that the service says in the same words are the same thing.
+7. A hint never says that my world lacks a key or switch that one of its rooms holds, under any name
+   that README.md counts as the same. Names that the service says in the same words are the same
+   thing.
 8. A world that was published before a change to how names match stays published, and can be
    finished.
 9. Once my token has been replaced, the old one changes nothing, even by a request that it began.
@@ -56,9 +53,14 @@
 - A key and a switch are different things, even with the same name. Entering a room collects all
   that it holds.
 - A saved room, draft, published world or refused edit that lists two names for one key or switch
-  has that thing once.
-- A name's 30 characters are counted before its spaces are merged, and include "key" or "switch"
-  only if that was typed. A tab or a line break inside a name gets 400.
+  has that thing once. A saved key with nothing left of its name is the key named `key`, and likewise
+  for a switch.
+- A name that was saved before any characters were ignored goes by the spelling that replies gave it
+  then. So a saved `red key<U+200B> key` is `red`, but one that's typed today is `red key key`.
+- A name's 30 characters are counted before any are ignored or its spaces are merged, and include
+  "key" or "switch" only if that was typed. A tab or a line break inside a name gets 400.
+- An apostrophe that comes from ignoring case is plain too, so `ŉ` is `'n`, and U+1FEF and U+1FFD
+  are `'`.
 - A walkthrough visits each room that it can, round by round, until it enters the treasure's. It
   may not be the shortest way.
 - A hint follows one way to the treasure, through at most three locks, and names one missing thing

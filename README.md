@@ -15,7 +15,7 @@ It needs Postgres 14 or later.
 That serves http://127.0.0.1:8080 on a development database. To use your own, set `DATABASE_URL` and
 run `tmp/main` by itself. `HOST` and `PORT` say where it listens, and `HOSTS` lists its public names.
 
-Rooms and worlds are saved with `"stet_version": 2` in their lists of things. Older rows are still
+Rooms and worlds are saved with `"stet_version": 3` in their lists of things. Older rows are still
 read, but a build from before that version can't read the new ones, so don't run one beside this.
 Nor may a build without `lock_club` (src/access.stet) run beside one with it, since they could
 publish and edit at the same moment. Stop every copy of one before you start the other.
@@ -68,10 +68,18 @@ Send a bearer token. The operator's is `ADMIN_TOKEN`, and a member is a `child` 
 
 - A room's `holds` and a door's `needs` are `{keys, switches, stars}`, each optional. A door needs
   all that it lists.
-- Two keys are the same if their names match once case is ignored, each run of white space counts as
-  one space, and "key" is added to a name whose last word isn't "key". So `Red Key` is `red`, but
-  `red key key`, `redkey` and `red keys` aren't. Switches go likewise, with "switch". A request that
-  lists the same one twice gets 400. A reply's lists use the shortest spelling, such as `red`.
+- Two keys are the same if their names match after these steps. Switches go likewise, with "switch".
+  1. U+00AD, U+200B, U+2060, U+FEFF, U+FE0E and U+FE0F are ignored. U+2018, U+2019, U+02BC, U+0060
+     and U+00B4 count as `'`, and U+201C and U+201D as `"`.
+  2. Case is ignored, and each run of white space counts as one space.
+  3. "key" is added to a name whose last word isn't "key".
+
+  So `Dragon’s Key` is `dragon's`, but `red key key`, `redkey` and `red keys` aren't `red`. Other
+  names that look alike are still different things: the joiners U+200C and U+200D count, and so do
+  accents and the letters of other alphabets.
+- A request gets 400 if it lists the same key or switch twice, or one whose name has only ignored
+  characters and spaces. A reply's lists use the shortest plain spelling, such as `dragon's`. The
+  names of clubs, members, rooms and worlds stay just as they were typed.
 - A `walkthrough` has a `{round, door, from, room, say}` for each room that's entered. `door` is a
   position in the layout's `doors`, from 0. The first line is the start, and has no `door` or `from`.
 - A `blockage` has the `hint`, the rooms that were `reached`, and the `locks` around them, each with
@@ -140,7 +148,8 @@ writing outside a route's own transaction.
   be finished.
 
 ### Only tested
-- Which typed names are the same key or switch, and reading rows that list one under two names.
+- Which typed names are the same key or switch, and that older rows still open the doors that they
+  did. The proofs begin once the names have been read.
 - What each statement reads and writes, including the one that lists a room's worlds, and that a
   reply has the right status and JSON. Drawn series of requests are compared with a plain model.
 - Keeping a room that's in use, and keeping a refused edit for the leaders.

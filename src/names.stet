@@ -50,23 +50,64 @@ pub type Named<K: Kind> { pub readonly said: Text }
 pub type KeyName = Named<OfKey>
 pub type SwitchName = Named<OfSwitch>
 
-pub fn Label.named<K: Kind>(self) -> Named<K> {
-  var words = unicode.words(@folded)
+// What a character counts as in the name of a key or a switch, or none if it's ignored.
+table counts_as(c: Char) -> Char? {
+  '\u{ad}' or '\u{200b}' or '\u{2060}' or '\u{feff}' or '\u{fe0e}' or '\u{fe0f}' => none
+  '\u{2018}' or '\u{2019}' or '\u{2bc}' or '\u{60}' or '\u{b4}' => '\''
+  '\u{201c}' or '\u{201d}' => '"'
+  else                     => c
+}
+
+fn plain(text: Str) -> Text {
+  var kept = ""
+  for c in text.chars {
+    if counts_as(c) is some(counted) { kept.push_char(counted) }
+  }
+
+  kept
+}
+
+// `typed` is the text that this label was read from.
+fn Label.made_plain(self, typed: Str) -> Text {
+  // An edit may read millions of names, and most needn't be folded again.
+  if @folded.chars.all(c => counts_as(c) == c) { return @folded }
+
+  // It's made plain first, since an ignored character may part a letter from its accent, and again
+  // afterwards, since ignoring case can give an apostrophe, as it does for ŉ.
+  plain(unicode.name_key(plain(typed)))
+}
+
+fn in_full<K: Kind>(folded: Str) -> Text {
+  var words = unicode.words(folded)
   if words.last() != K.noun { words.push(K.noun) }
-  Named { said: words.join(" ") }
+  words.join(" ")
+}
+
+// Leaves off the noun if reading would add it again, which it wouldn't for "key" or "red key key".
+fn shortest<K: Kind>(said: Str) -> Text {
+  (short, _) = said.cut_last(' ')
+  if short.words().last() == K.noun { said } else { short }
+}
+
+// For a saved label. If nothing is left of it, it's the key named "key", or likewise for a switch.
+pub fn Label.named<K: Kind>(self) -> Named<K> { Named { said: in_full<K>(@made_plain(@folded)) } }
+
+// Merges its spaces and drops a spare noun, but leaves its other characters as they are.
+pub fn Label.shortened<K: Kind>(self) -> Label {
+  Label { folded: shortest<K>(in_full<K>(@folded)) }
 }
 
 pub Named<K: Kind> is Shown, FromText {
   misfit = Label.misfit
 
-  // This is the shortest spelling, so it's sure to fit in a Label when it's sent back. The noun is
-  // left off only if reading would add it again, which it wouldn't for "key" or "red key key".
-  fn text(self) -> Text {
-    (short, _) = @said.cut_last(' ')
-    if short.words().last() == K.noun { @said } else { short }
-  }
+  // The shortest spelling is sure to fit in a Label when it's sent back.
+  fn text(self) -> Text { shortest<K>(@said) }
 
-  fn read(text: Str) -> Named<K>? { Label.read(text).map(label => label.named<K>()) }
+  fn read(text: Str) -> Named<K>? {
+    label = try Label.read(text)
+    folded = label.made_plain(text)
+    if folded.is_empty() { none } else { Named { said: in_full<K>(folded) } }
+  }
 }
 
 expect KeyName.read(each("Big Key", "big", "big  key"))?.said == "big key"

@@ -17,13 +17,30 @@ pub data Things { keys: Names<OfKey> = [], switches: Names<OfSwitch> = [], stars
 // Only a column's JSON has versions. Inside a request or a reply, it's always the latest.
 pub Things is Json {
   is_saved = true
-  version = 2
-  fn upgrade(take old: ThingsV1) -> Things {
+  version = 3
+  fn upgrade(take old: ThingsV2) -> Things {
     Things { keys: once_each(old.keys), switches: once_each(old.switches), stars: old.stars }
   }
 }
 
-// Rows that were saved in this form may list one thing under two labels, which a request may not.
+// Rows that were saved in these forms may list one thing under two labels, or have a label of only
+// ignored characters, which a request may not.
+data ThingsV2 { keys: Labels = [], switches: Labels = [], stars: Stars = 0 }
+
+pub ThingsV2 is Json {
+  version = 2
+
+  // A spare noun has to go before any character is ignored. Otherwise "red key\u{200b}" would stop
+  // opening a published door that needs "red key\u{200b} key".
+  fn upgrade(take old: ThingsV1) -> ThingsV2 {
+    ThingsV2 {
+      keys: Set.of(old.keys.map(label => label.shortened<OfKey>())).keys(),
+      switches: Set.of(old.switches.map(label => label.shortened<OfSwitch>())).keys(),
+      stars: old.stars,
+    }
+  }
+}
+
 data ThingsV1 { keys: Labels = [], switches: Labels = [], stars: Stars = 0 }
 pub ThingsV1 is Json
 

@@ -207,3 +207,9 @@ test "a saved name opens every door that it did, and can be sent back" (kind: No
     expect sent(kind, [if is_unseen(shortest) { kind.name } else { shortest }]) == holds
   }
 }
+
+test "two labels that were one key stay one, though they'd now be typed as two" {
+  labels: List<Text> = ["red key\u{200b}", "red key\u{200b} key"]
+  expect saved(1, :key, labels) == sent(:key, ["red"])
+  expect sent(:key, labels)?.keys.size == 2
+}
