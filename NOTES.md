@@ -1,19 +1,7 @@
 # Notes
 
 ## Open questions
-- Should a gap in the ids be hidden too? Ids come from counters that all clubs share, so whoever adds
-  a room, a world or a member can tell how many others were added since their last. They can't tell
-  whose those are, in which club, or whether they still exist. For now that isn't counted as seeing
-  anything of mine (rule 6), since random ids would change the API and the order of its lists.
-- Should a key keep the spelling that was typed? Ignoring case also respells some names, so `Weiß`
-  is said as "weiss" and `οδός` as "οδόσ". The 30 characters are counted after that, so 30 with a
-  `ß` among them get 400. Keeping the spelling would need a new version of the saved rows.
-- Should a draft's request be allowed more than 64 KiB? A reply writes out each door's `needs` in
-  full, which can add 22 KiB, so a very large draft gets 413 if it's sent back just as it was read.
-  Fitting every draft would take over 1 MB, and make the slowest edit several times slower.
-- Should a leader be able to sign in as a child? They can, with the token that they hand out, and
-  then see and change that child's drafts despite rule 6. The child's old token stops working. The
-  other way is that only the operator hands out tokens.
+None.
 
 ## Rules that must always hold
 1. My world is published only with a walkthrough that collects everything before it's needed.
@@ -22,7 +10,8 @@
 4. I'm never told that my world can't be finished when it can, and a hint tells me the truth.
 5. My club leader sees exactly the published worlds that an edit would spoil.
 6. Only I change my rooms and drafts, and nobody outside my club sees anything of mine. No reply to
-   a friend or a leader depends on my drafts, or on a private room that I haven't published.
+   a friend or a leader depends on my drafts, or on a private room that I haven't published. A gap
+   in the ids doesn't count as seeing anything of mine.
 7. A hint never says that my world lacks a key or switch that one of its rooms holds, under any name
    that README.md counts as the same. Names that the service says in the same words are the same
    thing.
@@ -35,6 +24,8 @@
 ## Other rules
 - Friends are the members of one club, and nothing crosses from one club to another, not even a
   published world.
+- Ids come from counters that all clubs share. Whoever adds a room, a world or a member can tell how
+  many were added since their last, but not whose, in which club, or whether they still exist.
 - An edit that spoils only the editor's own published worlds is saved, and unpublishes them.
 - An edit that's sent again is run again, so its `unpublished` doesn't repeat the first one's.
 - A leader can't overrule a refused edit. They can unpublish the worlds that are in its way, and the
@@ -48,17 +39,17 @@
   publishing it gets 409 `room_unavailable` until that room is taken out.
 - Only a room's latest refused edit is kept. It's forgotten when another edit is saved, or the room
   is unshared or deleted, and it's never applied by itself.
-- Leaders can build as children do. They don't see a child's drafts or private rooms, but they hand
-  out the children's tokens, so they're trusted not to sign in as one.
+- Leaders can build as children do. Their own tokens don't show a child's drafts or private rooms.
 - A key and a switch are different things, even with the same name. Entering a room collects all
   that it holds.
 - A saved room, draft, published world or refused edit that lists two names for one key or switch
-  has that thing once. A saved key with nothing left of its name is the key named `key`, and likewise
-  for a switch.
+  has that thing once. A saved key with nothing left of its name is the key named `key`, and
+  likewise for a switch.
 - A name that was saved before any characters were ignored goes by the spelling that replies gave it
   then. So a saved `red key<U+200B> key` is `red`, but one that's typed today is `red key key`.
-- A name's 30 characters are counted before any are ignored or its spaces are merged, and include
-  "key" or "switch" only if that was typed. A tab or a line break inside a name gets 400.
+- A name's 30 characters are counted once case is ignored, so `ß` is two, but before any character
+  is ignored or its spaces are merged. They include "key" or "switch" only if that was typed. A tab
+  or a line break inside a name gets 400.
 - An apostrophe that comes from ignoring case is plain too, so `ŉ` is `'n`, and U+1FEF and U+1FFD
   are `'`.
 - A walkthrough visits each room that it can, round by round, until it enters the treasure's. It

@@ -44,6 +44,8 @@ Once it's ready, add a club and a child, who builds a world but forgets its key:
 
 ## The API
 Send a bearer token. The operator's is `ADMIN_TOKEN`, and a member is a `child` or a `leader`.
+Leaders hand out the children's tokens, and are trusted with them: whoever has a child's token can
+see and change that child's drafts and private rooms.
 
 | Route | Who | What it does |
 |-|-|-|
@@ -78,8 +80,12 @@ Send a bearer token. The operator's is `ADMIN_TOKEN`, and a member is a `child` 
   names that look alike are still different things: the joiners U+200C and U+200D count, and so do
   accents and the letters of other alphabets.
 - A request gets 400 if it lists the same key or switch twice, or one whose name has only ignored
-  characters and spaces. A reply's lists use the shortest plain spelling, such as `dragon's`. The
-  names of clubs, members, rooms and worlds stay just as they were typed.
+  characters and spaces.
+- A key or a switch needn't keep the spelling that was typed. A reply's lists use the shortest plain
+  one, such as `dragon's`, or `weiss` for `Weiß`. The names of clubs, members, rooms and worlds stay
+  just as they were typed.
+- A reply writes out each door's `needs` in full. To fit in a request, a very large draft may have
+  to be sent back without its empty lists and zeros.
 - A `walkthrough` has a `{round, door, from, room, say}` for each room that's entered. `door` is a
   position in the layout's `doors`, from 0. The first line is the start, and has no `door` or `from`.
 - A `blockage` has the `hint`, the rooms that were `reached`, and the `locks` around them, each with
