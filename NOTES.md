@@ -20,6 +20,9 @@ None.
 9. Once my token has been replaced, the old one changes nothing, even by a request that it began.
 10. Another club's changes never conflict with mine, and no one club can use all of the connections
     to the database.
+11. Carrying out a plan always leaves my world possible to finish.
+12. A repair makes just the changes that I was shown, all of them or none.
+13. A repair never changes a published world, another draft, or a friend's or shared room.
 
 ## Other rules
 - Friends are the members of one club, and nothing crosses from one club to another, not even a
@@ -56,3 +59,11 @@ None.
   may not be the shortest way.
 - A hint follows one way to the treasure, through at most three locks, and names one missing thing
   at each. Following its advice may uncover another blockage.
+- A `plan` is for one world, and goes by every word of its `changes`. So renaming a room that a
+  change names makes a new plan, but an edit that leaves the changes as they were doesn't. A copy
+  has what its original holds when the plan is carried out.
+- Once a plan has copied a room, that room counts as needing no copy when a later put chooses one.
+- Only her own drafts make a room need a copy. A friend's draft that still lists a room she has
+  stopped sharing doesn't, since her plan would then give that draft away (rule 6).
+- A repair is refused for the first of these that applies: whatever a check refuses, no `plan`, too
+  many doors, `plan_changed`, and too many rooms.
