@@ -74,7 +74,7 @@ fn Progress.enter(edit self, world: World, room_id: Int) {
   @stars += room.holds.stars
 }
 
-fn Progress.has_all(self, needs: Things) -> Bool {
+pub fn Progress.has_all(self, needs: Things) -> Bool {
   needs.stars <= @stars
     and needs.keys.all(key => @keys.has(key))
     and needs.switches.all(switch => @switches.has(switch))

@@ -48,7 +48,7 @@ fn last_words(world: World, ending: Ending) -> Text {
   }
 }
 
-fn door_of(world: World, lock: Lock) -> Text {
+pub fn door_of(world: World, lock: Lock) -> Text {
   "door from {world.room(lock.from).name} to {world.room(lock.to).name}"
 }
 

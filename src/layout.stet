@@ -8,7 +8,7 @@ import ./names { Name }
 import ./world { Door, Room, Things, World }
 
 const max_rooms = 200
-const max_doors = 500
+pub const max_doors = 500
 
 type RoomIds = List<Int>
   where it.size <= max_rooms and Set.of(it).size == it.size,

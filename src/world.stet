@@ -50,6 +50,32 @@ fn once_each<K: Kind>(labels: Labels) -> Names<K> {
   Set.of(labels.map(label => label.named<K>())).keys()
 }
 
+// Each key, switch and star counts as one.
+pub fn Things.count(self) -> Int { @keys.size + @switches.size + @stars }
+
+pub fn Things.has_space_for(self, more: Things) -> Bool {
+  @keys.size + more.keys.size <= max_labels
+    and @switches.size + more.switches.size <= max_labels
+    and @stars + more.stars <= max_stars
+}
+
+// There has to be space for `more`, and none of its keys or switches may be here already.
+pub fn Things.plus(self, more: Things) -> Things {
+  Things {
+    keys: @keys + more.keys,
+    switches: @switches + more.switches,
+    stars: @stars + more.stars,
+  }
+}
+
+pub fn Things.minus(self, part: Things) -> Things {
+  Things {
+    keys: @keys.filter(key => not part.keys.has(key)),
+    switches: @switches.filter(switch => not part.switches.has(switch)),
+    stars: @stars - part.stars,
+  }
+}
+
 pub data Room is Json { name: Name, holds: Things }
 
 // `from` and `to` are ids of rooms. A door works both ways, so their order doesn't matter.
