@@ -1,5 +1,7 @@
 import json
-import ./names { KeyName, SwitchName }
+import random
+import ./changes { Ease, Join, Put }
+import ./names { KeyName }
 import ./samples { door, key, room, stars, switch, world_of }
 import ./world { Things }
 
@@ -94,4 +96,147 @@ test "rounds are counted again after each change" {
   full_hall = room("Hall", keys("a b c d e f g h i"))
   expect plan_copying(world_of([full_hall] + rooms[1..], doors), [1, 2, 3]).told()
     == [(2, "Put the red key in Hall."), (3, "Make your own copy of Yard. Put the blue key in it.")]
+}
+
+// ## Against a plain model
+// This follows the ticket's words, and shares nothing with the planner or with exploring.
+
+// The round in which each room is entered, and all that those rooms hold.
+data Visit { rounds: Map<Int, Int>, held: List<Things> }
+
+fn Visit.missing(self, needs: Things) -> Things {
+  Things {
+    keys: needs.keys.filter(name => not @held.any(things => things.keys.has(name))),
+    switches: needs.switches.filter(name => not @held.any(things => things.switches.has(name))),
+    stars: max(needs.stars - @held.sum(things => things.stars), 0),
+  }
+}
+
+fn both_ways(way: Door) -> [(Int, Int); 2] { [(way.from, way.to), (way.to, way.from)] }
+
+fn visit(world: World) -> Visit {
+  var seen = Visit { rounds: Map.of_pairs([(world.start, 0)]), held: [] }
+  for round in 1..=world.rooms.size {
+    earlier = seen.rounds.keys()
+    seen.held = earlier.map(id => world.room(id).holds)
+    for way in world.doors {
+      if seen.missing(way.needs) != Things {} { continue }
+      for (from, to) in both_ways(way) {
+        if earlier.has(from) and not earlier.has(to) { seen.rounds[to] = round }
+      }
+    }
+  }
+
+  seen
+}
+
+fn cheapest_ways(world: World, cost: fn(Door) -> Int) -> Map<Int, Int> {
+  var costs = Map.of_pairs([(world.treasure, 0)])
+  for _ in 0..world.rooms.size {
+    for way in world.doors {
+      for (from, to) in both_ways(way) {
+        total = cost(way) + (costs.get(from) else continue)
+        costs[to] = min(total, costs.get(to) else total)
+      }
+    }
+  }
+
+  costs
+}
+
+// The room with the highest score, and of those the one with the lowest id.
+fn highest(scores: Map<Int, Int>) -> Int? { try scores.keys().max_by(id => (scores[id], -id)) }
+
+// Makes the next change to a stuck world, and returns it without its words.
+fn model_change(edit world: World, edit protected: List<Int>) -> Change {
+  (seen, distances) = (visit(world), cheapest_ways(world, _ => 1))
+  var rooms = world.rooms, doors = world.doors
+  if not distances.has(world.start) {
+    (some(from), some(to)) = (highest(seen.rounds), highest(distances)) else panic("no rooms")
+    world = World { ..world, doors: doors + [door(from, to)] }
+    return :join(Join { door: doors.size, from, to, say: "" })
+  }
+
+  shut = cheapest_ways(world, way => if seen.missing(way.needs) == Things {} { 0 } else { 1 })
+  var locks = List<(Int, Int, Int)>()
+  for at, way in doors {
+    lacks = seen.missing(way.needs)
+    for (from, to) in both_ways(way) {
+      if seen.rounds.has(from) and not seen.rounds.has(to) {
+        locks.push((shut[to], lacks.keys.size + lacks.switches.size + lacks.stars, at))
+      }
+    }
+  }
+
+  at = locks.sorted()[0].2
+  (needs, things) = (copy doors[at].needs, seen.missing(doors[at].needs))
+  var spacious = seen.rounds
+  spacious.retain((id, _) => {
+    holds = world.room(id).holds
+    (holds.keys + things.keys).size <= 10
+      and (holds.switches + things.switches).size <= 10
+      and holds.stars + things.stars <= 10_000
+  })
+
+  var without_copy = copy spacious
+  without_copy.retain((id, _) => not protected.has(id))
+  id = highest(without_copy) else highest(spacious) else {
+    doors[at].needs = Things {
+      keys: needs.keys.filter(name => seen.held.any(held => held.keys.has(name))),
+      switches: needs.switches.filter(name => seen.held.any(held => held.switches.has(name))),
+      stars: min(needs.stars, seen.held.sum(held => held.stars)),
+    }
+
+    world = World { ..world, doors }
+    return :ease(Ease { door: at, things, say: "" })
+  }
+
+  holds = world.room(id).holds
+  rooms[id] = room(world.room(id).name, Things {
+    keys: holds.keys + things.keys,
+    switches: holds.switches + things.switches,
+    stars: holds.stars + things.stars,
+  })
+
+  world = World { ..world, rooms }
+  makes_copy = protected.has(id)
+  protected.retain(other => other != id)
+  :put(Put { door: at, room: id, things, makes_copy, say: "" })
+}
+
+fn without_words(change: Change) -> Change {
+  match change {
+    :join(join) => :join(Join { ..join, say: "" })
+    :put(put) => :put(Put { ..put, say: "" })
+    :ease(ease) => :ease(Ease { ..ease, say: "" })
+  }
+}
+
+test "a plan agrees with a plain model" (seed: u64) {
+  var rng = random.new(seed)
+  for _ in 0..20 {
+    var world = samples.broken_world(edit rng)
+    var protected = world.rooms.keys().filter(_ => rng.below(2) == 0)
+    found = plan_copying(world, protected)
+    for change in found.changes {
+      expect not visit(world).rounds.has(world.treasure)
+      expect without_words(change) == model_change(edit world, edit protected)
+    }
+
+    expect found.repaired == world and visit(world).rounds.has(world.treasure)
+  }
+}
+
+test "the drawn worlds need every kind of change, and often several" {
+  var rng = random.new(1), sentences = List<Text>(), long_plans = 0
+  for _ in 0..200 {
+    told = plan_copying(samples.broken_world(edit rng), [0, 2, 4, 6]).told()
+    sentences.append(told.map(((_, say)) => say))
+    if told.size >= 3 { long_plans += 1 }
+  }
+
+  expect long_plans >= 20
+  for verb in ["Add", "Put", "Make", "Take"] {
+    expect sentences.count(say => say.starts_with(verb)) >= 20
+  }
 }

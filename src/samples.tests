@@ -79,3 +79,31 @@ fn some_names<K: Kind>(edit rng: random.Rng, one_in: Int) -> Names<K> {
 
   names
 }
+
+// These worlds often need several changes. Their rooms are in a drawn order, mostly in a row, and
+// may have space for few more things or none.
+pub fn broken_world(edit rng: random.Rng) -> World {
+  rooms = List.filled_by(8, id => {
+    holds = some_things(edit rng, one_in: 9, most_stars: 2)
+    (keys, switches) = (with_clutter(edit rng, holds.keys), with_clutter(edit rng, holds.switches))
+    room("Room {id}", Things { keys, switches, stars: holds.stars })
+  })
+
+  var row = List.filled_by(8, id => id)
+  rng.shuffle(edit row)
+  doors = List.filled_by(7 + rng.below(4), at => {
+    is_in_row = at < 7 and rng.below(6) > 0
+    (from, to) = if is_in_row { (row[at], row[at + 1]) } else { (rng.below(8), rng.below(8)) }
+    needs = if rng.below(4) == 0 { Things {} } else { some_things(edit rng, 4, most_stars: 8) }
+    if rng.below(2) == 0 { door(from, to, needs) } else { door(to, from, needs) }
+  })
+
+  World { ..world_of(rooms, doors), start: row[0], treasure: row[7] }
+}
+
+fn with_clutter<K: Kind>(edit rng: random.Rng, names: Names<K>) -> Names<K> {
+  var all = copy names
+  size = [0, 9, 10][rng.below(3)]
+  while all.size < size { all.append(just<K>("spare {all.size}")) }
+  all
+}
