@@ -167,6 +167,20 @@ pub fn linkable_rooms(member: Member) -> sql.Rows<Rooms> {
     .read_only()
 }
 
+// A member's private rooms that are in no published world, and in none of their drafts but this
+// one. A friend's drafts are left out, since no reply may depend on them.
+pub fn rooms_used_nowhere_else(member: Member, world_id: Int) -> sql.Rows<Rooms> {
+  Rooms.rows()
+    .where("owner_id = {member.id} and not is_shared")
+    .where("not exists (select 1 from {links(member)} where link.room_id = room.id)")
+    .where("""
+      id not in (
+        select jsonb_array_elements_text(world.layout -> 'rooms')::bigint
+        from {own_worlds(member)} where world.id <> {world_id})
+      """)
+    .read_only()
+}
+
 // ## Worlds
 
 pub type Worlds {}

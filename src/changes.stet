@@ -43,12 +43,12 @@ fn what_is_missing(lock: Lock) -> Text {
   words.listed(words.phrases(lock.missing)) else panic("a lock is missing something")
 }
 
-pub fn Change.made_to(self, world: World) -> World {
-  var rooms = world.rooms, doors = world.doors
+pub fn Change.made_to(self, take world: World) -> World {
+  var rooms = take world.rooms, doors = take world.doors
   match self {
     :join(added) => doors.push(Door { from: added.from, to: added.to })
     :put(added) => {
-      room = world.room(added.room)
+      room = rooms[added.room]
       rooms[added.room] = Room { name: room.name, holds: room.holds.plus(added.things) }
     }
     :ease(taken) => doors[taken.door].needs = doors[taken.door].needs.minus(taken.things)

@@ -16,6 +16,7 @@ import ./drafts
 import ./leaders
 import ./publishing
 import ./queues
+import ./repairs
 import ./rooms
 
 // There's no way to publish but through the function that demands a walkthrough.
@@ -44,6 +45,7 @@ fn add_routes(edit router: http.Router<Identity>) {
   clubs.add_routes(edit router)
   rooms.add_routes(edit router)
   drafts.add_routes(edit router)
+  repairs.add_routes(edit router)
   publishing.add_routes(edit router)
   leaders.add_routes(edit router)
   router.health("/healthz", () => true)

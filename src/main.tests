@@ -1218,6 +1218,94 @@ test "an edit that was refused for its apostrophe is allowed, once it's sent aga
   })
 }
 
+// ## Repairs
+
+fn door(from: Int, to: Int, needs: Str = nothing) -> Text {
+  "\{\"from\":{from},\"to\":{to},\"needs\":{needs}}"
+}
+
+// The first room is the start, and the last has the treasure.
+fn draft_body(rooms: [Int], doors: [Text], name: Str = "Castle") -> Text {
+  """
+    \{"name": "{name}", "layout": \{"rooms": {json.encode(rooms)},
+      "start": {rooms[0]}, "treasure": {rooms[rooms.size - 1]}, "doors": [{doors.join(",")}]}}
+    """
+}
+
+fn add_draft(maker: TestClient, rooms: [Int], doors: [Text]) -> Int {
+  maker.post("/worlds", draft_body(rooms, doors)).int_at("id")
+}
+
+fn get_plan(maker: TestClient, id: Int) -> Reply { maker.get("/worlds/{id}/repair") }
+
+fn says(shown: Reply) -> List<Text> {
+  List.filled_by(shown.int_at("changes.size"), at => shown.text_at("changes.{at}.say"))
+}
+
+const one_star: Str = `{"stars":1}`
+
+// Ann's hall is room 1, Bo's attic is room 2, and her vault is room 3.
+fn add_locked_vault(club: Club) -> Int {
+  hall = add_room(club.ann, "Hall", one_star)
+  (attic, vault) = (add_shared_room(club.bo, "Attic"), add_room(club.ann, "Vault", red_key))
+  doors = [door(hall, attic), door(hall, vault, `{"keys":["red"],"stars":3}`)]
+  add_draft(club.ann, [hall, attic, vault], doors)
+}
+
+fn bos_doors() -> List<Text> { [door(1, 2, red_key), door(2, 3, `{"stars":2}`)] }
+
+// The attic and the loft, which are rooms 1 and 2, are the friend's. Ann's vault is room 3.
+fn add_borrowed_world(ann: TestClient, friend: TestClient) -> Int {
+  attic = add_shared_room(friend, "Attic", one_star)
+  add_draft(ann, [attic, add_shared_room(friend, "Loft"), add_room(ann, "Vault")], bos_doors())
+}
+
+test "asking for a plan changes nothing" {
+  with_server(() => {
+    club = add_club()
+    id = add_locked_vault(club)
+    before = all_rows()
+    shown = get_plan(club.ann, id)
+    expect shown.json_at("changes")
+      == `[{"kind":"put","door":1,"room":1,"things":{"keys":["red"],"switches":[],"stars":2},`
+        + `"copy":false,"say":"Put the red key and 2 stars in Hall."}]`
+    expect 1 <= shown.text_at("plan").char_count() <= 100
+    expect all_rows() == before
+  })
+}
+
+test "a plan differs just when its changes do" {
+  with_server(() => {
+    club = add_club()
+    id = add_borrowed_world(club.ann, club.bo)
+    first = get_plan(club.ann, id)
+    _ = club.ann.put("/worlds/{id}", draft_body([1, 2, 3], bos_doors(), "Fort"))
+    _ = edit_room(club.bo, 1, `{"keys":["tin"],"stars":1}`)
+    _ = club.bo.put("/rooms/2", room_body("Roof", nothing))
+    expect get_plan(club.ann, id).body == first.body
+
+    for (name, holds) in [("Garret", one_star), ("Attic", nothing)] {
+      _ = club.bo.put("/rooms/1", room_body(name, holds))
+      expect get_plan(club.ann, id).text_at("plan") != first.text_at("plan")
+    }
+
+    _ = edit_room(club.bo, 1, one_star)
+    expect get_plan(club.ann, id).body == first.body
+  })
+}
+
+test "a plan doesn't give away that a friend's draft has a room" {
+  with_server(() => {
+    club = add_club()
+    id = add_locked_vault(club)
+    before = get_plan(club.ann, id).body
+    _ = club.ann.put("/rooms/1/shared", "")
+    _ = add_draft(club.bo, [1], [])
+    expect club.ann.delete("/rooms/1/shared").status() == 204
+    expect get_plan(club.ann, id).body == before
+  })
+}
+
 // ## What's private
 // Each scene is played with and without its secret. The outsiders then try every route, and have to
 // be sent the same bytes both times.
