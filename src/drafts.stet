@@ -26,7 +26,7 @@ pub fn add_routes(edit router: http.Router<Identity>) {
   router.query("GET /worlds/:id/check", check_world)
 }
 
-data NewDraft is Json { name: Name, layout: Layout }
+pub data NewDraft is Json { name: Name, layout: Layout }
 data Title is Json, Row { id: Int, name: Name }
 pub data Draft is Json, Row { id: Int, name: Name, layout: json.AsText<Layout> }
 
@@ -54,7 +54,7 @@ pub fn find(edit tx: Tx, me: Member, id: Int) -> Draft {
 
 fn show_world(me: Member, edit tx: Tx, id: Int) -> Draft { find(edit tx, me, id) }
 
-fn edit_world(me: Member, edit tx: Tx, id: Int, new: NewDraft) {
+pub fn edit_world(me: Member, edit tx: Tx, id: Int, new: NewDraft) {
   tx.must_change("""
     update {access.own_worlds(me)} set name = {new.name}, layout = {json.AsText(new.layout)}
     where id = {id}
@@ -73,7 +73,7 @@ pub data Verdict is Json {
   blockage: Blockage? = none,
 }
 
-fn check_world(me: Member, edit tx: Tx, id: Int) -> Verdict {
+pub fn check_world(me: Member, edit tx: Tx, id: Int) -> Verdict {
   // A child is told that their world can be finished just if it can.
   claim if succeeds {
     any Layout.load(_, _, _) returned world { result.can_finish == play.can_be_finished(world) }

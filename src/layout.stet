@@ -43,6 +43,20 @@ pub fn Layout.of(world: World) -> Layout {
   }
 }
 
+// Has each room that's a key of `new_ids` give its place to that key's value.
+pub fn Layout.replacing(self, new_ids: Map<Int, Int>) -> Layout {
+  Layout {
+    rooms: @rooms.map(id => new_ids.get(id) else id),
+    start: new_ids.get(@start) else @start,
+    treasure: new_ids.get(@treasure) else @treasure,
+    doors: @doors.map(door => Door {
+      from: new_ids.get(door.from) else door.from,
+      to: new_ids.get(door.to) else door.to,
+      needs: door.needs,
+    }),
+  }
+}
+
 data RoomRow is Row { id: Int, name: Name, holds: json.AsText<Things> }
 
 // Fails with 409 if one of the layout's rooms isn't among `allowed`.

@@ -1306,6 +1306,224 @@ test "a plan doesn't give away that a friend's draft has a room" {
   })
 }
 
+fn send_plan(maker: TestClient, id: Int, shown: Reply) -> Reply {
+  maker.post("/worlds/{id}/repair", json.object().text("plan", shown.text_at("plan")).finish())
+}
+
+fn repair(maker: TestClient, id: Int) -> Reply {
+  done = send_plan(maker, id, get_plan(maker, id))
+  expect done.status() == 200
+  expect done.json_at("walkthrough") == maker.get("/worlds/{id}/check").json_at("walkthrough")
+  done
+}
+
+fn holds_of(viewer: TestClient, id: Int) -> Text { viewer.get("/rooms/{id}").json_at("holds") }
+
+test "a plan puts things in her own room, takes nothing away and publishes nothing" {
+  with_server(() => {
+    club = add_club()
+    id = add_locked_vault(club)
+    expect repair(club.ann, id).json_at("copies") == "[]"
+    expect holds_of(club.ann, 1) == `{"keys":["red"],"switches":[],"stars":3}`
+    expect holds_of(club.ann, 3) == `{"keys":["red"],"switches":[],"stars":0}`
+    expect club.ann.get("/published/{id}").status() == 404
+    expect publish(club.ann, id).status() == 200
+
+    before = all_rows()
+    expect get_plan(club.ann, id).json_at("changes") == "[]"
+    expect repair(club.ann, id).json_at("copies") == "[]" and all_rows() == before
+  })
+}
+
+test "a plan copies a friend's room once, and the copy takes its place" {
+  with_server(() => {
+    club = add_club()
+    id = add_borrowed_world(club.ann, club.bo)
+    expect get_plan(club.ann, id).json_at("changes")
+      == `[{"kind":"put","door":0,"room":1,"things":{"keys":["red"],"switches":[],"stars":0},`
+        + `"copy":true,"say":"Make your own copy of Attic. Put the red key in it."},`
+        + `{"kind":"put","door":1,"room":1,"things":{"keys":[],"switches":[],"stars":1},`
+        + `"copy":false,"say":"Put 1 star in Attic."}]`
+
+    expect repair(club.ann, id).json_at("copies") == `[{"of":1,"id":4}]`
+    expect club.ann.get("/rooms/4").body
+      == `{"id":4,"owner_id":2,"name":"Attic",`
+        + `"holds":{"keys":["red"],"switches":[],"stars":2},"is_shared":false}`
+    expect club.bo.get("/rooms/4").status() == 404
+    expect holds_of(club.bo, 1) == `{"keys":[],"switches":[],"stars":1}`
+
+    draft = club.ann.get("/worlds/{id}")
+    expect draft.json_at("layout.rooms") == "[4,2,3]" and draft.int_at("layout.start") == 4
+    expect draft.int_at("layout.doors.0.from") == 4 and draft.text_at("name") == "Castle"
+  })
+}
+
+type OtherUse = shared | in_another_draft | published_earlier
+
+test "a plan leaves her own room alone if it's used elsewhere" {
+  with_server(() => {
+    club = add_club()
+    (ann, id) = (club.ann, add_locked_vault(club))
+    match each(OtherUse.all) {
+      :shared => expect ann.put("/rooms/1/shared", "").status() == 204
+      :in_another_draft => expect add_draft(ann, [1], []) == 2
+      :published_earlier => {
+        locked = "\{\"name\":\"Castle\",\"layout\":{ann.get("/worlds/{id}").json_at("layout")}}"
+        _ = ann.put("/worlds/{id}", draft_body([1, 2, 3], [door(1, 2), door(1, 3)]))
+        expect publish(ann, id).status() == 200 and ann.put("/worlds/{id}", locked).status() == 204
+      }
+    }
+
+    shown = get_plan(ann, id)
+    expect says(shown) == ["Make your own copy of Attic. Put the red key and 2 stars in it."]
+    expect shown.int_at("changes.0.door") == 1 and shown.int_at("changes.0.room") == 2
+    expect shown.json_at("changes.0.copy") == "true"
+
+    others = ["/rooms/1", "/rooms/2", "/worlds/2", "/published/{id}"]
+    before = others.map(path => ann.get(path).body)
+    expect repair(ann, id).json_at("copies") == `[{"of":2,"id":4}]`
+    expect others.map(path => ann.get(path).body) == before
+  })
+}
+
+test "a plan adds its door at the end, unless there are 500" {
+  with_server(() => {
+    ann = add_club().ann
+    ids = ["Hall", "Shed", "Yard", "Cave", "Vault"].map(name => add_room(ann, name))
+    doors: List<Text> = [door(1, 3), door(1, 2), door(4, 5, red_key)]
+    id = add_draft(ann, ids, doors)
+    shown = get_plan(ann, id)
+    expect says(shown) == ["Add a door from Shed to Cave.", "Put the red key in Cave."]
+
+    _ = ann.put("/worlds/{id}", draft_body(ids, doors + List.filled(497, door(1, 3))))
+    before = all_rows()
+    for refused in [get_plan(ann, id), send_plan(ann, id, shown)] {
+      expect refused.status() == 409 and refused.text_at("code") == "too_many"
+    }
+
+    expect all_rows() == before
+    spare = each(0, 496)
+    _ = ann.put("/worlds/{id}", draft_body(ids, doors + List.filled(spare, door(1, 3))))
+    _ = repair(ann, id)
+    expect ann.get("/worlds/{id}").json_at("layout.doors.{3 + spare}")
+      == `{"from":2,"to":4,"needs":{"keys":[],"switches":[],"stars":0}}`
+  })
+}
+
+test "a plan eases a door if no room has space" {
+  with_server(() => {
+    ann = add_club().ann
+    hall = add_room(ann, "Hall", `{"keys":["a","b","c","d","e","f","g","h","i","j"],"stars":1}`)
+    vault = add_room(ann, "Vault")
+    id = add_draft(ann, [hall, vault], [door(vault, hall, `{"keys":["a","red"],"stars":3}`)])
+    before = holds_of(ann, hall)
+    expect says(get_plan(ann, id))
+      == ["Take the red key and 2 stars off the door from Hall to Vault."]
+
+    _ = repair(ann, id)
+    expect ann.get("/worlds/{id}").json_at("layout.doors")
+      == `[{"from":2,"to":1,"needs":{"keys":["a"],"switches":[],"stars":1}}]`
+    expect holds_of(ann, hall) == before
+  })
+}
+
+test "a plan is carried out only while it's the one that she'd be given" {
+  with_server(() => {
+    club = add_club()
+    (ann, id) = (club.ann, add_borrowed_world(club.ann, club.bo))
+    stale = get_plan(ann, id)
+    _ = edit_room(club.bo, 1, `{"stars":2}`)
+    before = all_rows()
+    refused = send_plan(ann, id, stale)
+    expect refused.status() == 409 and refused.text_at("code") == "plan_changed"
+    expect all_rows() == before
+
+    fresh = get_plan(ann, id)
+    expect fresh.int_at("changes.size") == 1
+    expect send_plan(ann, add_draft(ann, [1, 2, 3], bos_doors()), fresh).status() == 409
+    _ = ann.put("/worlds/{id}", draft_body([1, 2, 3], bos_doors(), "Fort"))
+    expect send_plan(ann, id, fresh).status() == 200
+    expect send_plan(ann, id, fresh).text_at("code") == "plan_changed"
+    expect ann.get("/rooms").int_at("items.size") == 4
+    expect ann.get("/worlds/{id}").text_at("name") == "Fort"
+  })
+}
+
+test "both routes for a plan refuse what a check does, and then a body with no plan" {
+  with_server(() => {
+    club = add_club()
+    id = add_borrowed_world(club.ann, club.bo)
+    (path, shown) = ("/worlds/{id}/repair", get_plan(club.ann, id))
+    for body in ["", `{}`, `{"plan":null}`, `{"plan":1}`] {
+      expect club.ann.post(path, body).status() == 400
+    }
+
+    _ = club.bo.delete("/rooms/2/shared")
+    before = all_rows()
+    for (sender, status) in [
+      (club.bo, 404),
+      (club.leader, 404),
+      (operator(), 403),
+      (anonymous(), 401),
+      (club.ann, 409),
+    ] {
+      checked = sender.get("/worlds/{id}/check")
+      for refused in [get_plan(sender, id), send_plan(sender, id, shown), sender.post(path, `{}`)] {
+        expect refused.status() == status and refused.body == checked.body
+      }
+    }
+
+    expect all_rows() == before
+  })
+}
+
+fn give_ann_rooms(count: Int) {
+  expect try_to_commit("""
+    insert into room (club_id, owner_id, name, holds)
+    select 1, 2, 'Den', '\{}' from generate_series(1, {count}::int)
+    """)
+    == "committed"
+}
+
+test "with 2,000 rooms she's shown a plan that copies one, but can't carry it out" {
+  with_server(() => {
+    club = add_club()
+    id = add_borrowed_world(club.ann, club.bo)
+    (shown, is_full) = (get_plan(club.ann, id), each(false, true))
+    give_ann_rooms(if is_full { 1999 } else { 1998 })
+    before = all_rows()
+    expect get_plan(club.ann, id).body == shown.body
+    reply = send_plan(club.ann, id, shown)
+    if is_full {
+      expect reply.status() == 409 and reply.text_at("code") == "too_many" and all_rows() == before
+    } else {
+      expect reply.status() == 200
+    }
+  })
+}
+
+test "if a plan's last copy is one too many, none of its changes are made" {
+  with_server(() => {
+    club = add_club()
+    ids = [add_room(club.ann, "Hall"), add_shared_room(club.bo, "Attic")]
+    more = [add_shared_room(club.bo, "Loft"), add_room(club.ann, "Vault")]
+    doors = List.filled_by(3, at => {
+      names = List.filled_by(10, number => "{at} {number}")
+      door(at + 1, at + 2, json.object().put("keys", names).finish())
+    })
+
+    id = add_draft(club.ann, ids[..] + more, doors)
+    give_ann_rooms(1997)
+    before = all_rows()
+    expect send_plan(club.ann, id, get_plan(club.ann, id)).text_at("code") == "too_many"
+    expect all_rows() == before
+
+    _ = club.ann.delete("/rooms/5")
+    copies = repair(club.ann, id)
+    expect copies.int_at("copies.0.of") == 2 and copies.int_at("copies.1.of") == 3
+  })
+}
+
 // ## What's private
 // Each scene is played with and without its secret. The outsiders then try every route, and have to
 // be sent the same bytes both times.

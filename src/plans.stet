@@ -9,8 +9,9 @@ import ./world { Door, World }
 pub data Plan { changes: List<Change>, repaired: World }
 
 // Every room needs a copy before it's changed, except those that are `free`. Returns none if the
-// world needs another door, and already has as many as it may.
-pub fn plan(world: World, free: Set<Int>) -> Plan? {
+// world needs another door, and already has as many as it may. Each change takes about as long as
+// a check, and `pause` is called after it.
+pub fn plan<E>(world: World, free: Set<Int>, pause: fn() fails E) -> Plan? {
   var repaired = world, made = List<Change>(), changeable = free
 
   // It's explored from the start each time, since a change can bring a room into an earlier round.
@@ -20,6 +21,7 @@ pub fn plan(world: World, free: Set<Int>) -> Plan? {
     if change is :put(put) { changeable.add(put.room) }
     repaired = change.made_to(repaired)
     made.push(change)
+    pause()
   }
 
   Plan { changes: made, repaired }

@@ -11,7 +11,7 @@ fn keys(names: Str) -> Things {
 
 fn plan_copying(world: World, protected: [Int] = []) -> Plan {
   free = Set.of(world.rooms.keys().filter(id => not protected.has(id)))
-  plan(world, free) else panic("this world has space for a door")
+  plan(world, free, () => {}) else panic("this world has space for a door")
 }
 
 // Each change's door and words.
@@ -70,8 +70,8 @@ test "a join goes from the latest room to the one that's farthest from the treas
   expect json.encode(found.changes[0])
     == `{"kind":"join","door":3,"from":1,"to":3,"say":"Add a door from Shed to Cave."}`
 
-  expect plan(world_of(rooms, doors + List.filled(496, door(0, 2))), Set()) is not none
-  expect plan(world_of(rooms, doors + List.filled(497, door(0, 2))), Set()) is none
+  expect plan(world_of(rooms, doors + List.filled(496, door(0, 2))), Set(), () => {}) is not none
+  expect plan(world_of(rooms, doors + List.filled(497, door(0, 2))), Set(), () => {}) is none
   expect plan_copying(world_of(rooms, [])).told() == [(0, "Add a door from Hall to Vault.")]
 }
 

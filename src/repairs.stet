@@ -8,38 +8,94 @@ import server/http
 import server/verbs { Verbs }
 import ./access { Identity, Member }
 import ./changes { Change }
-import ./drafts
-import ./layout
+import ./drafts { Draft, NewDraft }
+import ./layout { Layout }
 import ./plans { Plan }
+import ./rooms
+import ./walkthrough { Line }
 import ./world { World }
 
 pub fn add_routes(edit router: http.Router<Identity>) {
-  // Without a time limit of its own, a route is stopped after 250 ms of CPU time.
+  // Without a time limit of their own, only two on a core could use over 250 ms of CPU time.
   router.with(http.Options { time_limit: 30s }, group => {
     group.query("GET /worlds/:id/repair", show_plan)
+    group.change("POST /worlds/:id/repair", repair, key: :ignored)
   })
 }
 
 data Offer is Json { plan: Text, changes: List<Change> }
 
-fn show_plan(me: Member, edit tx: Tx, id: Int, request: http.Request) -> Offer {
+fn show_plan(me: Member, edit tx: Tx, id: Int) -> Offer {
   world = drafts.find(edit tx, me, id).layout.value.load(edit tx, access.linkable_rooms(me))
-  plan = work_out(edit tx, me, id, world, request)
+  plan = work_out(edit tx, me, id, world)
   Offer { plan: fingerprint(id, plan.changes), changes: plan.changes }
 }
 
-fn work_out(edit tx: Tx, me: Member, id: Int, world: World, request: http.Request) -> Plan {
+data Consent is Json { plan: Text }
+data Copied is Json { of: Int, id: Int }
+data Repaired is Json { copies: List<Copied>, walkthrough: List<Line> }
+
+fn repair(me: Member, edit tx: Tx, id: Int, consent: http.Later<Consent>) -> http.Response {
+  draft = drafts.find(edit tx, me, id)
+  world = draft.layout.value.load(edit tx, access.linkable_rooms(me))
+  agreed = consent.read().plan
+  plan = work_out(edit tx, me, id, world)
+  if agreed != fingerprint(id, plan.changes) {
+    fail error.conflict(
+      "Your world needs a different plan now. Take another look!",
+      code: "plan_changed",
+    )
+  }
+
+  copies = carry_out(edit tx, me, draft, plan)
+  walkthrough =
+    drafts.check_world(me, edit tx, id).walkthrough else panic("a repaired world can be finished")
+  http.json(200, json.encode(Repaired { copies, walkthrough }))
+}
+
+// This goes through the handlers of her own edits, so it has their limits and their care for
+// published worlds.
+fn carry_out(edit tx: Tx, me: Member, draft: Draft, plan: Plan) -> List<Copied> {
+  var new_ids = Map<Int, Int>(), saved = Set<Int>()
+  for change in plan.changes {
+    // A room's first put says whether it's copied, and it's saved then with all that it gets.
+    :put(put) = change else continue
+    if saved.has(put.room) { continue }
+    saved.add(put.room)
+
+    room = plan.repaired.room(put.room)
+    if put.makes_copy {
+      new_ids[put.room] = rooms.add_room(me, edit tx, room).value.id
+    } else {
+      :passed(_) = rooms.edit_room(me, edit tx, put.room, room)
+        else panic("a room that needs no copy is in no published world")
+    }
+  }
+
+  repaired = Layout { ..draft.layout.value, doors: plan.repaired.doors }.replacing(new_ids)
+  if repaired != draft.layout.value {
+    drafts.edit_world(me, edit tx, draft.id, NewDraft { name: draft.name, layout: repaired })
+  }
+
+  new_ids.map((of, id) => Copied { of, id })
+}
+
+fn work_out(edit tx: Tx, me: Member, id: Int, world: World) -> Plan {
   free = free_rooms(edit tx, me, id, world)
-  request.compute(() => plans.plan(world, free)) else fail error.conflict(
+  plans.plan(world, free, () => pause(edit tx)) else fail error.conflict(
     "Your world needs another door, but there can be at most {layout.max_doors}. Try taking one out!",
     code: "too_many",
   )
 }
 
+// Lets other requests have this core. A transaction can only wait by sending a statement, and it
+// would be ended if it sent none for 3 s.
+fn pause(edit tx: Tx) { _ = tx.one<Int>("select 1") }
+
 // Returns the draft's rooms that can be changed without a copy.
 fn free_rooms(edit tx: Tx, me: Member, id: Int, world: World) -> Set<Int> {
-  rooms = access.rooms_used_nowhere_else(me, id)
-  Set.of(tx.all<Int>("select id from {rooms} where id = any({world.rooms.keys()})"))
+  unused = access.rooms_used_nowhere_else(me, id)
+  Set.of(tx.all<Int>("select id from {unused} where id = any({world.rooms.keys()})"))
 }
 
 // A plan isn't stored. It's worked out again, and this says whether it came out the same.

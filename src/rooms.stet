@@ -36,7 +36,7 @@ pub data SavedRoom is Json, Row {
   is_shared: Bool,
 }
 
-fn add_room(me: Member, edit tx: Tx, new: Room) -> Created<Added> {
+pub fn add_room(me: Member, edit tx: Tx, new: Room) -> Created<Added> {
   rooms = access.own_rooms(me)
   count = row.required(tx.one<Int>("select count(*) from {rooms}"))
   api.check_quota(count, max_rooms_each, "rooms for each member")
@@ -60,7 +60,7 @@ fn show_room(me: Member, edit tx: Tx, id: Int) -> SavedRoom {
 // The editor's own worlds that the edit spoiled.
 data Edited is Json { unpublished: List<Spoiled> }
 
-fn edit_room(me: Member, edit tx: Tx, id: Int, edited: Room) -> Attempt<http.Response> {
+pub fn edit_room(me: Member, edit tx: Tx, id: Int, edited: Room) -> Attempt<http.Response> {
   // An edit is saved only if each of the friends' worlds that was loaded can still be finished.
   claim before save_edit(_, _, room_id, saved) {
     spoiling.find(room_id: room_id, edited: saved) returned _
