@@ -10,6 +10,9 @@ import server/request_search
 import server/scenarios { Reply, TestClient, anonymous, as_user, wait }
 import server/test_db
 import server/two_worlds
+import ./layout { Layout }
+import ./samples
+import ./world { Door, Room, Things }
 
 with scenarios
 
@@ -499,13 +502,14 @@ data Request { method: Text, path: Text, body: Text = "\{}" }
 
 fn Request.send(self, sender: TestClient) -> Reply { sender.call(@method, @path, @body) }
 
-const kinds_of_change = 12
+const kinds_of_change = 13
 
 // Sets up a request by the club's leader to each route that writes. They succeed in any order.
 fn every_change(club: Club) -> [Request; kinds_of_change] {
   (me, members) = (club.leader, "/clubs/{club.id}/members")
   (attic, child) = (add_shared_room(me, "Attic", red_key), `{"name":"Cy","role":"child"}`)
   (room, world) = (room_body("Loft", red_key), world_body(me, "Fort", attic))
+  broken = add_world(me, "Ruin", add_shared_room(me, "Den"))
   [
     Request { method: "POST", path: "/rooms", body: room },
     Request { method: "PUT", path: "/rooms/{attic}", body: room },
@@ -516,6 +520,11 @@ fn every_change(club: Club) -> [Request; kinds_of_change] {
     Request { method: "PUT", path: "/worlds/{add_world(me, "Castle", attic)}", body: world },
     Request { method: "DELETE", path: "/worlds/{add_published(me, "Castle", attic)}" },
     Request { method: "POST", path: "/worlds/{add_world(me, "Castle", attic)}/publish" },
+    Request {
+      method: "POST",
+      path: "/worlds/{broken}/repair",
+      body: consent(get_plan(me, broken)),
+    },
     Request { method: "DELETE", path: "/published/{add_published(me, "Castle", attic)}" },
     Request { method: "POST", path: members, body: child },
     Request { method: "POST", path: "{members}/{me.post(members, child).int_at("id")}/token" },
@@ -597,6 +606,7 @@ test "no kind of slow request holds up another club, however many members send i
       Request { method: "POST", path: "/rooms/{attic}/preview", body: room_body("Attic", nothing) },
       Request { method: "GET", path: "/refused-edits/{attic}", body: "" },
       Request { method: "GET", path: "/worlds/{castle}/check", body: "" },
+      Request { method: "GET", path: "/worlds/{castle}/repair", body: "" },
       Request { method: "GET", path: "/published/{castle}", body: "" },
     ]
 
@@ -1306,8 +1316,10 @@ test "a plan doesn't give away that a friend's draft has a room" {
   })
 }
 
+fn consent(shown: Reply) -> Text { json.object().text("plan", shown.text_at("plan")).finish() }
+
 fn send_plan(maker: TestClient, id: Int, shown: Reply) -> Reply {
-  maker.post("/worlds/{id}/repair", json.object().text("plan", shown.text_at("plan")).finish())
+  maker.post("/worlds/{id}/repair", consent(shown))
 }
 
 fn repair(maker: TestClient, id: Int) -> Reply {
@@ -1524,6 +1536,161 @@ test "if a plan's last copy is one too many, none of its changes are made" {
   })
 }
 
+test "a plan that's sent twice at once makes one copy" {
+  with_server(() => {
+    club = add_club()
+    id = add_borrowed_world(club.ann, club.bo)
+    shown = get_plan(club.ann, id)
+    expect Race.in_any_order.run(_ => send_plan(club.ann, id, shown)).sorted() == [200, 409]
+    expect club.ann.get("/rooms").int_at("items.size") == 4
+  })
+}
+
+test "when a friend empties a room as a plan copies it, the copy is as shown or isn't made" {
+  with_server(() => {
+    club = add_club()
+    id = add_borrowed_world(club.ann, club.leader)
+    (shown, ann_turn) = (get_plan(club.ann, id), each(0, 1))
+    statuses = each(Race.all).run(turn => {
+      if turn == ann_turn {
+        send_plan(club.ann, id, shown)
+      } else {
+        edit_room(club.leader, 1, nothing)
+      }
+    })
+
+    expect statuses[1 - ann_turn] == 200
+    expect holds_of(club.ann, 1) == `{"keys":[],"switches":[],"stars":0}`
+    if statuses[ann_turn] == 200 {
+      expect holds_of(club.ann, 4) == `{"keys":["red"],"switches":[],"stars":2}`
+      expect publish(club.ann, id).status() == 200
+    } else {
+      expect statuses[ann_turn] == 409 and club.ann.get("/rooms/4").status() == 404
+    }
+  })
+}
+
+test "a plan isn't carried out on a room that has come to be used elsewhere" {
+  with_server(() => {
+    club = add_club()
+    id = add_locked_vault(club)
+    shown = get_plan(club.ann, id)
+    match each(OtherUse.all) {
+      :shared => _ = club.ann.put("/rooms/1/shared", "")
+      :in_another_draft => _ = add_draft(club.ann, [1], [])
+      :published_earlier => {
+        other = add_draft(club.ann, [1], [])
+        _ = publish(club.ann, other)
+        _ = club.ann.put("/worlds/{other}", draft_body([2], []))
+      }
+    }
+
+    before = all_rows()
+    expect send_plan(club.ann, id, shown).text_at("code") == "plan_changed" and all_rows() == before
+  })
+}
+
+// Makes the changes that a reply shows, to the rooms and doors that other replies show.
+fn apply_shown(shown: Reply, edit holds: Map<Int, Things>, edit doors: List<Door>) -> List<Int> {
+  var copied = List<Int>()
+  for at in 0..shown.int_at("changes.size") {
+    change = "changes.{at}"
+    if shown.text_at("{change}.kind") == "join" {
+      doors.push(Door { from: shown.int_at("{change}.from"), to: shown.int_at("{change}.to") })
+      continue
+    }
+
+    things = json.decode<Things>(shown.json_at("{change}.things"))
+    if shown.text_at("{change}.kind") == "ease" {
+      edit needs = doors[shown.int_at("{change}.door")].needs
+      needs = needs.minus(things)
+      continue
+    }
+
+    id = shown.int_at("{change}.room")
+    holds[id] = holds[id].plus(things)
+    if shown.json_at("{change}.copy") == "true" { copied.push(id) }
+  }
+
+  copied
+}
+
+// Returns true if it's a room that a repair may not change. Room 1 has to be a spare one of Ann's.
+fn add_drawn_room(club: Club, edit rng: random.Rng, room: Room) -> Bool {
+  use = rng.below(6)
+  maker = if use == 0 { club.bo } else { club.ann }
+  id = maker.post("/rooms", json.encode(room)).int_at("id")
+  match use {
+    0 | 1 => expect maker.put("/rooms/{id}/shared", "").status() == 204
+    2 => _ = add_draft(maker, [id], [])
+    3 => {
+      other = add_draft(maker, [id], [])
+      expect publish(maker, other).status() == 200
+      expect maker.put("/worlds/{other}", draft_body([1], [])).status() == 204
+    }
+    else => return false
+  }
+
+  true
+}
+
+// Every published world, every other draft, and these rooms.
+fn rows_beside(world_id: Int, room_ids: [Int]) -> List<List<Text?>> {
+  all_rooms = test_db.rows("select id, room::text from room order by id")
+  all_drafts = test_db.rows("select id, world::text from world order by id")
+  all_rooms.filter(row => room_ids.any(id => row[0] == "{id}"))
+    + all_drafts.filter(row => row[0] != "{world_id}")
+    + test_db.rows("select publication::text from publication order by id")
+}
+
+// The proofs stop at the SQL and the JSON, so this goes through both.
+test "carrying out a drawn plan makes the changes that were shown, and no others" (seed: u64) {
+  set_time_limit(5m)
+  with_server(() => {
+    club = add_club()
+    var rng = random.new(seed), holds = Map<Int, Things>(), protected = List<Int>()
+    (ann, drawn) = (club.ann, samples.broken_world(edit rng))
+    _ = add_room(ann, "Spare")
+    for at, room in drawn.rooms {
+      holds[at + 2] = room.holds
+      if add_drawn_room(club, edit rng, room) { protected.push(at + 2) }
+    }
+
+    between = holds.keys().filter(id => id != drawn.start + 2 and id != drawn.treasure + 2)
+    ids = [drawn.start + 2] + between + [drawn.treasure + 2]
+    var doors = drawn.doors.map(way => Door { ..way, from: way.from + 2, to: way.to + 2 })
+    id = add_draft(ann, ids, doors.map(way => json.encode(way)))
+
+    before = rows_beside(id, protected)
+    copied = apply_shown(get_plan(ann, id), edit holds, edit doors)
+    done = repair(ann, id)
+    expect rows_beside(id, protected) == before and copied.all(room => protected.has(room))
+
+    var now = Map.of(ids, room => (room, room))
+    for at, room in copied {
+      expect done.int_at("copies.{at}.of") == room
+      now[room] = done.int_at("copies.{at}.id")
+    }
+
+    expect done.int_at("copies.size") == copied.size
+    expect ann.get("/rooms").int_at("items.size") == 9 + copied.size
+    for room, things in holds {
+      saved = ann.get("/rooms/{now[room]}")
+      expect json.decode<Things>(saved.json_at("holds")) == things
+      expect saved.text_at("name") == "Room {room - 2}"
+    }
+
+    expect json.decode<Layout>(ann.get("/worlds/{id}").json_at("layout")) == Layout {
+      rooms: ids.map(room => now[room]),
+      start: now[ids[0]],
+      treasure: ids[7],
+      doors: doors.map(way => Door { ..way, from: now[way.from], to: now[way.to] }),
+    }
+
+    expect publish(ann, id).status() == 200
+  })
+}
+
 // ## What's private
 // Each scene is played with and without its secret. The outsiders then try every route, and have to
 // be sent the same bytes both times.
@@ -1613,6 +1780,7 @@ fn set_up_club(name: Str) -> Customer {
   for maker in [club.leader, club.ann] { _ = add_published(maker, "{name} castle", attic) }
   _ = club.leader.put("/rooms/{attic}", room_body("{name} loft", nothing))
   _ = club.leader.post("/rooms/{attic}/preview", room_body("{name} loft", nothing))
+  _ = repair(club.leader, add_world(club.leader, "{name} ruin", attic, `{"stars":2}`))
   _ = club.leader.post("/clubs/{club.id}/members", "\{\"name\":\"{name} Cy\",\"role\":\"child\"}")
 
   Customer {
