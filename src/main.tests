@@ -1536,6 +1536,36 @@ test "if a plan's last copy is one too many, none of its changes are made" {
   })
 }
 
+// This runs many times, and loses a different reply each time.
+test "a plan that's retried with its key is told of the one copy that it made" {
+  with_server(() => {
+    club = add_club()
+    id = add_borrowed_world(club.ann, club.bo)
+    (shown, ann) = (get_plan(club.ann, id), club.ann.with_header("idempotency-key", "k"))
+    _ = simulate(only: [:lost_reply], () => send_plan(ann, id, shown))
+    again = send_plan(ann, id, shown)
+    expect again.status() == 200 and again.int_at("copies.size") == 1
+    expect again.int_at("copies.0.id") == ann.get("/worlds/{id}").int_at("layout.start")
+    expect again.json_at("walkthrough") == ann.get("/worlds/{id}/check").json_at("walkthrough")
+    expect club.ann.get("/rooms").int_at("items.size") == 4
+  })
+}
+
+test "a plan's key is for one member and one request, and its retry changes nothing" {
+  with_server(() => {
+    club = add_club()
+    id = add_borrowed_world(club.ann, club.bo)
+    (shown, ann) = (get_plan(club.ann, id), club.ann.with_header("idempotency-key", "k"))
+    expect send_plan(ann, id, shown).status() == 200
+    expect send_plan(ann, id, get_plan(ann, id)).text_at("code") == "key_reused"
+    _ = repair(club.bo.with_header("idempotency-key", "k"), add_draft(club.bo, [1, 2], []))
+
+    _ = club.ann.put("/worlds/{id}", draft_body([1, 2, 3], bos_doors()))
+    before = all_rows()
+    expect send_plan(ann, id, shown).text_at("code") == "already_done" and all_rows() == before
+  })
+}
+
 test "a plan that's sent twice at once makes one copy" {
   with_server(() => {
     club = add_club()

@@ -5,6 +5,7 @@ import json { Json }
 import sha256
 import server/db { Tx }
 import server/http
+import server/repeats
 import server/verbs { Verbs }
 import ./access { Identity, Member }
 import ./changes { Change }
@@ -35,22 +36,57 @@ data Consent is Json { plan: Text }
 data Copied is Json { of: Int, id: Int }
 data Repaired is Json { copies: List<Copied>, walkthrough: List<Line> }
 
-fn repair(me: Member, edit tx: Tx, id: Int, consent: http.Later<Consent>) -> http.Response {
+// The route keeps only its `copies` under an idempotency key. The library would keep the whole
+// reply for a day, and a walkthrough can take hundreds of kilobytes.
+fn repair(
+  me: Member,
+  edit tx: Tx,
+  id: Int,
+  body: http.Later<Consent>,
+  request: http.Request,
+) -> http.Response {
   draft = drafts.find(edit tx, me, id)
   world = draft.layout.value.load(edit tx, access.linkable_rooms(me))
-  agreed = consent.read().plan
-  plan = work_out(edit tx, me, id, world)
-  if agreed != fingerprint(id, plan.changes) {
+  consent = body.read()
+  key = request.header("idempotency-key")
+    .map(text => repeats.key(request, "{me.id}", text, consent))
+  (copies, is_repeat) = match tx.once(
+    key,
+    same => repair_as_agreed(edit same, me, draft, world, consent),
+  ) {
+    :first(copies) => (copies, false)
+    :repeat(copies) => (copies, true)
+    :different => fail error.conflict("That key was for another request.", code: "key_reused")
+    :running => fail repeats.still_running()
+  }
+
+  walkthrough = drafts.check_world(me, edit tx, id).walkthrough else {
+    if not is_repeat { panic("a repaired world can be finished") }
+    fail error.conflict(
+      "That repair was made, but your world has changed since.",
+      code: "already_done",
+    )
+  }
+
+  http.json(200, json.encode(Repaired { copies, walkthrough }))
+}
+
+fn repair_as_agreed(
+  edit tx: Tx,
+  me: Member,
+  draft: Draft,
+  world: World,
+  consent: Consent,
+) -> List<Copied> {
+  plan = work_out(edit tx, me, draft.id, world)
+  if consent.plan != fingerprint(draft.id, plan.changes) {
     fail error.conflict(
       "Your world needs a different plan now. Take another look!",
       code: "plan_changed",
     )
   }
 
-  copies = carry_out(edit tx, me, draft, plan)
-  walkthrough =
-    drafts.check_world(me, edit tx, id).walkthrough else panic("a repaired world can be finished")
-  http.json(200, json.encode(Repaired { copies, walkthrough }))
+  carry_out(edit tx, me, draft, plan)
 }
 
 // This goes through the handlers of her own edits, so it has their limits and their care for
