@@ -1,7 +1,7 @@
 #!/usr/bin/env python3
 """Runs the built server at its limits. A whole class publishes the largest worlds at once, an edit
-would then spoil them all, two edits race, and each quota is filled. An argument sets how many worlds
-there are."""
+would then spoil them all, two edits race, the longest plans are carried out, and each quota is filled.
+An argument sets how many worlds there are."""
 import json
 import os
 import subprocess
@@ -138,6 +138,70 @@ def largest_worlds():
     call(leader, "GET", f"/published/{worlds[0]}")
 
 
+def slowest_to_repair(rooms):
+    """Each door in the row needs a change. The spare doors lead to a dead end, and stay shut."""
+    row, dead_end = rooms[:-1], rooms[-1]
+    doors = [{"from": row[i - 1], "to": row[i], "needs": {"stars": 2 * i}}
+             for i in range(1, len(row))]
+    needs = {"keys": list("abcdefghij"), "switches": list("abcdefghiz")}
+    doors += [{"from": row[0], "to": dead_end, "needs": needs}] * (DOORS - len(doors))
+    return {"rooms": rooms, "start": row[0], "treasure": row[-1], "doors": doors}
+
+
+def promptly(label, stranger, work):
+    """`work` has 5 s. The stranger connects anew for each request, so some share its core."""
+    began, longest_wait = time.monotonic(), 0
+    with ThreadPoolExecutor(1) as pool:
+        running = pool.submit(timed, label, work)
+        while not running.done():
+            asked = time.monotonic()
+            call(stranger, "GET", "/members")
+            longest_wait = max(longest_wait, time.monotonic() - asked)
+    took = time.monotonic() - began
+    print(f"  another club's longest wait: {longest_wait:.3f} s", flush=True)
+    assert took <= 5 and longest_wait < took / 2, (label, took, longest_wait)
+    return running.result()
+
+
+def new_child(club_name):
+    return add_member(call(OPERATOR, "POST", "/clubs", {"name": club_name}, 201)["id"], "child")
+
+
+def slowest_repair():
+    """Her 199 other drafts have the same rooms, and are all read to see which need a copy."""
+    maker, stranger = new_child("Bees"), new_child("Ants")
+    rooms = [call(maker, "POST", "/rooms", full_room(i), 201)["id"] for i in range(ROOMS)]
+    draft = {"name": "Maze", "layout": slowest_to_repair(rooms)}
+    world = [call(maker, "POST", "/worlds", draft, 201)["id"] for _ in range(200)][0]
+    path = f"/worlds/{world}/repair"
+    shown = promptly("the slowest plan", stranger, lambda: call(maker, "GET", path))
+    assert len(shown["changes"]) == ROOMS - 2
+    consent = {"plan": shown["plan"]}
+    done = promptly("carrying it out", stranger, lambda: call(maker, "POST", path, consent))
+    assert len(done["copies"]) == 1 and len(done["walkthrough"]) == ROOMS - 1
+
+
+def longest_repairs():
+    """Each door needs ten keys of its own. The first repair copies every room but the last, since
+    they're in the second draft too, and the second repair then changes the originals."""
+    maker = new_child("Wasps")
+    empty = {"name": "Room", "holds": {}}
+    rooms = [call(maker, "POST", "/rooms", empty, 201)["id"] for _ in range(ROOMS)]
+    needs = [{"keys": [f"{i}{letter}" for letter in "abcdefghij"]} for i in range(ROOMS - 1)]
+    doors = [{"from": rooms[i], "to": rooms[i + 1], "needs": needs[i]} for i in range(ROOMS - 1)]
+    layout = {"rooms": rooms, "start": rooms[0], "treasure": rooms[-1], "doors": doors}
+    worlds = [call(maker, "POST", "/worlds", {"name": "Row", "layout": layout}, 201)["id"]
+              for _ in range(2)]
+    for world, copied in zip(worlds, [rooms[:-1], []]):
+        path = f"/worlds/{world}/repair"
+        shown = timed("the longest plan", lambda: call(maker, "GET", path))
+        puts = [(put["kind"], put["door"], put["room"], put["copy"]) for put in shown["changes"]]
+        assert puts == [("put", i, rooms[i], bool(copied)) for i in range(ROOMS - 1)]
+        done = timed("carrying it out", lambda: call(maker, "POST", path, {"plan": shown["plan"]}))
+        assert [copy["of"] for copy in done["copies"]] == copied
+        call(maker, "POST", f"/worlds/{world}/publish")
+
+
 def fill(most, token, path, body):
     ids = [call(token, "POST", path, body, 201)["id"] for _ in range(most)]
     assert call(token, "POST", path, body, 409)["code"] == "too_many"
@@ -176,6 +240,8 @@ server = subprocess.Popen([os.environ["PROGRAM"]], env={**os.environ, "ADMIN_TOK
 try:
     wait_until_up()
     largest_worlds()
+    slowest_repair()
+    longest_repairs()
     timed("filling the quotas", quotas)
     timed("using up a member's idempotency keys", idempotency_keys)
 finally:
