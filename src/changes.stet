@@ -2,6 +2,7 @@
 import json { Json }
 import ./border { Lock }
 import ./hints
+import ./names { KeyName, SwitchName }
 import ./words
 import ./world { Door, Room, Things, World }
 
@@ -44,15 +45,138 @@ fn what_is_missing(lock: Lock) -> Text {
 }
 
 pub fn Change.made_to(self, take world: World) -> World {
-  var rooms = take world.rooms, doors = take world.doors
-  match self {
-    :join(added) => doors.push(Door { from: added.from, to: added.to })
-    :put(added) => {
-      room = rooms[added.room]
-      rooms[added.room] = Room { name: room.name, holds: room.holds.plus(added.things) }
-    }
-    :ease(taken) => doors[taken.door].needs = doors[taken.door].needs.minus(taken.things)
-  }
+  proved require if self is :join(added) { added.door == world.doors.size }
+  claim @turns(old world, result)
 
-  World { rooms, doors, start: world.start, treasure: world.treasure }
+  match self {
+    :join(added) => added.made_to(world)
+    :put(added) => added.made_to(world)
+    :ease(taken) => taken.made_to(world)
+  }
+}
+
+fn Join.made_to(self, take world: World) -> World {
+  claim if @door == old world.doors.size { @turns(old world, result) }
+
+  // This is `Things {}`, written so that the prover can see that it lists no name twice.
+  needs = Things { keys: Set<KeyName>().keys(), switches: Set<SwitchName>().keys() }
+  World { ..world, doors: world.doors + [Door { from: @from, to: @to, needs }] }
+}
+
+fn Put.made_to(self, take world: World) -> World {
+  claim @turns(old world, result)
+
+  room = copy world.room(@room)
+  holds = room.holds.plus(@things)
+  prove is_with(holds, room.holds, @things)
+  var rooms = take world.rooms
+  rooms[@room] = Room { name: room.name, holds }
+  World { ..world, rooms }
+}
+
+fn Ease.made_to(self, take world: World) -> World {
+  claim @turns(old world, result)
+
+  door = world.doors[@door]
+  needs = door.needs.minus(@things)
+  prove is_without(needs, door.needs, @things)
+  var doors = take world.doors
+  doors[@door] = Door { from: door.from, to: door.to, needs }
+  World { ..world, doors }
+}
+
+// ## What a change means
+// These are for claims, and share no code with what they judge.
+
+spec fn is_nothing(things: Things) -> Bool {
+  things.keys.is_empty() and things.switches.is_empty() and things.stars == 0
+}
+
+spec fn is_with(after: Things, before: Things, added: Things) -> Bool {
+  after.stars == before.stars + added.stars
+    and (every key: KeyName {
+      after.keys.has(key) == (before.keys.has(key) or added.keys.has(key))
+    })
+    and (every switch: SwitchName {
+      after.switches.has(switch) == (before.switches.has(switch) or added.switches.has(switch))
+    })
+}
+
+spec fn is_without(after: Things, before: Things, taken: Things) -> Bool {
+  after.stars == before.stars - taken.stars
+    and (every key: KeyName {
+      after.keys.has(key) == (before.keys.has(key) and not taken.keys.has(key))
+    })
+    and (every switch: SwitchName {
+      after.switches.has(switch) == (before.switches.has(switch) and not taken.switches.has(switch))
+    })
+}
+
+spec fn has_same_ends(before: World, after: World) -> Bool {
+  after.start == before.start and after.treasure == before.treasure
+}
+
+// True if the two worlds differ by this change, and by nothing else.
+pub spec fn Change.turns(self, before: World, after: World) -> Bool {
+  match self {
+    :join(added) => added.turns(before, after)
+    :put(added) => added.turns(before, after)
+    :ease(taken) => taken.turns(before, after)
+  }
+}
+
+spec fn Join.turns(self, before: World, after: World) -> Bool {
+  has_same_ends(before, after)
+    and identical(after.rooms, before.rooms)
+    and @door == before.doors.size
+    and after.doors.size == before.doors.size + 1
+    and (every at, door in before.doors { after.doors[at] == door })
+    and after.doors[@door].from == @from
+    and after.doors[@door].to == @to
+    and is_nothing(after.doors[@door].needs)
+}
+
+spec fn Put.turns(self, before: World, after: World) -> Bool {
+  was = before.rooms.get(@room) else return false
+  now = after.rooms.get(@room) else return false
+  has_same_ends(before, after)
+    and after.doors == before.doors
+    and after.rooms.keys() == before.rooms.keys()
+    and (every id: Int { id == @room or after.rooms.get(id) == before.rooms.get(id) })
+    and now.name == was.name
+    and is_with(now.holds, was.holds, @things)
+}
+
+spec fn Ease.turns(self, before: World, after: World) -> Bool {
+  was = before.doors.get(@door) else return false
+  now = after.doors.get(@door) else return false
+  has_same_ends(before, after)
+    and identical(after.rooms, before.rooms)
+    and after.doors.size == before.doors.size
+    and (every at, door in before.doors { at == @door or after.doors[at] == door })
+    and now.from == was.from
+    and now.to == was.to
+    and is_without(now.needs, was.needs, @things)
+}
+
+// True if making these changes in order, and no others, turns one world into the other.
+pub spec fn turn(changes: [Change], before: World, after: World) -> Bool {
+  last = changes.last() else return identical(before, after)
+  any between: World {
+    turn(changes[..changes.size - 1], before, between) and last.turns(between, after)
+  }
+}
+
+pub spec fn Change.puts_in(self, room_id: Int) -> Bool {
+  self is :put(added) and added.room == room_id
+}
+
+// True if each room that isn't `free` is copied by its first put, and no put copies any other.
+pub spec fn copy_all_but(changes: [Change], free: Set<Int>) -> Bool {
+  every at, change in changes {
+    if change is :put(added) {
+      added.makes_copy
+        == (not free.has(added.room) and every i in 0..at { not changes[i].puts_in(added.room) })
+    }
+  }
 }

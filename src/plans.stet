@@ -3,6 +3,7 @@ import ./border { Lock }
 import ./changes { Change }
 import ./explore { Progress }
 import ./layout
+import ./play
 import ./world { Door, World }
 
 // `repaired` is the world as the changes leave it, in which a copy goes by its original's id.
@@ -12,10 +13,28 @@ pub data Plan { changes: List<Change>, repaired: World }
 // world needs another door, and already has as many as it may. Each change takes about as long as
 // a check, and `pause` is called after it.
 pub fn plan<E>(world: World, free: Set<Int>, pause: fn() fails E) -> Plan? {
+  // The changes that she's shown, and no others, leave her world possible to finish.
+  claim if succeeds and result is some(found) {
+    changes.turn(found.changes, world, found.repaired) and play.can_be_finished(found.repaired)
+  }
+
+  // A world that can be finished is left alone, and no other is.
+  claim if succeeds {
+    play.can_be_finished(world) == (result is some(found) and found.changes.is_empty())
+  }
+
+  claim if succeeds and result is some(found) { changes.copy_all_but(found.changes, free) }
+
   var repaired = world, made = List<Change>(), changeable = free
 
   // It's explored from the start each time, since a change can bring a room into an earlier round.
   while explore.explore(repaired) is :stuck(stuck) {
+    invariant changes.turn(made, world, repaired) and changes.copy_all_but(made, free)
+    invariant made.is_empty() or not play.can_be_finished(world)
+    invariant every id: Int {
+      changeable.has(id) == (free.has(id) or any change in made { change.puts_in(id) })
+    }
+
     change = next_change(repaired, stuck, changeable)
     if change is :join(_) and repaired.doors.size >= layout.max_doors { return none }
     if change is :put(put) { changeable.add(put.room) }
@@ -28,6 +47,10 @@ pub fn plan<E>(world: World, free: Set<Int>, pause: fn() fails E) -> Plan? {
 }
 
 fn next_change(world: World, stuck: Progress, free: Set<Int>) -> Change {
+  proved require stuck.is_final(world)
+  claim if result is :join(join) { join.door == world.doors.size }
+  claim if result is :put(put) { put.makes_copy == not free.has(put.room) }
+
   reached = latest_first(world, stuck)
   lock = best_lock(world, stuck)
     else return changes.join(world, reached[0], farthest_from_treasure(world))
@@ -48,6 +71,8 @@ fn latest_first(world: World, stuck: Progress) -> List<Int> {
 
 // Returns none if no lock is on a way to the treasure, which means that no doors lead there.
 fn best_lock(world: World, stuck: Progress) -> Lock? {
+  proved require stuck.is_final(world)
+
   shut_doors = doors_to_treasure(world, door => not stuck.has_all(door.needs))
   border.find_locks(world, stuck)
     .filter(lock => shut_doors.has(lock.to))

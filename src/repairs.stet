@@ -12,6 +12,7 @@ import ./changes { Change }
 import ./drafts { Draft, NewDraft }
 import ./layout { Layout }
 import ./plans { Plan }
+import ./play
 import ./rooms
 import ./walkthrough { Line }
 import ./world { World }
@@ -45,6 +46,19 @@ fn repair(
   body: http.Later<Consent>,
   request: http.Request,
 ) -> http.Response {
+  // What was saved is read back, and nothing is committed unless it can be finished.
+  claim if succeeds {
+    any drafts.check_world(_, _, checked) returned verdict { checked == id and verdict.can_finish }
+  }
+
+  // What's repaired is the draft that was asked for, as it is now.
+  claim before repair_as_agreed(_, _, given_draft, given_world, _) {
+    (any drafts.find(_, _, asked) returned found { asked == id and found == given_draft })
+      and any Layout.load(loaded, _, _) returned found {
+        loaded == given_draft.layout.value and identical(found, given_world)
+      }
+  }
+
   draft = drafts.find(edit tx, me, id)
   world = draft.layout.value.load(edit tx, access.linkable_rooms(me))
   consent = body.read()
@@ -78,6 +92,21 @@ fn repair_as_agreed(
   world: World,
   consent: Consent,
 ) -> List<Copied> {
+  // Only the plan that she agreed to is carried out.
+  claim before carry_out(_, _, _, made) {
+    consent.plan == fingerprint(draft.id, made.changes)
+      and changes.turn(made.changes, world, made.repaired)
+      and play.can_be_finished(made.repaired)
+  }
+
+  // The only rooms that are edited are those that the database found to be used nowhere else.
+  claim before rooms.edit_room(_, _, room_id, _) {
+    any free_rooms(_, _, world_id, _) returned free { world_id == draft.id and free.has(room_id) }
+  }
+
+  // No other draft is edited.
+  claim before drafts.edit_world(_, _, world_id, _) { world_id == draft.id }
+
   plan = work_out(edit tx, me, draft.id, world)
   if consent.plan != fingerprint(draft.id, plan.changes) {
     fail error.conflict(
@@ -92,8 +121,22 @@ fn repair_as_agreed(
 // This goes through the handlers of her own edits, so it has their limits and their care for
 // published worlds.
 fn carry_out(edit tx: Tx, me: Member, draft: Draft, plan: Plan) -> List<Copied> {
+  // A room is edited only if its first put makes no copy.
+  claim before rooms.edit_room(_, _, room_id, _) {
+    any at, change in plan.changes {
+      change is :put(put)
+        and put.room == room_id
+        and not put.makes_copy
+        and every i in 0..at { not plan.changes[i].puts_in(room_id) }
+    }
+  }
+
   var new_ids = Map<Int, Int>(), saved = Set<Int>()
-  for change in plan.changes {
+  for at, change in plan.changes {
+    invariant every id: Int {
+      saved.has(id) == any i in 0..at { plan.changes[i].puts_in(id) }
+    }
+
     // A room's first put says whether it's copied, and it's saved then with all that it gets.
     :put(put) = change else continue
     if saved.has(put.room) { continue }

@@ -1,7 +1,7 @@
 #!/usr/bin/env python3
 """Runs the built server at its limits. A whole class publishes the largest worlds at once, an edit
-would then spoil them all, two edits race, the longest plans are carried out, and each quota is filled.
-An argument sets how many worlds there are."""
+would then spoil them all, two edits race, the longest plans are carried out, and each quota is
+filled. An argument sets how many worlds there are."""
 import json
 import os
 import subprocess
