@@ -114,6 +114,7 @@ pub fn explore(world: World) -> Outcome {
 
   // It has then found all that can be found, which is what a blockage is worked out from.
   claim if result is :stuck(stuck) { stuck.is_final(world) }
+  claim if result is :stuck(stuck) { stuck.steps.size <= world.rooms.size }
 
   // So no world can leave a child without an answer.
   claim terminates
