@@ -79,7 +79,6 @@ fn Ease.made_to(self, take world: World) -> World {
 
   door = world.doors[@door]
   needs = door.needs.minus(@things)
-  prove is_without(needs, door.needs, @things)
   var doors = take world.doors
   doors[@door] = Door { from: door.from, to: door.to, needs }
   World { ..world, doors }

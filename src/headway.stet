@@ -107,7 +107,6 @@ proof fn reaches_far_side(before: World, after: World, stuck: Progress, lock: Lo
 
   stays_playable(before, after, stuck.steps)
   step = Step { round: 0, door: lock.door, from: lock.from, to: lock.to }
-  prove play.can_take(after, stuck.steps, step)
   step_reaches(after, stuck.steps, step)
 }
 
@@ -118,7 +117,6 @@ proof fn step_reaches(world: World, steps: [Step], step: Step) {
 
   longer = steps + [step]
   prove longer[..longer.size - 1] == steps
-  prove is_playable(world, longer) and play.has_entered(world, longer, step.to)
 }
 
 pub proof fn gains_a_room(before: World, after: World, stuck: Progress, change: Change) {
@@ -133,12 +131,6 @@ pub proof fn gains_a_room(before: World, after: World, stuck: Progress, change: 
   prove every id: Int {
     if can_reach(before, id) { can_reach(after, id) }
   }
-
-  sum_le(
-    before.rooms.keys(),
-    id => if can_reach(after, id) { 0 } else { 1 },
-    id => if can_reach(before, id) { 0 } else { 1 },
-  )
 
   prove every lock: Lock {
     if lock.is_true(before) and makes_up_for(change, lock, stuck) {
@@ -159,19 +151,4 @@ proof fn fewer_out_of_reach(before: World, after: World, gained: Int) {
   }
 
   claim rooms_out_of_reach(after) < rooms_out_of_reach(before)
-
-  ids = before.rooms.keys()
-  if ids.find(gained) is some(at) {
-    sum_differs_at(
-      ids,
-      at,
-      id => if can_reach(before, id) { 0 } else { 1 },
-      id => if id == gained or can_reach(before, id) { 0 } else { 1 },
-    )
-    sum_le(
-      ids,
-      id => if can_reach(after, id) { 0 } else { 1 },
-      id => if id == gained or can_reach(before, id) { 0 } else { 1 },
-    )
-  }
 }

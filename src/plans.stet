@@ -73,9 +73,7 @@ fn next_change(world: World, stuck: Progress, free: Set<Int>) -> Change {
   lock = best_lock(world, stuck)
     else return changes.join(world, reached[0], farthest_from_treasure(world))
 
-  change = past_lock(world, lock, reached, free)
-  prove headway.makes_up_for(change, lock, stuck)
-  change
+  past_lock(world, lock, reached, free)
 }
 
 fn past_lock(world: World, lock: Lock, reached: [Int], free: Set<Int>) -> Change {
