@@ -67,6 +67,6 @@ None.
   stopped sharing doesn't, since her plan would then give that draft away (rule 6).
 - A repair is refused for the first of these that applies: whatever a check refuses, no `plan`, too
   many doors, `plan_changed`, and too many rooms.
-- A repair that's retried with its `Idempotency-Key` gets the same `copies`, and the walkthrough that
-  a check gives then. If the draft can no longer be finished, it gets 409 `already_done`. Repairs'
-  keys are kept apart from those of other routes.
+- A repair that's retried with its `Idempotency-Key` gets the same `copies`, and the walkthrough
+  that a check gives then. If the draft can no longer be finished, it gets 409 `already_done`.
+  Repairs' keys are kept apart from those of other routes.

@@ -2,8 +2,9 @@
 
 An HTTP service on Postgres that checks children's linked rooms, keys and switches before a world is
 published. It answers with a walkthrough, or explains in simple words why the treasure can't be
-reached. It also refuses any edit to a shared room that would spoil a friend's published world, and
-shows club leaders which worlds those are.
+reached, and can show a child how to repair her world and do it for her. It also refuses any edit to
+a shared room that would spoil a friend's published world, and shows club leaders which worlds those
+are.
 
 ## Running it
 It needs Postgres 14 or later.
@@ -42,6 +43,22 @@ Once it's ready, add a club and a child, who builds a world but forgets its key:
 > Start in Hall. Pick up the red key and 1 star.
 > The door opens with the red key and 1 star. Go into Vault. You found the treasure!
 
+Her next world has the same rooms, and a door that needs more. This time she asks for a repair:
+
+    call $ANN POST /worlds '{"name": "Fort", "layout": {"rooms": [1, 2], "start": 1, "treasure": 2,
+      "doors": [{"from": 1, "to": 2, "needs": {"keys": ["blue"], "stars": 3}}]}}'
+    call $ANN GET /worlds/2/repair
+
+> Make your own copy of Hall. Put the blue key and 2 stars in it.
+
+Hall needs a copy because Castle has it too. She says yes by sending back the `plan`:
+
+    PLAN=$(call $ANN GET /worlds/2/repair | cut -d'"' -f4)
+    call $ANN POST /worlds/2/repair "{\"plan\": \"$PLAN\"}"
+
+> Start in Hall. Pick up the red key, the blue key and 3 stars.
+> The door opens with the blue key and 3 stars. Go into Vault. You found the treasure!
+
 ## The API
 Send a bearer token. The operator's is `ADMIN_TOKEN`, and a member is a `child` or a `leader`.
 Leaders hand out the children's tokens, and are trusted with them: whoever has a child's token can
@@ -61,6 +78,8 @@ see and change that child's drafts and private rooms.
 | `POST /worlds`, `GET /worlds` | member | Adds a draft, from `{name, layout}`, or lists their own |
 | `GET`, `PUT`, `DELETE /worlds/:id` | its maker | Shows, replaces or deletes a draft |
 | `GET /worlds/:id/check` | its maker | Gives `can_finish`, and a `walkthrough` or a `blockage` |
+| `GET /worlds/:id/repair` | its maker | Gives the `changes` that would let it be finished, and a `plan` that stands for them. Saves nothing |
+| `POST /worlds/:id/repair` | its maker | Makes those changes, from `{plan}`, and gives the `copies` and a `walkthrough`, or gets 409 `plan_changed`. Publishes nothing |
 | `POST /worlds/:id/publish` | its maker | Publishes it with a `walkthrough`, or gets 409 `cannot_be_finished` with a `blockage` |
 | `GET /published`, `GET /published/:id` | member | Lists the club's worlds, or shows one with its rooms and walkthrough |
 | `DELETE /published/:id` | its maker, leader | Unpublishes it |
@@ -90,6 +109,21 @@ see and change that child's drafts and private rooms.
   position in the layout's `doors`, from 0. The first line is the start, and has no `door` or `from`.
 - A `blockage` has the `hint`, the rooms that were `reached`, and the `locks` around them, each with
   what's `missing`.
+- Each of a repair's `changes` has a `kind` and a `say`, and is worked out from the world as the
+  earlier ones leave it. The latest room is the one entered in the latest round, and ties between
+  rooms go to the lowest id.
+  - If no doors lead to the treasure, a `join` `{door, from, to}` adds one that needs nothing. It
+    goes from the latest room to the one that's farthest from the treasure's and joined to it.
+  - Otherwise a lock is picked: the one with the fewest shut doors between it and the treasure, then
+    the one that's missing least, and then the first. A `put` `{door, room, things, copy}` adds what
+    it's missing to a reached room that has space. One that needs no copy is preferred, and then the
+    latest.
+  - If no room has space, an `ease` `{door, things}` takes what's missing off the door.
+- A room needs a copy if it's a friend's, or shared, or in any published world, or in another of her
+  drafts. The copy is a new private room of hers, and takes the original's place in this draft
+  alone. It goes by the original's id in `changes`, and `copies` has an `{of, id}` for each.
+- Both routes for a repair refuse what a check does, and get 409 `too_many` if a join would pass 500
+  doors. So does carrying out a plan whose copies would take her past 2,000 rooms.
 - A list is `{items, next}`. Pass `next` as `?after=` for the next page. An error is `{error, code}`,
   where `code` is optional. A request that adds a row can be retried with an `Idempotency-Key`.
   A member may send 6,000 writes with a key at once, and then one a second, or gets 429 `too_many`.
@@ -108,7 +142,9 @@ see and change that child's drafts and private rooms.
 
 Checking the slowest world takes 20 to 30 ms. Editing a room that's in 500 of them, or previewing
 that edit, has taken 8 to 17 s on four cores, and may take 60 s before it's stopped. Both times are
-printed by slow/crowded.sh. The same club's other changes wait for such an edit.
+printed by slow/crowded.sh. The same club's other changes wait for such an edit. The slowest plan that
+test/largest.py knows of takes 1.2 to 1.5 s to show or to carry out, and other clubs are served
+meanwhile.
 
 ## What's proved, and what's tested
 ### Proved
@@ -123,6 +159,11 @@ proved against them, for every world:
 - The facts that a hint is made from are true: what a door needs, which room has it, which door a
   room is behind, that no doors lead somewhere, that the world lacks a thing, and each count of
   stars. (src/trail.stet)
+- A plan's changes, made in order and with nothing else, leave the world possible to finish. It has
+  no changes just if the world can be finished already. A room that needs a copy is copied by its
+  first put, and no other put makes one. (src/plans.stet, src/changes.stet)
+- Planning can't go on forever, since each put or ease brings a new room within reach, and joins
+  stop at 500 doors. (src/plans.stet, src/headway.stet)
 
 These are proved of the routes. A proof can't see what a SQL statement does, so each stops at the
 worlds that were read, and at the call of the function that writes.
@@ -139,6 +180,9 @@ worlds that were read, and at the call of the function that writes.
   found among the caller's, or a world can't be read, or the database fails. (src/rooms.stet)
 - A leader's preview has that same list, and `is_allowed` just if it spoils no world of anyone but
   the room's maker. (src/leaders.stet)
+- A repair carries out only a plan for the draft that was asked for, whose hash is the `plan` that
+  was sent. It edits no other draft, and only those rooms that the database lists as needing no
+  copy. (src/repairs.stet)
 
 ### Checked by the compiler
 Only the functions that src/main.stet lists get src/access.stet's means to publish, unpublish or
@@ -152,6 +196,8 @@ writing outside a route's own transaction.
   of this build checks the stored worlds too, and stops if one breaks the rule. (src/database.stet)
 - Each time that a published world is shown, it's explored again, and the request fails if it can't
   be finished.
+- A repaired draft is read back and checked before the commit, and nothing is saved unless it can be
+  finished.
 
 ### Only tested
 - Which typed names are the same key or switch, and that older rows still open the doors that they
@@ -165,6 +211,10 @@ writing outside a route's own transaction.
   or conflict with them. Several very busy clubs at once can still slow the rest.
 - The words of a walkthrough and of a hint, and that working out a hint ends without a panic. Every
   sentence of a hint is checked in drawn worlds. A hint's advice isn't promised to be enough.
+- Which changes a plan picks, their words, and that planning doesn't panic, and only refuses a join
+  past 500 doors. Drawn worlds are compared with a plain model.
+- Which rooms need a copy, and that a repair saves all of the changes that were shown or none, with
+  each copy in its original's place. Drawn plans are carried out, and the rows compared.
 - Who may see and change what, and the limits.
 - That no reply to a friend or a leader depends on a child's drafts or unpublished private rooms,
   and none to another club on this one's rooms, worlds or refused edits. That leaves out how long a
