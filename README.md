@@ -143,7 +143,7 @@ see and change that child's drafts and private rooms.
 Checking the slowest world takes 20 to 30 ms. Editing a room that's in 500 of them, or previewing
 that edit, has taken 8 to 17 s on four cores, and may take 60 s before it's stopped. Both times are
 printed by slow/crowded.sh. The same club's other changes wait for such an edit. The slowest plan that
-test/largest.py knows of takes 1.2 to 1.5 s to show or to carry out, and other clubs are served
+test/largest.py knows of takes 1.2 to 1.9 s to show or to carry out, and other clubs are served
 meanwhile.
 
 ## What's proved, and what's tested
