@@ -23,6 +23,9 @@ None.
 11. Carrying out a plan always leaves my world possible to finish.
 12. A repair makes just the changes that I was shown, all of them or none.
 13. A repair never changes a published world, another draft, or a friend's or shared room.
+14. When my undo is done, my room has just the name and things that it had before my last edit.
+15. Pressing undo twice never takes my room back further than pressing it once, and never brings the
+    edit back.
 
 ## Other rules
 - Friends are the members of one club, and nothing crosses from one club to another, not even a
@@ -40,8 +43,17 @@ None.
 - A room can't be deleted while a published world has it, or unshared while a friend's does.
 - A draft isn't protected. If one of its rooms is deleted or unshared, saving, checking or
   publishing it gets 409 `room_unavailable` until that room is taken out.
-- Only a room's latest refused edit is kept. It's forgotten when another edit is saved, or the room
-  is unshared or deleted, and it's never applied by itself.
+- Only a room's latest refused edit is kept. It's forgotten when another edit or an undo is saved,
+  or the room is unshared or deleted, and it's never applied by itself.
+- Rules 1 and 3 hold for an undo as they do for an edit. One that would spoil a friend's published
+  world is refused, and one that spoils only her own unpublishes them. An undo never publishes a
+  world again, even one that the undone edit unpublished.
+- A refused undo is kept as the room's refused edit, so that her leader can help. It shows the
+  leader what the undo would have shown the club, even if the room was private when it had that.
+- A room's own name is the same only if it's typed the same, so saving Hall as `hall` is an edit. A
+  save that isn't an edit still sets the order of the room's things, and forgets its refused edit.
+- An undo that's sent again is run again, even with the same `Idempotency-Key`. So it gets 409
+  `nothing_to_undo`, unless the room has been edited in between.
 - Leaders can build as children do. Their own tokens don't show a child's drafts or private rooms.
 - A key and a switch are different things, even with the same name. Entering a room collects all
   that it holds.
