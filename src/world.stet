@@ -78,6 +78,14 @@ pub fn Things.minus(self, part: Things) -> Things {
 
 pub data Room is Json { name: Name, holds: Things }
 
+// Unlike `==`, this ignores the order of the keys and of the switches.
+pub fn Room.is_same_as(self, other: Room) -> Bool {
+  @name == other.name
+    and Set.of(@holds.keys) == Set.of(other.holds.keys)
+    and Set.of(@holds.switches) == Set.of(other.holds.switches)
+    and @holds.stars == other.holds.stars
+}
+
 // `from` and `to` are ids of rooms. A door works both ways, so their order doesn't matter.
 pub data Door is Json { from: Int, to: Int, needs: Things = Things {} }
 

@@ -213,3 +213,22 @@ test "two labels that were one key stay one, though they'd now be typed as two" 
   expect saved(1, :key, labels) == sent(:key, ["red"])
   expect sent(:key, labels)?.keys.size == 2
 }
+
+fn hall_with(holds: Str) -> Room { json.decode<Room>("\{\"name\":\"Hall\",\"holds\":{holds}}") }
+
+test "two rooms are the same if only the order or the spelling of their things differs" {
+  hall = hall_with(`{"keys":["red","bo's"],"switches":["moon","sun"],"stars":1}`)
+  respelled = `{"keys":["Bo\u2019s Key","RED"],"switches":["sun switch","moon"],"stars":1}`
+  expect hall.is_same_as(hall_with(respelled))
+
+  for other in [
+    Room { ..hall, name: "hall" },
+    hall_with(`{"keys":["red"],"switches":["moon","sun"],"stars":1}`),
+    hall_with(`{"keys":["red","bos"],"switches":["moon","sun"],"stars":1}`),
+    hall_with(`{"keys":["red","bo's"],"switches":["moon"],"stars":1}`),
+    hall_with(`{"keys":["moon","sun"],"switches":["red","bo's"],"stars":1}`),
+    hall_with(`{"keys":["red","bo's"],"switches":["moon","sun"],"stars":2}`),
+  ] {
+    expect not hall.is_same_as(other) and not other.is_same_as(hall)
+  }
+}
