@@ -181,6 +181,14 @@ pub fn rooms_used_nowhere_else(member: Member, world_id: Int) -> sql.Rows<Rooms>
     .read_only()
 }
 
+// A room as it was just before its latest edit, until that's undone. Only its maker may reach it.
+pub type EarlierRooms {}
+EarlierRooms is tables.Shared { name = "earlier_room" }
+
+pub fn own_earlier_rooms(member: Member) -> sql.Writable<EarlierRooms, sql.Everyone> {
+  EarlierRooms.rows().restrict_to("room_id in (select room.id from {own_rooms(member)})")
+}
+
 // ## Worlds
 
 pub type Worlds {}

@@ -97,5 +97,16 @@ pub Migrations is db.Schema {
           = array(select jsonb_array_elements_text(publication.layout -> 'rooms')::bigint order by 1)
         """,
     ).ignorable(),
+
+    // An older build would edit a room and leave its row here, so an undo would go back too far.
+    db.step(
+      "create_earlier_room",
+      """
+        create table earlier_room (
+          room_id bigint primary key references room on delete cascade,
+          name text not null,
+          holds jsonb not null)
+        """,
+    ).block_rollback(),
   ]
 }

@@ -534,7 +534,8 @@ fn every_change(club: Club) -> [Request; kinds_of_change] {
 fn all_rows() -> List<List<Text?>> {
   test_db.rows("""
     select member::text from member union select room::text from room
-    union select world::text from world union select publication::text from publication order by 1
+    union select world::text from world union select publication::text from publication
+    union select earlier_room::text from earlier_room order by 1
     """)
 }
 
@@ -1718,6 +1719,119 @@ test "carrying out a drawn plan makes the changes that were shown, and no others
     }
 
     expect publish(ann, id).status() == 200
+  })
+}
+
+// ## Undo
+
+fn undo(maker: TestClient, id: Int) -> Reply { maker.post("/rooms/{id}/undo", "") }
+
+fn has_nothing_to_undo(maker: TestClient, id: Int) -> Bool {
+  before = all_rows()
+  refused = undo(maker, id)
+  refused.status() == 409
+    and refused.text_at("code") == "nothing_to_undo"
+    and refused.text_at("error") == "There's nothing to undo in this room."
+    and all_rows() == before
+}
+
+fn save_room(maker: TestClient, id: Int, name: Str, holds: Str) {
+  expect maker.put("/rooms/{id}", room_body(name, holds)).status() == 200
+}
+
+fn shows_room(reply: Reply, name: Str, holds: Str) -> Bool {
+  reply.status() == 200
+    and reply.text_at("name") == name
+    and json.decode<Things>(reply.json_at("holds")) == json.decode<Things>(holds)
+}
+
+// Checks the reply to an undo, how the room then reads, and that a second undo changes nothing.
+fn undoes_to(maker: TestClient, id: Int, name: Str, holds: Str) -> Bool {
+  shows_room(undo(maker, id), name, holds)
+    and shows_room(maker.get("/rooms/{id}"), name, holds)
+    and has_nothing_to_undo(maker, id)
+}
+
+fn stars(count: Int) -> Text { json.object().put("stars", count).finish() }
+
+test "an undo gives a room back its name and things, and there's no redo" {
+  with_server(() => {
+    ann = add_club().ann
+    hall = add_room(ann, "Hall", `{"keys":["red"],"stars":2}`)
+    expect has_nothing_to_undo(ann, hall)
+
+    save_room(ann, hall, "Porch", `{"switches":["moon"]}`)
+    expect undo(ann, hall).body
+      == `{"name":"Hall","holds":{"keys":["red"],"switches":[],"stars":2},"unpublished":[]}`
+    expect has_nothing_to_undo(ann, hall)
+    expect shows_room(ann.get("/rooms/{hall}"), "Hall", `{"keys":["red"],"stars":2}`)
+  })
+}
+
+test "an undo goes back one step, even after a restart and a long wait" {
+  with_server(() => {
+    ann = add_club().ann
+    hall = add_room(ann, "Hall", one_star)
+    for count in [2, 3] { save_room(ann, hall, "Hall", stars(count)) }
+    scenarios.kill()
+    wait(400 * 24h)
+    scenarios.start([])
+    expect undoes_to(ann, hall, "Hall", stars(2))
+
+    save_room(ann, hall, "Hall", stars(5))
+    expect undoes_to(ann, hall, "Hall", stars(2))
+  })
+}
+
+test "a save that changes nothing, or makes no sense, isn't an edit to undo" {
+  with_server(() => {
+    ann = add_club().ann
+    hall = add_room(ann, "Hall", one_star)
+    save_room(ann, hall, "Hall", one_star)
+    expect has_nothing_to_undo(ann, hall)
+
+    save_room(ann, hall, "Hall", keys_named(["red", "blue"]))
+    save_room(ann, hall, "Hall", keys_named(["Blue Key", "RED"]))
+    expect ann.get("/rooms/{hall}").json_at("holds.keys") == `["blue","red"]`
+    expect edit_room(ann, hall, keys_named("a b c d e f g h i j k".words().list())).status() == 400
+    expect undoes_to(ann, hall, "Hall", one_star)
+
+    save_room(ann, hall, "hall", one_star)
+    expect undoes_to(ann, hall, "Hall", one_star)
+  })
+}
+
+test "only its maker undoes an edit to a room, and sharing is no part of it" {
+  with_server(() => {
+    (owls, foxes) = (add_club("Owls"), add_club("Foxes"))
+    attic = add_room(owls.ann, "Attic", red_key)
+    save_room(owls.ann, attic, "Attic", `{"keys":["blue"]}`)
+    expect owls.ann.put("/rooms/{attic}/shared", "").status() == 204
+    for other in [owls.bo, owls.leader, foxes.bo] {
+      refused = undo(other, attic)
+      expect refused.status() == 404 and refused.body == edit_room(other, attic, nothing).body
+    }
+
+    expect undoes_to(owls.ann, attic, "Attic", red_key)
+    expect owls.ann.get("/rooms/{attic}").json_at("is_shared") == "true"
+    expect shows_room(owls.bo.get("/rooms/{attic}"), "Attic", red_key)
+    expect undo(owls.bo, attic).status() == 404
+
+    save_room(owls.ann, attic, "Loft", nothing)
+    expect owls.ann.delete("/rooms/{attic}/shared").status() == 204
+    expect undoes_to(owls.ann, attic, "Attic", red_key)
+    expect owls.bo.get("/rooms/{attic}").status() == 404
+  })
+}
+
+test "each room has its own edit to undo, which is deleted with it" {
+  with_server(() => {
+    ann = add_club().ann
+    ids = ["Hall", "Shed", "Yard"].map(name => add_room(ann, name, one_star))
+    for id in ids { save_room(ann, id, "Porch", nothing) }
+    expect ann.delete("/rooms/{ids[2]}").status() == 204 and undo(ann, ids[2]).status() == 404
+    expect undoes_to(ann, ids[0], "Hall", one_star) and undoes_to(ann, ids[1], "Shed", one_star)
+    expect test_db.rows("select * from earlier_room").is_empty()
   })
 }
 

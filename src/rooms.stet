@@ -5,6 +5,7 @@ import sql { Row }
 import server/db { Page, Tx }
 import server/http { Attempt, Created }
 import server/row
+import server/row_ids
 import server/verbs { Verbs }
 import ./access { Identity, Member }
 import ./api { Added, Paging }
@@ -25,6 +26,7 @@ pub fn add_routes(edit router: http.Router<Identity>) {
   router.change("DELETE /rooms/:id/shared", stop_sharing)
   router.with(spoiling.route_options, group => {
     group.change("PUT /rooms/:id", edit_room, key: :ignored)
+    group.change("POST /rooms/:id/undo", undo_edit, key: :ignored)
   })
 }
 
@@ -57,10 +59,15 @@ fn show_room(me: Member, edit tx: Tx, id: Int) -> SavedRoom {
   error.found(tx.find<SavedRoom>(access.linkable_rooms(me), id))
 }
 
-// The editor's own worlds that the edit spoiled.
-data Edited is Json { unpublished: List<Spoiled> }
+// `unpublished` has the editor's own worlds that were spoiled.
+pub data Edited is Json { unpublished: List<Spoiled> }
+data Undone is Json { name: Name, holds: Things, unpublished: List<Spoiled> }
 
-pub fn edit_room(me: Member, edit tx: Tx, id: Int, edited: Room) -> Attempt<http.Response> {
+// Their routes ignore idempotency keys, so neither reply is kept for a repeat.
+pub Edited is row_ids.Searchable { skip unpublished }
+Undone is row_ids.Searchable { skip name, holds, unpublished }
+
+pub fn edit_room(me: Member, edit tx: Tx, id: Int, edited: Room) -> Attempt<Edited> {
   // An edit is saved only if each of the friends' worlds that was loaded can still be finished.
   claim before save_edit(_, _, room_id, saved) {
     spoiling.find(room_id: room_id, edited: saved) returned _
@@ -99,9 +106,9 @@ pub fn edit_room(me: Member, edit tx: Tx, id: Int, edited: Room) -> Attempt<http
 
   // Any other is saved as it was sent, unless the room isn't the caller's or a read fails.
   claim if succeeds and result is :passed(_) { save_edit(id: id, edited: edited) returned _ }
-  claim if fails { check_is_own failed _ or spoiling.find failed _ }
+  claim if fails { find_own failed _ or spoiling.find failed _ }
 
-  check_is_own(edit tx, me, id)
+  current = find_own(edit tx, me, id)
   spoiled = spoiling.find(edit tx, me, id, edited)
   forget_refused_edit(edit tx, me, id)
   if spoiling.harms_a_friend(spoiled, me.id) {
@@ -120,8 +127,24 @@ pub fn edit_room(me: Member, edit tx: Tx, id: Int, edited: Room) -> Attempt<http
     publishing.unpublish(me, edit tx, world.id)
   }
 
+  if not edited.is_same_as(current) { keep_earlier(edit tx, me, id, current) }
   save_edit(edit tx, me, id, edited)
-  :passed(http.json(200, json.encode(Edited { unpublished: spoiled })))
+  :passed(Edited { unpublished: spoiled })
+}
+
+// An undo is sent on as an edit, so it has an edit's care for published worlds.
+fn undo_edit(me: Member, edit tx: Tx, id: Int) -> Attempt<Undone> {
+  check_is_own(edit tx, me, id)
+  earlier = find_earlier(edit tx, me, id)
+    else fail error.conflict("There's nothing to undo in this room.", code: "nothing_to_undo")
+
+  match edit_room(me, edit tx, id, earlier) {
+    :refused(why) => :refused(why)
+    :passed(done) => {
+      forget_earlier(edit tx, me, id)  // Otherwise the next undo would be a redo.
+      :passed(Undone { name: earlier.name, holds: earlier.holds, unpublished: done.unpublished })
+    }
+  }
 }
 
 fn save_edit(edit tx: Tx, me: Member, id: Int, edited: Room) {
@@ -129,6 +152,32 @@ fn save_edit(edit tx: Tx, me: Member, id: Int, edited: Room) {
     update {access.own_rooms(me)} set name = {edited.name}, holds = {json.AsText(edited.holds)}
     where id = {id}
     """)
+}
+
+data RoomRow is Row { name: Name, holds: json.AsText<Things> }
+
+fn RoomRow.room(self) -> Room { Room { name: @name, holds: @holds.value } }
+
+fn find_own(edit tx: Tx, me: Member, id: Int) -> Room {
+  error.found(tx.one<RoomRow>("select name, holds from {access.own_rooms(me)} where id = {id}"))
+    .room()
+}
+
+fn find_earlier(edit tx: Tx, me: Member, id: Int) -> Room? {
+  tx.one<RoomRow>("select name, holds from {access.own_earlier_rooms(me)} where room_id = {id}")
+    ?.room()
+}
+
+fn keep_earlier(edit tx: Tx, me: Member, id: Int, earlier: Room) {
+  forget_earlier(edit tx, me, id)
+  tx.execute("""
+    insert into {access.own_earlier_rooms(me)} (room_id, name, holds)
+    values ({id}, {earlier.name}, {json.AsText(earlier.holds)})
+    """)
+}
+
+fn forget_earlier(edit tx: Tx, me: Member, id: Int) {
+  tx.execute("delete from {access.own_earlier_rooms(me)} where room_id = {id}")
 }
 
 fn keep_refused_edit(edit tx: Tx, me: Member, id: Int, edited: Room) {
