@@ -1835,6 +1835,138 @@ test "each room has its own edit to undo, which is deleted with it" {
   })
 }
 
+// The last edit of this shared room gave it the red key.
+fn add_edited_attic(maker: TestClient) -> Int {
+  attic = add_shared_room(maker, "Loft", one_star)
+  save_room(maker, attic, "Attic", red_key)
+  attic
+}
+
+test "an undo that would spoil a friend's world is refused, and the leader can clear its way" {
+  with_server(() => {
+    club = add_club()
+    attic = add_edited_attic(club.bo)
+    (castle, _) = (add_published(club.ann, "Castle", attic), add_published(club.bo, "Fort", attic))
+    before = all_rows()
+    refused = undo(club.bo, attic)
+    expect refused.status() == 409 and refused.text_at("code") == "would_spoil"
+    expect all_rows() == before
+
+    seen = club.leader.get("/refused-edits/{attic}")
+    expect seen.text_at("edited.name") == "Loft" and seen.int_at("edited.holds.stars") == 1
+    expect seen.int_at("would_spoil.size") == 2 and seen.int_at("would_spoil.0.id") == castle
+
+    _ = club.leader.delete("/published/{castle}")
+    expect undoes_to(club.bo, attic, "Loft", one_star)
+    expect club.leader.get("/refused-edits").int_at("items.size") == 0
+  })
+}
+
+test "an undo that spoils only her own world unpublishes it" {
+  with_server(() => {
+    club = add_club()
+    attic = add_edited_attic(club.bo)
+    own = add_published(club.bo, "Fort", attic)
+    castle = add_published(club.ann, "Castle", attic, nothing)
+    undone = undo(club.bo, attic)
+    expect shows_room(undone, "Loft", one_star)
+    expect undone.int_at("unpublished.size") == 1 and undone.int_at("unpublished.0.id") == own
+    expect club.bo.get("/published/{own}").status() == 404
+    expect lines_of(club.bo.get("/published/{castle}"))[1] == "Go into Loft. Pick up 1 star."
+  })
+}
+
+test "an undo doesn't publish the world that its edit unpublished" {
+  with_server(() => {
+    ann = add_club().ann
+    attic = add_room(ann, "Attic", red_key)
+    castle = add_published(ann, "Castle", attic)
+    expect edit_room(ann, attic, nothing).int_at("unpublished.0.id") == castle
+    expect undoes_to(ann, attic, "Attic", red_key)
+    expect ann.get("/published/{castle}").status() == 404 and publish(ann, castle).status() == 200
+  })
+}
+
+test "a refused edit leaves what there is to undo, and a refused undo doesn't forget that edit" {
+  with_castle((club, attic, _) => {
+    expect edit_room(club.bo, attic, nothing).status() == 409
+    expect has_nothing_to_undo(club.bo, attic)
+    expect club.leader.get("/refused-edits/{attic}").status() == 200
+
+    save_room(club.bo, attic, "Loft", `{"keys":["red"],"stars":1}`)
+    expect edit_room(club.bo, attic, nothing).status() == 409
+    expect undoes_to(club.bo, attic, "Attic", red_key)
+  })
+}
+
+test "one undo takes out all that a repair put in a room" {
+  with_server(() => {
+    ann = add_club().ann
+    hall = add_room(ann, "Hall", one_star)
+    shed = add_room(ann, "Shed", keys_named("a b c d e f g h i j".words().list()))
+    vault = add_room(ann, "Vault")
+    doors = [door(hall, shed, stars(2)), door(shed, vault, red_key)]
+    id = add_draft(ann, [hall, shed, vault], doors)
+    expect says(get_plan(ann, id)) == ["Put 1 star in Hall.", "Put the red key in Hall."]
+
+    _ = repair(ann, id)
+    expect undoes_to(ann, hall, "Hall", one_star) and has_nothing_to_undo(ann, shed)
+    expect ann.get("/worlds/{id}/check").json_at("can_finish") == "false"
+  })
+}
+
+test "an undo leaves a repair's other changes, and the repair's retry doesn't redo it" {
+  with_server(() => {
+    ann = add_club().ann
+    ids = ["Hall", "Shed", "Cave", "Vault"].map(name => add_room(ann, name))
+    id = add_draft(ann, ids, [door(2, 3, red_key), door(3, 4, one_star)])
+    (shown, keyed) = (get_plan(ann, id), ann.with_header("idempotency-key", "k"))
+    expect says(shown)
+      == ["Add a door from Hall to Shed.", "Put the red key in Shed.", "Put 1 star in Cave."]
+
+    expect send_plan(keyed, id, shown).status() == 200
+    expect undoes_to(ann, 2, "Shed", nothing) and shows_room(ann.get("/rooms/3"), "Cave", one_star)
+    expect ann.get("/worlds/{id}").int_at("layout.doors.size") == 3
+
+    expect send_plan(keyed, id, shown).text_at("code") == "already_done"
+    expect has_nothing_to_undo(ann, 2) and undoes_to(ann, 3, "Cave", nothing)
+  })
+}
+
+test "a repair's copy has nothing to undo, and its original keeps what it had to undo" {
+  with_server(() => {
+    club = add_club()
+    attic = add_shared_room(club.bo, "Loft", one_star)
+    save_room(club.bo, attic, "Attic", nothing)
+    vault = add_room(club.ann, "Vault")
+    id = add_draft(club.ann, [attic, vault], [door(attic, vault, red_key)])
+    copied = repair(club.ann, id).int_at("copies.0.id")
+    expect has_nothing_to_undo(club.ann, copied)
+    expect shows_room(club.ann.get("/rooms/{copied}"), "Attic", red_key)
+    expect undoes_to(club.bo, attic, "Loft", one_star)
+  })
+}
+
+test "a room from before undo existed has nothing to undo until it's really edited" {
+  (step_count, rows, keys) = if each(true, false) {
+    (8, rows_with_both_spellings, red_key)
+  } else {
+    (9, rows_with_look_alikes, `{"keys":["bo's","key"]}`)
+  }
+
+  test_db.run(main, database.Migrations.steps[..step_count], inserts: [rows], () => {
+    (ann, bo) = (sign_in(1, 2, "Ann"), sign_in(1, 3, "Bo"))
+    expect has_nothing_to_undo(bo, 1)
+    if each(true, false) {
+      save_room(bo, 1, "Attic", keys)
+      expect has_nothing_to_undo(bo, 1)
+    }
+
+    save_room(bo, 1, "Loft", keys)
+    expect undoes_to(bo, 1, "Attic", keys) and ann.get("/published/1").status() == 200
+  })
+}
+
 // ## What's private
 // Each scene is played with and without its secret. The outsiders then try every route, and have to
 // be sent the same bytes both times.
