@@ -502,7 +502,7 @@ data Request { method: Text, path: Text, body: Text = "\{}" }
 
 fn Request.send(self, sender: TestClient) -> Reply { sender.call(@method, @path, @body) }
 
-const kinds_of_change = 13
+const kinds_of_change = 14
 
 // Sets up a request by the club's leader to each route that writes. They succeed in any order.
 fn every_change(club: Club) -> [Request; kinds_of_change] {
@@ -513,6 +513,7 @@ fn every_change(club: Club) -> [Request; kinds_of_change] {
   [
     Request { method: "POST", path: "/rooms", body: room },
     Request { method: "PUT", path: "/rooms/{attic}", body: room },
+    Request { method: "POST", path: "/rooms/{add_edited_attic(me)}/undo" },
     Request { method: "DELETE", path: "/rooms/{add_room(me, "Den")}" },
     Request { method: "PUT", path: "/rooms/{add_room(me, "Den")}/shared" },
     Request { method: "DELETE", path: "/rooms/{add_shared_room(me, "Den")}/shared" },
@@ -815,6 +816,7 @@ data Plan { rooms: List<Slot>, needs: Int }
 
 data Model {
   stars: [Int; 4] = [1; 4],
+  stars_before_edit: [Int?; 4] = [none, none, none, none],
   is_shared: [Bool; 4] = [true; 4],
   published: [Plan?; 4] = [none, none, none, none],
 }
@@ -856,30 +858,54 @@ fn Model.publish_plan(edit self, maker: TestClient, world: Slot, plan: Plan) {
   if @can_finish(plan) { @published[world] = plan }
 }
 
-fn Model.set_stars(edit self, maker: TestClient, leader: TestClient, room: Slot, stars: Int) {
+// `send` is an edit or an undo that should leave the room with these stars. Returns true if it did.
+fn Model.change_stars(
+  edit self,
+  leader: TestClient,
+  room: Slot,
+  stars: Int,
+  send: fn() -> Reply,
+) -> Bool {
   var after = copy self
   after.stars[room] = stars
   spoiled = after.worlds_where(plan => not after.can_finish(plan))
   is_allowed = spoiled.all(world => has_same_maker(world, room))
 
-  holds = "\{\"stars\": {stars}}"
-  seen = leader.post("/rooms/{room + 1}/preview", room_body("Attic", holds))
+  seen = leader.post("/rooms/{room + 1}/preview", room_body("Attic", with_stars(stars)))
   if @is_shared[room] {
     expect slots_in(seen, "would_spoil") == spoiled and seen.json_at("is_allowed") == "{is_allowed}"
   } else {
     expect seen.status() == 404
   }
 
-  edited = edit_room(maker, room + 1, holds)
+  edited = send()
   expect leader.get("/refused-edits/{room + 1}").status() == if is_allowed { 404 } else { 200 }
   if not is_allowed {
     expect edited.text_at("code") == "would_spoil"
-    return
+    return false
   }
 
   expect slots_in(edited, "unpublished") == spoiled
   @stars[room] = stars
   for world in spoiled { @published[world] = none }
+  true
+}
+
+fn Model.set_stars(edit self, maker: TestClient, leader: TestClient, room: Slot, stars: Int) {
+  before = @stars[room]
+  is_saved = @change_stars(leader, room, stars, () => edit_room(maker, room + 1, with_stars(stars)))
+  if is_saved and stars != before { @stars_before_edit[room] = before }
+}
+
+fn Model.undo_stars(edit self, maker: TestClient, leader: TestClient, room: Slot) {
+  stars = @stars_before_edit[room] else {
+    expect has_nothing_to_undo(maker, room + 1)
+    return
+  }
+
+  if @change_stars(leader, room, stars, () => undo(maker, room + 1)) {
+    @stars_before_edit[room] = none
+  }
 }
 
 fn Model.switch_sharing(edit self, maker: TestClient, room: Slot) {
@@ -903,15 +929,16 @@ test "publishing and editing agree with a plain model" (seed: u64) {
     }
 
     var model = Model {}, rng = random.new(seed)
-    for _ in 0..30 {
+    for _ in 0..39 {
       slot = rng.below(4)
-      match rng.below(10) {
+      match rng.below(13) {
         0..=3 => {
           rooms = Set.of([Slot(rng.below(4)), Slot(rng.below(4))]).keys()
           model.publish_plan(makers[slot], slot, Plan { rooms, needs: 1 + rng.below(2) })
         }
         4..=7 => model.set_stars(makers[slot], club.leader, slot, max(rng.below(4) - 1, 0))
         8 => model.switch_sharing(makers[slot], slot)
+        9..=11 => model.undo_stars(makers[slot], club.leader, slot)
         else => {
           status = makers[slot].delete("/published/{slot + 1}").status()
           expect status == if model.published[slot] is none { 404 } else { 204 }
@@ -919,6 +946,7 @@ test "publishing and editing agree with a plain model" (seed: u64) {
         }
       }
 
+      expect makers[slot].get("/rooms/{slot + 1}").int_at("holds.stars") == model.stars[slot]
       expect slots_in(club.leader.get("/published"), "items") == model.worlds_where(_ => true)
     }
 
@@ -1752,7 +1780,7 @@ fn undoes_to(maker: TestClient, id: Int, name: Str, holds: Str) -> Bool {
     and has_nothing_to_undo(maker, id)
 }
 
-fn stars(count: Int) -> Text { json.object().put("stars", count).finish() }
+fn with_stars(count: Int) -> Text { json.object().put("stars", count).finish() }
 
 test "an undo gives a room back its name and things, and there's no redo" {
   with_server(() => {
@@ -1772,14 +1800,14 @@ test "an undo goes back one step, even after a restart and a long wait" {
   with_server(() => {
     ann = add_club().ann
     hall = add_room(ann, "Hall", one_star)
-    for count in [2, 3] { save_room(ann, hall, "Hall", stars(count)) }
+    for count in [2, 3] { save_room(ann, hall, "Hall", with_stars(count)) }
     scenarios.kill()
     wait(400 * 24h)
     scenarios.start([])
-    expect undoes_to(ann, hall, "Hall", stars(2))
+    expect undoes_to(ann, hall, "Hall", with_stars(2))
 
-    save_room(ann, hall, "Hall", stars(5))
-    expect undoes_to(ann, hall, "Hall", stars(2))
+    save_room(ann, hall, "Hall", with_stars(5))
+    expect undoes_to(ann, hall, "Hall", with_stars(2))
   })
 }
 
@@ -1905,7 +1933,7 @@ test "one undo takes out all that a repair put in a room" {
     hall = add_room(ann, "Hall", one_star)
     shed = add_room(ann, "Shed", keys_named("a b c d e f g h i j".words().list()))
     vault = add_room(ann, "Vault")
-    doors = [door(hall, shed, stars(2)), door(shed, vault, red_key)]
+    doors = [door(hall, shed, with_stars(2)), door(shed, vault, red_key)]
     id = add_draft(ann, [hall, shed, vault], doors)
     expect says(get_plan(ann, id)) == ["Put 1 star in Hall.", "Put the red key in Hall."]
 
@@ -1967,6 +1995,52 @@ test "a room from before undo existed has nothing to undo until it's really edit
   })
 }
 
+test "of ten undos at once, one is done" {
+  with_server(() => {
+    ann = add_club().ann
+    hall = add_room(ann, "Hall", one_star)
+    save_room(ann, hall, "Hall", with_stars(2))
+    replies = simulate(only: [], () => tasks.map_index(10, _ => undo(ann, hall)))
+    refused = replies.filter(reply => reply.status() != 200)
+    expect refused.size == 9
+    expect refused.all(
+      reply => reply.status() == 409 and reply.text_at("code") == "nothing_to_undo"
+    )
+    expect shows_room(ann.get("/rooms/{hall}"), "Hall", one_star)
+  })
+}
+
+// This runs many times, and loses a different reply each time.
+test "an undo that's retried, with or without a key, goes back one step" {
+  with_server(() => {
+    ann = add_club().ann
+    hall = add_room(ann, "Hall", one_star)
+    for count in [2, 3] { save_room(ann, hall, "Hall", with_stars(count)) }
+    sender = if each(true, false) { ann.with_header("idempotency-key", "k") } else { ann }
+    _ = simulate(only: [:lost_reply], () => undo(sender, hall))
+    _ = undo(sender, hall)
+    expect shows_room(ann.get("/rooms/{hall}"), "Hall", with_stars(2))
+    expect has_nothing_to_undo(sender, hall)
+  })
+}
+
+test "when a world is published as an undo takes its key away, only one succeeds" {
+  with_server(() => {
+    club = add_club()
+    attic = add_edited_attic(club.leader)
+    (castle, ann_turn) = (add_world(club.ann, "Castle", attic), each(0, 1))
+    statuses = each(Race.all).run(turn => {
+      if turn == ann_turn { publish(club.ann, castle) } else { undo(club.leader, attic) }
+    })
+
+    expect statuses.sorted() == [200, 409]
+    is_published = statuses[ann_turn] == 200
+    expect club.bo.get("/published/{castle}").status() == if is_published { 200 } else { 404 }
+    expect club.bo.get("/rooms/{attic}").text_at("name")
+      == if is_published { "Attic" } else { "Loft" }
+  })
+}
+
 // ## What's private
 // Each scene is played with and without its secret. The outsiders then try every route, and have to
 // be sent the same bytes both times.
@@ -1994,6 +2068,7 @@ test "no reply to a friend or a leader depends on a child's private rooms or dra
         outsiders: [club.ann, club.leader],
         () => {
           expect add_room(club.bo, "Den", red_key) == den
+          save_room(club.bo, den, "Lair", red_key)
           club.bo.post("/worlds", world_body(club.bo, "Fort", attic))
         },
         () => use_up_ids(stranger),
@@ -2011,6 +2086,7 @@ test "no reply to a friend or a leader depends on a child's private rooms or dra
     for room in [den, attic] {
       _ = club.leader.post("/rooms/{room}/preview", room_body("Attic", nothing))
       _ = edit_room(club.ann, room, nothing)
+      _ = undo(club.ann, room)
     }
   })
 }
@@ -2051,6 +2127,7 @@ fn set_up_club(name: Str) -> Customer {
   attic = add_shared_room(club.leader, "{name} attic", red_key)
   everything = `{"keys":["red"],"switches":["moon"],"stars":1}`
   _ = club.leader.put("/rooms/{attic}", room_body("{name} loft", everything))
+  _ = undo(club.leader, add_edited_attic(club.leader))
   draft = add_world(club.leader, "{name} draft", attic)
   _ = club.leader.put("/worlds/{draft}", world_body(club.leader, "{name} fort", attic, everything))
   for maker in [club.leader, club.ann] { _ = add_published(maker, "{name} castle", attic) }
