@@ -2041,6 +2041,48 @@ test "when a world is published as an undo takes its key away, only one succeeds
   })
 }
 
+// Each bit of `look` says whether the room has a thing, or which name it has. Its things are typed
+// in any order and spelling.
+fn drawn_room(look: Int, edit rng: random.Rng) -> Text {
+  var keys = List<Text>(), switches = List<Text>()
+  if look & 1 != 0 { keys.push(["red", "RED", "red  key"][rng.below(3)]) }
+  if look & 2 != 0 { keys.push(["bo's", "Bo\u{2019}s Key"][rng.below(2)]) }
+  if look & 4 != 0 { switches.push(["red", "Red switch\u{200b}"][rng.below(2)]) }
+  if look & 8 != 0 { switches.push("moon") }
+  rng.shuffle(edit keys)
+  rng.shuffle(edit switches)
+  holds = json.object().put("keys", keys).put("switches", switches).put("stars", look & 16)
+  room_body(if look & 32 != 0 { "Hall" } else { "hall" }, holds.finish())
+}
+
+test "whatever she saves and undoes, an undo gives what she saw before her last edit" (seed: u64) {
+  set_time_limit(5m)
+  with_server(() => {
+    ann = add_club().ann
+    var rng = random.new(seed)
+    var look = rng.below(64), before_edit: (Int, Reply)? = none
+    expect ann.post("/rooms", drawn_room(look, edit rng)).int_at("id") == 1
+    for _ in 0..20 {
+      seen = ann.get("/rooms/1")
+      match rng.below(3) {
+        0 => expect ann.put("/rooms/1", drawn_room(look, edit rng)).status() == 200
+        1 => {
+          before_edit = (look, seen)
+          look ^= 1 << rng.below(6)
+          expect ann.put("/rooms/1", drawn_room(look, edit rng)).status() == 200
+        }
+        else => if before_edit.take() is some((look_then, seen_then)) {
+          expect shows_room(undo(ann, 1), seen_then.text_at("name"), seen_then.json_at("holds"))
+          expect ann.get("/rooms/1").body == seen_then.body
+          look = look_then
+        } else {
+          expect has_nothing_to_undo(ann, 1)
+        }
+      }
+    }
+  })
+}
+
 // ## What's private
 // Each scene is played with and without its secret. The outsiders then try every route, and have to
 // be sent the same bytes both times.
