@@ -1,7 +1,7 @@
 #!/usr/bin/env python3
 """Runs the built server at its limits. A whole class publishes the largest worlds at once, an edit
-would then spoil them all, two edits race, the longest plans are carried out, and each quota is
-filled. An argument sets how many worlds there are."""
+would then spoil them all, two edits race, an edit is undone, the longest plans are carried out, and
+each quota is filled. An argument sets how many worlds there are."""
 import json
 import os
 import subprocess
@@ -134,8 +134,16 @@ def largest_worlds():
         return call(maker, "PUT", f"/rooms/{rooms[number]}", body, status=None).get("code", "saved")
 
     with ThreadPoolExecutor(2) as pool:
-        assert sorted(pool.map(remove_star, [197, 198])) == ["saved", "would_spoil"]
+        outcomes = list(pool.map(remove_star, [197, 198]))
+    assert sorted(outcomes) == ["saved", "would_spoil"]
     call(leader, "GET", f"/published/{worlds[0]}")
+
+    # The first room's second star is now needed, but the one that was removed can be put back.
+    refusal = timed("a refused undo", lambda: call(maker, "POST", f"{first}/undo", status=409))
+    assert refusal["code"] == "would_spoil"
+    number = 197 + outcomes.index("saved")
+    undone = timed("a harmless undo", lambda: call(maker, "POST", f"/rooms/{rooms[number]}/undo"))
+    assert undone == {**full_room(number), "unpublished": []}
 
 
 def slowest_to_repair(rooms):
