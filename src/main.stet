@@ -43,6 +43,16 @@ claim never uses access.own_rooms except [
   access.own_refused_edits,
 ]
 
+// Only an edit keeps something to undo, and only an undo uses it up.
+claim never uses access.own_earlier_rooms except [
+  rooms.find_earlier,
+  rooms.keep_earlier,
+  rooms.forget_earlier,
+]
+
+claim never uses rooms.keep_earlier except [rooms.edit_room]
+claim never uses rooms.forget_earlier except [rooms.keep_earlier, rooms.undo_edit]
+
 fn add_routes(edit router: http.Router<Identity>) {
   clubs.add_routes(edit router)
   rooms.add_routes(edit router)

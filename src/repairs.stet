@@ -131,11 +131,16 @@ fn carry_out(edit tx: Tx, me: Member, draft: Draft, plan: Plan) -> List<Copied> 
     }
   }
 
+  // No room is edited twice, so one undo takes out all that it was given.
+  claim before rooms.edit_room(_, _, room_id, _) { rooms.edit_room(id: room_id) never called }
+
   var new_ids = Map<Int, Int>(), saved = Set<Int>()
   for at, change in plan.changes {
     invariant every id: Int {
       saved.has(id) == any i in 0..at { plan.changes[i].puts_in(id) }
     }
+
+    invariant every id: Int { saved.has(id) or rooms.edit_room(id: id) never called }
 
     // A room's first put says whether it's copied, and it's saved then with all that it gets.
     :put(put) = change else continue

@@ -108,6 +108,21 @@ pub fn edit_room(me: Member, edit tx: Tx, id: Int, edited: Room) -> Attempt<Edit
   claim if succeeds and result is :passed(_) { save_edit(id: id, edited: edited) returned _ }
   claim if fails { find_own failed _ or spoiling.find failed _ }
 
+  // What's kept for an undo is this room, as it was read before the edit was saved.
+  claim before find_own(_, _, asked) { asked == id and save_edit never called }
+  claim before keep_earlier(_, _, room_id, kept) {
+    room_id == id and any find_own(_, _, _) returned found { found == kept }
+  }
+
+  // It's kept just if the edit is saved and changes the room. Otherwise what was kept stays.
+  claim if succeeds {
+    any find_own(_, _, _) returned found {
+      (keep_earlier called) == (result is :passed(_) and not edited.is_same_as(found))
+    }
+  }
+
+  claim keep_earlier called or forget_earlier never called
+
   current = find_own(edit tx, me, id)
   spoiled = spoiling.find(edit tx, me, id, edited)
   forget_refused_edit(edit tx, me, id)
@@ -134,6 +149,30 @@ pub fn edit_room(me: Member, edit tx: Tx, id: Int, edited: Room) -> Attempt<Edit
 
 // An undo is sent on as an edit, so it has an edit's care for published worlds.
 fn undo_edit(me: Member, edit tx: Tx, id: Int) -> Attempt<Undone> {
+  // It makes one edit at most, which gives this room just what was kept for it.
+  claim edit_room.calls.size <= 1
+  claim before edit_room(_, _, room_id, restored) {
+    room_id == id
+      and any find_earlier(_, _, asked) returned found { asked == id and found == some(restored) }
+  }
+
+  // It's done just if that edit is saved, and then the reply has what was saved.
+  claim every find_earlier(_, _, _) returned found { (found is none) == edit_room never called }
+  claim if succeeds {
+    any edit_room(_, _, _, restored) returned outcome {
+      (result is :passed(_)) == (outcome is :passed(_))
+        and if result is :passed(undone) {
+          undone.name == restored.name and undone.holds == restored.holds
+        }
+    }
+  }
+
+  // Once it's done nothing is left to undo, since the last thing that it does is to forget.
+  claim after edit_room(_, _, _, _) returned :passed(_) { forget_earlier(id: id) returned _ }
+
+  // One that's refused uses nothing up.
+  claim if succeeds and result is :refused(_) { forget_earlier never called }
+
   check_is_own(edit tx, me, id)
   earlier = find_earlier(edit tx, me, id)
     else fail error.conflict("There's nothing to undo in this room.", code: "nothing_to_undo")

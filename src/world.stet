@@ -80,6 +80,14 @@ pub data Room is Json { name: Name, holds: Things }
 
 // Unlike `==`, this ignores the order of the keys and of the switches.
 pub fn Room.is_same_as(self, other: Room) -> Bool {
+  claim result
+    == (@name == other.name
+      and @holds.stars == other.holds.stars
+      and (every key: Named<OfKey> { @holds.keys.has(key) == other.holds.keys.has(key) })
+      and every switch: Named<OfSwitch> {
+        @holds.switches.has(switch) == other.holds.switches.has(switch)
+      })
+
   @name == other.name
     and Set.of(@holds.keys) == Set.of(other.holds.keys)
     and Set.of(@holds.switches) == Set.of(other.holds.switches)
