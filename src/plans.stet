@@ -47,6 +47,8 @@ pub fn plan<E>(world: World, free: Set<Int>, pause: fn() fails E) -> Plan? {
     // `terminates`, since `pause` waits.
     invariant made.size + headway.rooms_out_of_reach(repaired)
       <= headway.rooms_out_of_reach(world) + repaired.doors.size - world.doors.size
+
+    // The bound above grows with each join, so this says that joins run out too.
     invariant repaired.doors.size <= max(world.doors.size, layout.max_doors)
 
     change = next_change(repaired, stuck, changeable)
