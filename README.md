@@ -19,7 +19,9 @@ run `tmp/main` by itself. `HOST` and `PORT` say where it listens, and `HOSTS` li
 Rooms and worlds are saved with `"stet_version": 3` in their lists of things. Older rows are still
 read, but a build from before that version can't read the new ones, so don't run one beside this.
 Nor may a build without `lock_club` (src/access.stet) run beside one with it, since they could
-publish and edit at the same moment. Stop every copy of one before you start the other.
+publish and edit at the same moment. Stop every copy of one before you start the other. The same goes
+for a build from before undo, whose edits would leave the wrong step to undo. It won't start on a
+database that this build has used.
 
 Once it's ready, add a club and a child, who builds a world but forgets its key:
 
@@ -59,6 +61,11 @@ Hall needs a copy because Castle has it too. She says yes by sending back the `p
 > Start in Hall. Pick up the red key, the blue key and 3 stars.
 > The door opens with the blue key and 3 stars. Go into Vault. You found the treasure!
 
+If she saves a room by mistake, she can take that back. This leaves Hall as it was, with 1 star:
+
+    call $ANN PUT /rooms/1 '{"name": "Porch", "holds": {"keys": ["red"], "stars": 5}}'
+    call $ANN POST /rooms/1/undo
+
 ## The API
 Send a bearer token. The operator's is `ADMIN_TOKEN`, and a member is a `child` or a `leader`.
 Leaders hand out the children's tokens, and are trusted with them: whoever has a child's token can
@@ -73,6 +80,7 @@ see and change that child's drafts and private rooms.
 | `POST /rooms` | member | Adds a private room, from `{name, holds}` |
 | `GET /rooms`, `GET /rooms/:id` | member | Shows their own rooms, and the club's shared ones |
 | `PUT /rooms/:id` | its maker | Replaces the room, or gets 409 `would_spoil`. The reply's `unpublished` lists the maker's own worlds that it spoiled |
+| `POST /rooms/:id/undo` | its maker | Gives the room back the `name` and `holds` that it had before its latest edit, and replies with those and `unpublished`. It may get 409 `nothing_to_undo`, or `would_spoil` as an edit does |
 | `PUT`, `DELETE /rooms/:id/shared` | its maker | Starts or stops sharing. Stopping may get 409 `in_use` |
 | `DELETE /rooms/:id` | its maker | Deletes it, or gets 409 `in_use` |
 | `POST /worlds`, `GET /worlds` | member | Adds a draft, from `{name, layout}`, or lists their own |
@@ -103,6 +111,9 @@ see and change that child's drafts and private rooms.
 - A key or a switch needn't keep the spelling that was typed. A reply's lists use the shortest plain
   one, such as `dragon's`, or `weiss` for `Weiß`. The names of clubs, members, rooms and worlds stay
   just as they were typed.
+- An undo takes no body, goes back one step and has no time limit. There's no redo. All that one
+  repair puts in a room is one edit. Sharing isn't an edit, and nor is a refused request, or saving
+  the same name and things in another order or spelling. A new room or a copy has nothing to undo.
 - A reply writes out each door's `needs` in full. To fit in a request, a very large draft may have
   to be sent back without its empty lists and zeros.
 - A `walkthrough` has a `{round, door, from, room, say}` for each room that's entered. `door` is a
@@ -141,10 +152,10 @@ see and change that child's drafts and private rooms.
 | Published with the same room | 500 worlds |
 
 Checking the slowest world takes 20 to 30 ms. Editing a room that's in 500 of them, or previewing
-that edit, has taken 8 to 17 s on four cores, and may take 60 s before it's stopped. Both times are
-printed by slow/crowded.sh. The same club's other changes wait for such an edit. The slowest plan that
-test/largest.py knows of takes 1.2 to 1.9 s to show or to carry out, and other clubs are served
-meanwhile.
+or undoing that edit, has taken 8 to 17 s on four cores, and may take 60 s before it's stopped. Those
+times are printed by slow/crowded.sh. The same club's other changes wait for such an edit. The
+slowest plan that test/largest.py knows of takes 1.2 to 2.2 s to show or to carry out, and other
+clubs are served meanwhile.
 
 ## What's proved, and what's tested
 ### Proved
@@ -178,17 +189,23 @@ worlds that were read, and at the call of the function that writes.
 - An edit is refused just if it spoils someone else's world. Otherwise it's saved as it was sent,
   and exactly the editor's own spoiled worlds are unpublished. It only fails if the room isn't
   found among the caller's, or a world can't be read, or the database fails. (src/rooms.stet)
-- A leader's preview has that same list, and `is_allowed` just if it spoils no world of anyone but
-  the room's maker. (src/leaders.stet)
+- An edit keeps the room as it was just before, for an undo. It does that just if it's saved and
+  changes the name, the stars, or which keys or switches there are. Otherwise it leaves what was
+  kept alone. (src/rooms.stet, src/world.stet)
+- An undo makes one such edit, to just what the database says was kept, and so spares published
+  worlds as any edit does. If that's saved, nothing is left to undo, and if it's refused, nothing is
+  used up. With nothing kept, it makes no edit. (src/rooms.stet)
+- A leader's preview has an edit's list of spoiled worlds, and `is_allowed` just if it spoils no
+  world of anyone but the room's maker. (src/leaders.stet)
 - A repair carries out only a plan for the draft that was asked for, whose hash is the `plan` that
   was sent. It edits no other draft, and only those rooms that the database lists as needing no
-  copy. (src/repairs.stet)
+  copy, each at most once. (src/repairs.stet)
 
 ### Checked by the compiler
 Only the functions that src/main.stet lists get src/access.stet's means to publish, unpublish or
-write to a room. Deleting a draft also unpublishes it, by a foreign key. package.stet forbids
-serializable transactions, which the club's lock wouldn't keep apart, and the usual calls for
-writing outside a route's own transaction.
+write to a room or to what's kept for its undo. Deleting a draft also unpublishes it, by a foreign
+key. package.stet forbids serializable transactions, which the club's lock wouldn't keep apart, and
+the usual calls for writing outside a route's own transaction.
 
 ### Checked as it runs
 - Postgres refuses any commit that leaves a published world's links different from the rooms in its
@@ -205,6 +222,8 @@ writing outside a route's own transaction.
 - What each statement reads and writes, including the one that lists a room's worlds, and that a
   reply has the right status and JSON. Drawn series of requests are compared with a plain model.
 - Keeping a room that's in use, and keeping a refused edit for the leaders.
+- That what's kept for an undo reads back as it was, even after a restart, and that only one of
+  several undos at once is done. Drawn series of saves and undos are compared with earlier replies.
 - Publishing and editing at the same moment, which rests on the club's lock. The races include one
   in which both requests would otherwise read before either writes.
 - That a replaced token changes nothing, and that one club's slow requests don't hold up another's
