@@ -159,14 +159,14 @@ clubs are served meanwhile.
 
 ## What's proved, and what's tested
 ### Proved
-src/play.stet defines the rules of play, and src/ways.stet which rooms the doors join. These are
-proved against them, for every world:
+These hold for every world, by the rules of play in src/play.stet and src/ways.stet:
 - A walkthrough's steps reach the treasure, and collect everything before it's needed. Each star
   counts once, and no step leads into a room that was already entered. (src/explore.stet)
 - Exploring always ends, without a panic, and gives up only if no way of playing reaches the
   treasure. (src/explore.stet)
 - A blockage lists exactly the rooms that can be reached and the locks around them. Each lock is
-  missing something, and lists just what no way of playing gets. (src/hints.stet, src/border.stet)
+  missing something, and lists just those of its needs that a player can't get.
+  (src/hints.stet, src/border.stet)
 - The facts that a hint is made from are true: what a door needs, which room has it, which door a
   room is behind, that no doors lead somewhere, that the world lacks a thing, and each count of
   stars. (src/trail.stet)
@@ -176,30 +176,28 @@ proved against them, for every world:
 - Planning can't go on forever, since each put or ease brings a new room within reach, and joins
   stop at 500 doors. (src/plans.stet, src/headway.stet)
 
-These are proved of the routes. A proof can't see what a SQL statement does, so each stops at the
-worlds that were read, and at the call of the function that writes.
+These are proved of the routes. Each proof starts from the world or room that the route has read,
+and ends where it asks for something to be saved. The reading, the saving and the sending of the
+reply are only tested. So is that a good request gets an answer, and isn't turned away.
 - A check is of the draft that was asked for, and says that it can be finished just if it can. The
   steps of its walkthrough, or its blockage, are true of that world. (src/drafts.stet)
-- Admitting a member or an organizer to a route that writes calls the function that locks their
-  club. (src/access.stet)
-- The one function that publishes is only ever given a world with a walkthrough, and a draft that
-  can be finished is always passed to it. It may still refuse one at a limit. (src/publishing.stet)
-- An edit loads every published world that the database lists for its room. Those that it would make
-  impossible are listed as spoiled, and no others. (src/spoiling.stet)
-- An edit is refused just if it spoils someone else's world. Otherwise it's saved as it was sent,
-  and exactly the editor's own spoiled worlds are unpublished. It only fails if the room isn't
-  found among the caller's, or a world can't be read, or the database fails. (src/rooms.stet)
-- An edit keeps the room as it was just before, for an undo. It does that just if it's saved and
-  changes the name, the stars, or which keys or switches there are. Otherwise it leaves what was
-  kept alone. (src/rooms.stet, src/world.stet)
-- An undo makes one such edit, to just what the database says was kept, and so spares published
-  worlds as any edit does. If that's saved, nothing is left to undo, and if it's refused, nothing is
-  used up. With nothing kept, it makes no edit. (src/rooms.stet)
-- A leader's preview has an edit's list of spoiled worlds, and `is_allowed` just if it spoils no
-  world of anyone but the room's maker. (src/leaders.stet)
-- A repair carries out only a plan for the draft that was asked for, whose hash is the `plan` that
-  was sent. It edits no other draft, and only those rooms that the database lists as needing no
-  copy, each at most once. (src/repairs.stet)
+- A request that can change a club first asks for the club's lock. (src/access.stet)
+- A world is published only with a walkthrough. A draft that can be finished is published, unless
+  one of its rooms is in too many worlds. That limit is only tested. (src/publishing.stet)
+- An edit checks every published world that the database lists for its room. It finds those that it
+  would make impossible to finish, and no others. (src/spoiling.stet)
+- An edit gets `would_spoil` just if it spoils someone else's world. Otherwise it's saved as it was
+  sent, and exactly the editor's own spoiled worlds are unpublished. (src/rooms.stet)
+- A saved edit that changes a room's name, stars, keys or switches keeps the room as it was just
+  before, for an undo. Any other edit leaves what was kept alone. (src/rooms.stet, src/world.stet)
+- An undo gives the room just what was kept, and spares published worlds as any edit does. Once it's
+  done, nothing is left to undo. One that's refused uses nothing up, and with nothing kept, it makes
+  no edit. (src/rooms.stet)
+- A leader's preview lists the worlds that the edit would spoil. It says `is_allowed` just if they
+  all belong to the room's maker. (src/leaders.stet)
+- A repair works out a plan for the draft that was asked for. In carrying it out, it edits no other
+  draft, and only rooms that the database lists as needing no copy, each at most once. That this is
+  the plan that she was shown and agreed to is only tested. (src/repairs.stet)
 
 ### Checked by the compiler
 Only the functions that src/main.stet lists get src/access.stet's means to publish, unpublish or
@@ -209,8 +207,8 @@ the usual calls for writing outside a route's own transaction.
 
 ### Checked as it runs
 - Postgres refuses any commit that leaves a published world's links different from the rooms in its
-  layout, or a link to a room that's gone. An edit finds its worlds by those links. The first start
-  of this build checks the stored worlds too, and stops if one breaks the rule. (src/database.stet)
+  layout, or a link to a room that's gone. An edit finds its worlds by those links. Worlds that were
+  stored before this rule are checked once, when it's added. (src/database.stet)
 - Each time that a published world is shown, it's explored again, and the request fails if it can't
   be finished.
 - A repaired draft is read back and checked before the commit, and nothing is saved unless it can be
@@ -237,4 +235,5 @@ the usual calls for writing outside a route's own transaction.
 - Who may see and change what, and the limits.
 - That no reply to a friend or a leader depends on a child's drafts or unpublished private rooms,
   and none to another club on this one's rooms, worlds or refused edits. That leaves out how long a
-  reply takes, and the gaps in ids, which do show how many things were added (NOTES.md).
+  reply takes, and the gaps in ids, which do show how many things were added. And a refused undo
+  shows the leader what a shared room had before, even if it was private then (NOTES.md).
