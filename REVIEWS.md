@@ -49,3 +49,46 @@ it. README.md now says that each of these jobs is only tested.
   the child is shown no changes.
 - Each room of a loaded world gets the first room's things.
 - An edit's `unpublished` is always empty.
+
+## 2027-01-07, a second review, at 52ee221
+**No bug was found.** This looked where the review above didn't, on built servers with Postgres:
+- One database, filled in turn by the builds at 3563faa, 865ade3 and 9a042d7 and then by this one,
+  with 3,199 worlds of drawn odd names. All 1,836 published worlds still showed a walkthrough. Old
+  rooms could be saved again, edited and undone, and old drafts repaired. An old `Idempotency-Key`
+  still got its first reply, and the build from before undo then refused to start.
+- Two copies of the server, with 16 callers racing across them, and no 5xx. Of ten undos, repairs or
+  keyed `POST /rooms` at once, one took effect, 60 times each. A world always showed while the other
+  copy published it again, and a replaced token stopped working on both.
+- Connections to the database cut at random in 667 each of edits, undos and repairs. Each was saved
+  whole or not at all, with the right step to undo, and no retry made a second copy. With the
+  database away, requests got 503, though `/healthz` still said `ok`.
+- The largest worlds in the oldest rows, with seven kinds of name that aren't ASCII. A plan took
+  about 2 s. Editing a room in 500 of them, with curled apostrophes in its keys, took 27 s.
+- Up to 999 members of one club at once, odd idempotency keys on a repair, paging while rooms are
+  deleted, and hints for doors in a circle or from a room to itself.
+
+### For the owner to decide
+Each of these was seen, and could hurt a user. They're numbered on from the list above.
+
+9. **One busy club can hold up another that calls from the same address,** though README.md says that
+   its slow requests don't. A child edits a room that's in 500 of the largest worlds, and 250
+   clubmates each save a room of their own meanwhile. In another club, saving a room or publishing a
+   one-room world then waited 14 s, and not 0.1 s. It began between 150 and 200 children. With 400
+   asking for the slowest plan, the other club waited 29 s. With 600 opening a large published world,
+   even its checks waited 5 s, in two runs of two. It always got 200 in the end. With 250 saves or
+   400 plans, it waited at most 0.2 s if it called from another address. That's the server library's
+   way of holding off callers, so it isn't counted as a bug. The tests' floods have only 40 requests.
+   Will clubs share an address, as at one school or through the platform's own server?
+10. **A resent publish shows the club newer, private work.** Ann publishes with
+    `Idempotency-Key: K`, and her leader unpublishes the world. She adds her private room "My diary"
+    to the draft, with no door to it. The first request arrives again with `K`, and gets 200. The
+    world is back, and Bo can read that room's name and things. NOTES.md says that edits and undos
+    are run again, but not that publishing is. Should it honor the key?
+11. **A leader can't make an unpublishing last, so a friend can keep my room on show.** Bo publishes a
+    world with Ann's shared room, and her unsharing gets 409 `in_use`. The leader unpublishes it, Bo
+    publishes it again before Ann asks, and she gets `in_use` again. The leader's own unsharing or
+    deleting of the room gets 404. Should a leader be able to keep a world down?
+12. **A repair uses up the undo of a slip, without a word.** Hall has the red, gold and tin keys and
+    7 stars, and Ann saves it empty by mistake. Her world's plan says "Put the red key in Hall.", and
+    she agrees. Undo now gives the empty Hall, and the other keys and the stars are gone for good.
+    That's the ticket's rule. Should a plan warn her, or offer the undo first?
