@@ -2083,6 +2083,80 @@ test "whatever she saves and undoes, an undo gives what she saw before her last 
   })
 }
 
+// ## Resent requests
+
+fn with_key(sender: TestClient, key: Str = "k") -> TestClient {
+  sender.with_header("idempotency-key", key)
+}
+
+fn is_refused(reply: Reply, status: Int, code: Str) -> Bool {
+  reply.status() == status and reply.text_at("code") == code
+}
+
+test "a resent publish shows no newer work, and doesn't bring a world back" {
+  with_server(() => {
+    club = add_club()
+    (ann, keyed) = (club.ann, with_key(club.ann))
+    (hall, vault) = (add_room(ann, "Hall"), add_room(ann, "Vault"))
+    castle = add_draft(ann, [hall, vault], [door(hall, vault)])
+    first = publish(keyed, castle)
+    expect first.status() == 200
+
+    with_diary = draft_body([hall, add_room(ann, "My diary"), vault], [door(hall, vault)])
+    expect ann.put("/worlds/{castle}", with_diary).status() == 204
+    again = publish(keyed, castle)
+    expect again.status() == 200 and again.body == first.body
+    seen = club.bo.get("/published/{castle}")
+    expect seen.int_at("rooms.size") == 2 and not seen.contains("My diary")
+
+    expect club.leader.delete("/published/{castle}").status() == 204
+    expect is_refused(publish(keyed, castle), 409, "already_done")
+    expect club.bo.get("/published/{castle}").status() == 404
+
+    expect publish(ann, castle).status() == 200
+    expect club.bo.get("/published/{castle}").int_at("rooms.size") == 3
+  })
+}
+
+test "a resent publish tells the world as it's published now, whatever has become of its draft" {
+  with_server(() => {
+    ann = add_club().ann
+    (attic, den) = (add_room(ann, "Attic", red_key), add_room(ann, "Den"))
+    castle = add_world(ann, "Castle", attic)
+    expect publish(with_key(ann), castle).status() == 200
+
+    save_room(ann, attic, "Loft", red_key)
+    expect ann.put("/worlds/{castle}", draft_body([den], [])).status() == 204
+    expect ann.delete("/rooms/{den}").status() == 204
+    expect lines_of(publish(with_key(ann), castle))
+      == fetching_the_red_key.map(say => say.replace("Attic", "Loft"))
+
+    expect ann.delete("/worlds/{castle}").status() == 204
+    expect is_refused(publish(with_key(ann), castle), 409, "already_done")
+  })
+}
+
+test "a publish's key is used up only once it's done, and is for one member and one world" {
+  with_server(() => {
+    club = add_club()
+    (ann, keyed) = (club.ann, with_key(club.ann))
+    (hall, vault) = (add_room(ann, "Hall"), add_room(ann, "Vault"))
+    castle = add_draft(ann, [hall, vault], [door(hall, vault, red_key)])
+    expect is_refused(publish(keyed, castle), 409, "cannot_be_finished")
+    save_room(ann, hall, "Hall", red_key)
+    expect publish(keyed, castle).status() == 200
+    expect club.bo.get("/published/{castle}").status() == 200
+
+    fort = add_draft(ann, [hall], [])
+    expect is_refused(publish(keyed, fort), 409, "key_reused")
+    expect club.bo.get("/published/{fort}").status() == 404
+
+    hut = add_draft(club.bo, [add_room(club.bo, "Den")], [])
+    expect publish(with_key(club.bo), hut).status() == 200
+    expect ann.get("/published/{hut}").status() == 200
+  })
+}
+
 // ## What's private
 // Each scene is played with and without its secret. The outsiders then try every route, and have to
 // be sent the same bytes both times.
