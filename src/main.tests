@@ -2157,6 +2157,57 @@ test "a publish's key is used up only once it's done, and is for one member and 
   })
 }
 
+test "a resent undo gets its first reply and leaves newer work, even after a restart" {
+  with_server(() => {
+    ann = add_club().ann
+    (hall, gold) = (add_room(ann, "Hall", one_star), `{"keys":["gold"],"stars":1}`)
+    save_room(ann, hall, "Hall", with_stars(2))
+    first = undo(with_key(ann), hall)
+    expect shows_room(first, "Hall", one_star)
+
+    save_room(ann, hall, "Hall", gold)
+    scenarios.kill()
+    scenarios.start([])
+    again = undo(with_key(ann), hall)
+    expect again.status() == 200 and again.body == first.body
+    expect shows_room(ann.get("/rooms/{hall}"), "Hall", gold)
+    expect undoes_to(ann, hall, "Hall", one_star)
+  })
+}
+
+test "a resent edit gets its first reply, and doesn't bring back a slip that she undid" {
+  with_server(() => {
+    ann = add_club().ann
+    attic = add_room(ann, "Attic", red_key)
+    castle = add_published(ann, "Castle", attic)
+    first = edit_room(with_key(ann), attic, nothing)
+    expect first.int_at("unpublished.0.id") == castle
+    expect undo(ann, attic).status() == 200 and publish(ann, castle).status() == 200
+
+    again = edit_room(with_key(ann), attic, nothing)
+    expect again.status() == 200 and again.body == first.body
+    expect shows_room(ann.get("/rooms/{attic}"), "Attic", red_key)
+    expect ann.get("/published/{castle}").status() == 200 and has_nothing_to_undo(ann, attic)
+    expect is_refused(edit_room(with_key(ann), attic, with_stars(5)), 409, "key_reused")
+  })
+}
+
+test "a resent edit that was refused is refused again, and leaves the leader the later one" {
+  with_castle((club, attic, castle) => {
+    first = edit_room(with_key(club.bo), attic, nothing)
+    expect is_refused(first, 409, "would_spoil")
+    expect is_refused(edit_room(club.bo, attic, `{"keys":["blue"]}`), 409, "would_spoil")
+    expect club.leader.delete("/published/{castle}").status() == 204
+
+    again = edit_room(with_key(club.bo), attic, nothing)
+    expect again.status() == 409 and again.body == first.body
+    expect is_refused(edit_room(with_key(club.bo), attic, one_star), 409, "key_reused")
+    expect shows_room(club.bo.get("/rooms/{attic}"), "Attic", red_key)
+    expect club.leader.get("/refused-edits/{attic}").text_at("edited.holds.keys.0") == "blue"
+    expect edit_room(club.bo, attic, nothing).status() == 200
+  })
+}
+
 // ## What's private
 // Each scene is played with and without its secret. The outsiders then try every route, and have to
 // be sent the same bytes both times.
