@@ -2208,6 +2208,105 @@ test "a resent edit that was refused is refused again, and leaves the leader the
   })
 }
 
+// Postgres gives a row a new xmin whenever it's written, even with the values that it had.
+fn row_versions() -> List<List<Text?>> {
+  test_db.rows("""
+    select 'member' || xmin || member::text from member
+    union select 'room' || xmin || room::text from room
+    union select 'world' || xmin || world::text from world
+    union select 'publication' || xmin || publication::text from publication
+    union select 'earlier' || xmin || earlier_room::text from earlier_room
+    union select 'refused' || xmin || refused_edit::text from refused_edit order by 1
+    """)
+}
+
+// Replacing a token is the one change that's made each time.
+test "no route writes again for a repeat that day, even after a restart and a new token" {
+  with_server(() => {
+    club = add_club()
+    changes = every_change(club)[..].filter(change => not change.path.ends_with("/token"))
+    keys = List.filled_by(changes.size, at => "k{at}")
+    firsts = List.filled_by(changes.size, at => changes[at].send(with_key(club.leader, keys[at])))
+    leader = sign_in(club.id, 1, "the leader again")
+    scenarios.kill()
+    wait(23h)
+    scenarios.start([])
+
+    before = row_versions()
+    for at, change in changes {
+      again = change.send(with_key(leader, keys[at]))
+      expect again.status() < 300 and again.body == firsts[at].body
+      expect row_versions() == before
+    }
+  })
+}
+
+// Ann makes the slots 0 and 2, and Bo 1 and 3, as in the plain model.
+fn drawn_change(slot: Slot, edit rng: random.Rng) -> Request {
+  (room, world) = ("/rooms/{slot + 1}", "/worlds/{slot + 1}")
+  match rng.below(10) {
+    0..=2 => Request {
+      method: "PUT",
+      path: room,
+      body: room_body("Attic", with_stars(rng.below(2))),
+    }
+    3 | 4 => Request { method: "POST", path: "{room}/undo" }
+    5 | 6 => Request { method: "POST", path: "{world}/publish" }
+    7 => Request { method: "DELETE", path: "/published/{slot + 1}" }
+    8 => Request { method: ["PUT", "DELETE"][rng.below(2)], path: "{room}/shared" }
+    else => {
+      plan = Plan { rooms: [Slot(rng.below(4))], needs: 1 }
+      Request { method: "PUT", path: world, body: plan_body(slot, plan) }
+    }
+  }
+}
+
+data Sent { sender: TestClient, request: Request, reply: Reply }
+
+fn Sent.check_repeat(self) {
+  before = row_versions()
+  again = @request.send(@sender)
+  expect row_versions() == before
+  if @request.path.strip_suffix("/publish") is some(world) {
+    now = @sender.get(world.replace("worlds", "published"))
+    if now.status() == 404 {
+      expect is_refused(again, 409, "already_done")
+    } else {
+      expect again.status() == 200 and again.json_at("walkthrough") == now.json_at("walkthrough")
+    }
+  } else {
+    expect again.status() == @reply.status() and again.body == @reply.body
+  }
+}
+
+test "whatever has happened since, a repeat changes nothing and gets its reply" (seed: u64) {
+  set_time_limit(5m)
+  with_server(() => {
+    club = add_club()
+    makers = [club.ann, club.bo, club.ann, club.bo]
+    for maker in makers { _ = add_shared_room(maker, "Attic", one_star) }
+    for maker in makers[..2] { _ = add_room(maker, "Vault") }
+    for world, maker in makers {
+      _ = maker.post("/worlds", plan_body(world, Plan { rooms: [Slot(1 - world % 2)], needs: 1 }))
+    }
+
+    expect publish(club.ann, 1).status() == 200
+    var rng = random.new(seed), done = List<Sent>()
+    for _ in 0..25 {
+      // A refusal that leaves its key unused hands it on to the next request.
+      slot = Slot(rng.below(4))
+      (sender, request) = (with_key(makers[slot], "k{done.size}"), drawn_change(slot, edit rng))
+      reply = request.send(sender)
+      expect not reply.contains("key_reused") and not reply.contains("already_done")
+      if reply.status() < 300 or reply.contains("would_spoil") {
+        done.push(Sent { sender, request, reply })
+      }
+
+      if rng.choice(done) is some(earlier) { earlier.check_repeat() }
+    }
+  })
+}
+
 // ## What's private
 // Each scene is played with and without its secret. The outsiders then try every route, and have to
 // be sent the same bytes both times.
