@@ -26,6 +26,7 @@ None.
 14. When my undo is done, my room has just the name and things that it had before my last edit.
 15. Pressing undo twice never takes my room back further than pressing it once, and never brings the
     edit back.
+16. Once my publish has been done, sending it again that day with its key changes nothing.
 
 ## Other rules
 - Friends are the members of one club, and nothing crosses from one club to another, not even a

@@ -14,6 +14,7 @@ import ./hints { Blockage }
 import ./layout { Layout }
 import ./names { Name }
 import ./play { Step }
+import ./resends
 import ./walkthrough { Line }
 import ./world { Things, World }
 
@@ -24,7 +25,7 @@ pub fn add_routes(edit router: http.Router<Identity>) {
   // When a class publishes at once, transactions conflict, and each try explores the world again.
   // Without a time limit of its own, the route is stopped once those add up to 250 ms of CPU time.
   router.with(http.Options { time_limit: 30s }, group => {
-    group.change("POST /worlds/:id/publish", publish, key: :ignored)
+    group.change("POST /worlds/:id/publish", publish_once, key: :ignored)
   })
 
   router.query("GET /published", list_published)
@@ -33,6 +34,29 @@ pub fn add_routes(edit router: http.Router<Identity>) {
 }
 
 data Refusal is Json { error: Text, code: Text, blockage: Blockage }
+
+// Nothing is kept for a repeat but the key, since its walkthrough is of the world as it is then.
+fn publish_once(me: Member, edit tx: Tx, id: Int, request: http.Request) -> http.Response {
+  // A repeat publishes nothing, and any other request is passed on as it came.
+  claim before publish(_, _, asked) { asked == id and resends.find_kept returned none }
+  claim after resends.find_kept(_, _, _, _) returned none { publish called }
+
+  if resends.find_kept(edit tx, me, request, body: "") is none {
+    reply = publish(me, edit tx, id)
+    if reply.status == 200 { tx.remember("") }  // A refusal leaves the key unused.
+    return reply
+  }
+
+  if tx.one<Int>("select id from {access.publications(me)} where id = {id}") is none {
+    fail error.conflict("Your world was published, but it isn't any more.", code: "already_done")
+  }
+
+  published_reply(show_published(me, edit tx, id).walkthrough)
+}
+
+fn published_reply(lines: List<Line>) -> http.Response {
+  http.json(200, json.encode(Verdict { can_finish: true, walkthrough: lines }))
+}
 
 fn publish(me: Member, edit tx: Tx, id: Int) -> http.Response {
   // What's published is the draft that was loaded, under its own id.
@@ -58,8 +82,7 @@ fn publish(me: Member, edit tx: Tx, id: Int) -> http.Response {
   match explore.explore(world) {
     :finished(steps) => {
       save(edit tx, me, id, draft.name, world, steps)
-      lines = walkthrough.tell(world, steps)
-      http.json(200, json.encode(Verdict { can_finish: true, walkthrough: lines }))
+      published_reply(walkthrough.tell(world, steps))
     }
     :stuck(progress) => {
       blockage = hints.explain(world, progress)
