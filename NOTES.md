@@ -26,7 +26,7 @@ None.
 14. When my undo is done, my room has just the name and things that it had before my last edit.
 15. Pressing undo twice never takes my room back further than pressing it once, and never brings the
     edit back.
-16. Once my publish has been done, sending it again that day with its key changes nothing.
+16. Once my publish, edit or undo has been done, sending it again that day with its key changes nothing.
 
 ## Other rules
 - Friends are the members of one club, and nothing crosses from one club to another, not even a
@@ -34,7 +34,6 @@ None.
 - Ids come from counters that all clubs share. Whoever adds a room, a world or a member can tell how
   many were added since their last, but not whose, in which club, or whether they still exist.
 - An edit that spoils only the editor's own published worlds is saved, and unpublishes them.
-- An edit that's sent again is run again, so its `unpublished` doesn't repeat the first one's.
 - A leader can't overrule a refused edit. They can unpublish the worlds that are in its way, and the
   child can then send it again.
 - A published world keeps the name and doors that it was published with until it's published again,
@@ -53,8 +52,14 @@ None.
   leader what the undo would have shown the club, even if the room was private when it had that.
 - A room's own name is the same only if it's typed the same, so saving Hall as `hall` is an edit. A
   save that isn't an edit still sets the order of the room's things, and forgets its refused edit.
-- An undo that's sent again is run again, even with the same `Idempotency-Key`. So it gets 409
+- A publish, an edit or an undo that's sent again without a key is run again. So an undo gets 409
   `nothing_to_undo`, unless the room has been edited in between.
+- Each of those three routes has keys of its own, so a key that one has used is new to any other
+  route. An empty key gets 400 `odd_key`.
+- Two edits are the same request if they give one room the same name and the same things in the
+  same order, however those are spelled. A body that makes no sense gets 400 even under a used key.
+- A repeat of an edit or an undo gets its first reply even if the room, or a world that it lists,
+  has been deleted. A repeat of a publish gets 409 `already_done` once its world has been deleted.
 - Leaders can build as children do. Their own tokens don't show a child's drafts or private rooms.
 - A key and a switch are different things, even with the same name. Entering a room collects all
   that it holds.

@@ -23,8 +23,9 @@ import ./rooms
 claim never uses access.own_publications except [publishing.save]
 claim never uses access.writable_links except [publishing.save]
 
-// A route can't publish without asking whether its request is a repeat.
+// A route can't publish or edit a room without asking whether its request is a repeat.
 claim never uses publishing.save except [publishing.publish_once]
+claim never uses rooms.edit_room except [rooms.edit_once, rooms.undo_once, repairs.repair]
 
 // The claims on an edit go by its calls of publishing.unpublish, so it mustn't go round that.
 claim never uses access.unpublish except [publishing.unpublish, publishing.save]

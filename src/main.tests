@@ -2016,11 +2016,13 @@ test "an undo that's retried, with or without a key, goes back one step" {
     ann = add_club().ann
     hall = add_room(ann, "Hall", one_star)
     for count in [2, 3] { save_room(ann, hall, "Hall", with_stars(count)) }
-    sender = if each(true, false) { ann.with_header("idempotency-key", "k") } else { ann }
+    has_key = each(true, false)
+    sender = if has_key { with_key(ann) } else { ann }
     _ = simulate(only: [:lost_reply], () => undo(sender, hall))
-    _ = undo(sender, hall)
+    again = undo(sender, hall)
+    if has_key { expect shows_room(again, "Hall", with_stars(2)) }
     expect shows_room(ann.get("/rooms/{hall}"), "Hall", with_stars(2))
-    expect has_nothing_to_undo(sender, hall)
+    expect has_nothing_to_undo(ann, hall)
   })
 }
 
@@ -2205,6 +2207,54 @@ test "a resent edit that was refused is refused again, and leaves the leader the
     expect shows_room(club.bo.get("/rooms/{attic}"), "Attic", red_key)
     expect club.leader.get("/refused-edits/{attic}").text_at("edited.holds.keys.0") == "blue"
     expect edit_room(club.bo, attic, nothing).status() == 200
+  })
+}
+
+test "an edit's or an undo's key is left unused by any refusal but would_spoil" {
+  with_server(() => {
+    club = add_club()
+    (hall, keyed) = (add_room(club.ann, "Hall", one_star), with_key(club.ann))
+    expect is_refused(undo(keyed, hall), 409, "nothing_to_undo")
+    expect undo(keyed, 99).status() == 404 and edit_room(keyed, 99, nothing).status() == 404
+    expect edit_room(keyed, hall, with_stars(-1)).status() == 400
+    expect is_refused(edit_room(with_key(club.ann, " "), hall, nothing), 400, "odd_key")
+
+    save_room(keyed, hall, "Porch", nothing)
+    expect shows_room(club.ann.get("/rooms/{hall}"), "Porch", nothing)
+    expect shows_room(undo(keyed, hall), "Hall", one_star)
+    expect shows_room(club.ann.get("/rooms/{hall}"), "Hall", one_star)
+  })
+}
+
+test "a key is for one member, one route and one room, and lasts a day" {
+  with_server(() => {
+    club = add_club()
+    for maker in [club.ann, club.bo] {
+      keyed = with_key(maker)
+      (hall, shed) = (add_room(keyed, "Hall"), add_room(maker, "Shed"))
+      save_room(keyed, hall, "Attic", one_star)
+      expect shows_room(undo(keyed, hall), "Hall", nothing)
+      castle = add_draft(maker, [hall, shed], [])
+      _ = repair(keyed, castle)
+      expect publish(keyed, castle).status() == 200
+      for other in [edit_room(keyed, shed, one_star), undo(keyed, shed)] {
+        expect is_refused(other, 409, "key_reused")
+      }
+    }
+
+    scenarios.move_clock(24h + 1m)
+    save_room(with_key(club.ann), 1, "Attic", one_star)
+    expect shows_room(club.ann.get("/rooms/1"), "Attic", one_star)
+  })
+}
+
+test "an undo that's sent several times at once with its key is done once, and all are told so" {
+  with_server(() => {
+    ann = add_club().ann
+    attic = add_edited_attic(ann)
+    replies = simulate(only: [], () => tasks.map_index(3, _ => undo(with_key(ann), attic)))
+    expect replies.all(reply => shows_room(reply, "Loft", one_star))
+    expect shows_room(ann.get("/rooms/{attic}"), "Loft", one_star)
   })
 }
 

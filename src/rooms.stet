@@ -5,13 +5,13 @@ import sql { Row }
 import server/db { Page, Tx }
 import server/http { Attempt, Created }
 import server/row
-import server/row_ids
 import server/verbs { Verbs }
 import ./access { Identity, Member }
 import ./api { Added, Paging }
 import ./names { Name }
 import ./play
 import ./publishing
+import ./resends
 import ./spoiling { Spoiled }
 import ./world { Room, Things }
 
@@ -25,8 +25,8 @@ pub fn add_routes(edit router: http.Router<Identity>) {
   router.change("PUT /rooms/:id/shared", share_room)
   router.change("DELETE /rooms/:id/shared", stop_sharing)
   router.with(spoiling.route_options, group => {
-    group.change("PUT /rooms/:id", edit_room, key: :ignored)
-    group.change("POST /rooms/:id/undo", undo_edit, key: :ignored)
+    group.change("PUT /rooms/:id", edit_once, key: :ignored)
+    group.change("POST /rooms/:id/undo", undo_once, key: :ignored)
   })
 }
 
@@ -63,9 +63,56 @@ fn show_room(me: Member, edit tx: Tx, id: Int) -> SavedRoom {
 pub data Edited is Json { unpublished: List<Spoiled> }
 data Undone is Json { name: Name, holds: Things, unpublished: List<Spoiled> }
 
-// Their routes ignore idempotency keys, so neither reply is kept for a repeat.
-pub Edited is row_ids.Searchable { skip unpublished }
-Undone is row_ids.Searchable { skip name, holds, unpublished }
+// The library's own keys won't do for an edit or an undo, since they let a different request use
+// the key of one that got would_spoil.
+fn edit_once(
+  me: Member,
+  edit tx: Tx,
+  id: Int,
+  edited: Room,
+  request: http.Request,
+) -> Attempt<http.Response> {
+  // A repeat makes no edit, and any other request is passed on as it came.
+  claim before edit_room(_, _, room_id, saved) {
+    room_id == id and saved == edited and resends.find_kept returned none
+  }
+
+  claim after resends.find_kept(_, _, _, _) returned none { edit_room called }
+
+  if resends.find_kept(edit tx, me, request, edited) is some(kept) { return reply_from(kept) }
+  outcome = edit_room(me, edit tx, id, edited)
+  keep_and_reply(edit tx, outcome)
+}
+
+fn undo_once(me: Member, edit tx: Tx, id: Int, request: http.Request) -> Attempt<http.Response> {
+  // A repeat undoes nothing, and any other request is passed on as it came.
+  claim before undo_edit(_, _, room_id) { room_id == id and resends.find_kept returned none }
+  claim after resends.find_kept(_, _, _, _) returned none { undo_edit called }
+
+  if resends.find_kept(edit tx, me, request, body: "") is some(kept) { return reply_from(kept) }
+  outcome = undo_edit(me, edit tx, id)
+  keep_and_reply(edit tx, outcome)
+}
+
+// What's kept for a repeat is the reply's JSON, or else this. No other refusal is saved.
+const kept_refusal: Str = "would_spoil"
+
+fn keep_and_reply<R: Json>(edit tx: Tx, outcome: Attempt<R>) -> Attempt<http.Response> {
+  kept: Text = if outcome is :passed(done) { json.encode(done) } else { kept_refusal }
+  tx.remember(kept)
+  reply_from(kept)
+}
+
+fn reply_from(kept: Str) -> Attempt<http.Response> {
+  if kept == kept_refusal { :refused(would_spoil()) } else { :passed(http.json(200, kept)) }
+}
+
+fn would_spoil() -> error.Error {
+  error.conflict(
+    "With this change, a friend's world couldn't be finished. Ask your club leader for help!",
+    code: "would_spoil",
+  )
+}
 
 pub fn edit_room(me: Member, edit tx: Tx, id: Int, edited: Room) -> Attempt<Edited> {
   // An edit is saved only if each of the friends' worlds that was loaded can still be finished.
@@ -128,12 +175,7 @@ pub fn edit_room(me: Member, edit tx: Tx, id: Int, edited: Room) -> Attempt<Edit
   forget_refused_edit(edit tx, me, id)
   if spoiling.harms_a_friend(spoiled, me.id) {
     keep_refused_edit(edit tx, me, id, edited)
-    return :refused(
-      error.conflict(
-        "With this change, a friend's world couldn't be finished. Ask your club leader for help!",
-        code: "would_spoil",
-      )
-    )
+    return :refused(would_spoil())
   }
 
   for at, world in spoiled {
