@@ -2,74 +2,16 @@
 """Runs the built server at its limits. A whole class publishes the largest worlds at once, an edit
 would then spoil them all, two edits race, an edit is undone, the longest plans are carried out, and
 each quota is filled. An argument sets how many worlds there are."""
-import json
-import os
-import subprocess
 import sys
 import time
-import urllib.error
-import urllib.request
 from concurrent.futures import ThreadPoolExecutor
 
-OPERATOR = "the-operator-token-for-this-test"
-ROOMS, DOORS, CHILDREN = 200, 500, 25
+from service import (
+    DOORS, OPERATOR, ROOMS, add_member, call, full_room, running_server, slowest_layout, timed,
+)
+
+CHILDREN = 25
 WORLDS = int(sys.argv[1]) if len(sys.argv) > 1 else 50
-
-
-def call(token, method, path, body=None, status=200, key=None):
-    request = urllib.request.Request(
-        os.environ["URL"] + path,
-        method=method,
-        data=None if body is None else json.dumps(body, separators=(",", ":")).encode(),
-        headers={"authorization": f"Bearer {token}", "content-type": "application/json"},
-    )
-    if key is not None:
-        request.add_header("idempotency-key", key)
-    try:
-        reply = urllib.request.urlopen(request, timeout=90)
-    except urllib.error.HTTPError as refusal:
-        reply = refusal
-    text = reply.read()
-    assert status in (reply.status, None), (method, path, reply.status, text[:300])
-    return json.loads(text) if text.startswith(b"{") else None
-
-
-def timed(label, work):
-    began = time.monotonic()
-    result = work()
-    print(f"{label}: {time.monotonic() - began:.2f} s", flush=True)
-    return result
-
-
-def wait_until_up():
-    for _ in range(300):
-        try:
-            return call(OPERATOR, "GET", "/healthz")
-        except (OSError, AssertionError):
-            time.sleep(0.1)
-    raise SystemExit("the server didn't start")
-
-
-def add_member(club, role):
-    path = f"/clubs/{club}/members"
-    member = call(OPERATOR, "POST", path, {"name": role, "role": role}, 201)["id"]
-    return call(OPERATOR, "POST", f"{path}/{member}/token", status=201)["token"]
-
-
-def full_room(number, stars=1):
-    """The first room's labels are short, so that many doors can need them in one request."""
-    labels = [f"{number}-{i}-".ljust(30, "x") for i in range(10)] if number else list("abcdefghij")
-    return {"name": str(number).ljust(60, "x"),
-            "holds": {"keys": labels, "switches": labels, "stars": stars}}
-
-
-def slowest_layout(rooms):
-    """One room is found in each round, and the spare doors stay shut but are tried every time."""
-    doors = [{"from": rooms[i - 1], "to": rooms[i], "needs": {"stars": i}} for i in range(1, ROOMS)]
-    needs = {"keys": list("abcdefghij"), "switches": list("abcdefghiz")}
-    shut = {"from": rooms[0], "to": rooms[-1], "needs": needs}
-    doors += [shut] * (DOORS - len(doors))
-    return {"rooms": rooms, "start": rooms[0], "treasure": rooms[-1], "doors": doors}
 
 
 def beside_another_club(work):
@@ -244,14 +186,9 @@ def idempotency_keys():
     call(friend, "POST", "/rooms", full_room(0), 201, key="mine")
 
 
-server = subprocess.Popen([os.environ["PROGRAM"]], env={**os.environ, "ADMIN_TOKEN": OPERATOR})
-try:
-    wait_until_up()
+with running_server():
     largest_worlds()
     slowest_repair()
     longest_repairs()
     timed("filling the quotas", quotas)
     timed("using up a member's idempotency keys", idempotency_keys)
-finally:
-    server.terminate()
-    server.wait()
