@@ -25,7 +25,8 @@ def call(token, method, path, body=None, status=200, key=None):
     except urllib.error.HTTPError as refusal:
         reply = refusal
     text = reply.read()
-    assert status in (reply.status, None), (method, path, reply.status, text[:300])
+    allowed = status if isinstance(status, tuple) else (status,)
+    assert status is None or reply.status in allowed, (method, path, reply.status, text[:300])
     return json.loads(text) if text.startswith(b"{") else None
 
 

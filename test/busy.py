@@ -1,0 +1,112 @@
+#!/usr/bin/env python3
+"""Floods one club of the built server, while another club calls from the same address. A slow edit
+is stood in for by a lock on its room, which psql holds."""
+import contextlib
+import os
+import subprocess
+import time
+from collections import Counter
+from concurrent.futures import ThreadPoolExecutor
+
+from service import OPERATOR, ROOMS, add_member, call, full_room, running_server, slowest_layout
+
+
+def hall(stars=0):
+    return {"name": "Hall", "holds": {"keys": [], "switches": [], "stars": stars}}
+
+
+class Child:
+    """She has one room, and a world of just that room."""
+
+    def __init__(self, club):
+        self.token = add_member(club, "child")
+        self.room = call(self.token, "POST", "/rooms", hall(), 201)["id"]
+        layout = {"rooms": [self.room], "start": self.room, "treasure": self.room, "doors": []}
+        self.world = call(self.token, "POST", "/worlds", {"name": "Hut", "layout": layout}, 201)["id"]
+
+    def send(self, method, path, body=None):
+        """Returns "ok" or "busy", and fails on any other reply."""
+        reply = call(self.token, method, path, body, status=(200, 429))
+        assert reply.get("code") in (None, "busy"), reply
+        return reply.get("code", "ok")
+
+    def save(self, stars):
+        return self.send("PUT", f"/rooms/{self.room}", hall(stars))
+
+    def publish(self):
+        return self.send("POST", f"/worlds/{self.world}/publish")
+
+    def check(self):
+        return self.send("GET", f"/worlds/{self.world}/check")
+
+    def stars(self):
+        return call(self.token, "GET", f"/rooms/{self.room}")["holds"]["stars"]
+
+
+def add_club(size):
+    club = call(OPERATOR, "POST", "/clubs", {"name": "Owls"}, 201)["id"]
+    return [Child(club) for _ in range(size)]
+
+
+@contextlib.contextmanager
+def slow_edit(child, seconds):
+    lock = f"select 'locked' from room where id = {child.room} for update"
+    steps = ["begin", lock, f"select pg_sleep({seconds})", "commit"]
+    command = ["psql", "-XqAt", os.environ["DATABASE_URL"], *(f"--command={s}" for s in steps)]
+    with subprocess.Popen(command, stdout=subprocess.PIPE) as holder, ThreadPoolExecutor(1) as pool:
+        assert holder.stdout.readline() == b"locked\n"
+        edit = pool.submit(child.save, 1)
+        time.sleep(0.5)
+        yield
+        assert edit.result() == "ok"
+
+
+def flood(label, stranger, senders, send):
+    """Has all of the senders call at once, and the stranger keep calling until they're answered."""
+    longest_wait = 0
+    with ThreadPoolExecutor(len(senders)) as pool:
+        sent = [pool.submit(send, sender) for sender in senders]
+        while not all(request.done() for request in sent):
+            for request in (lambda: stranger.save(1), stranger.publish, stranger.check):
+                asked = time.monotonic()
+                assert request() == "ok"
+                longest_wait = max(longest_wait, time.monotonic() - asked)
+            time.sleep(0.1)
+    outcomes = [request.result() for request in sent]
+    print(f"{label}: {dict(Counter(outcomes))}, and another club waited {longest_wait:.2f} s", flush=True)
+    assert longest_wait < 2, (label, longest_wait)
+    return outcomes
+
+
+def everyone_saves(editor, children, stranger):
+    with slow_edit(editor, 8):
+        outcomes = flood("600 saves", stranger, children, lambda child: child.save(2))
+    assert outcomes.count("ok") >= 99
+    assert [child.stars() for child in children] == [2 if o == "ok" else 0 for o in outcomes]
+
+
+def everyone_opens_the_largest_world(maker, children, stranger):
+    rooms = [call(maker.token, "POST", "/rooms", full_room(i), 201)["id"] for i in range(ROOMS)]
+    draft = {"name": "Maze", "layout": slowest_layout(rooms)}
+    world = call(maker.token, "POST", "/worlds", draft, 201)["id"]
+    call(maker.token, "POST", f"/worlds/{world}/publish")
+    path = f"/published/{world}"
+    outcomes = flood("600 reads", stranger, children, lambda child: child.send("GET", path))
+    assert outcomes.count("ok") >= 100
+
+
+def one_child_floods(editor, bo, clubmates, stranger):
+    def save(child):
+        time.sleep(0 if child is bo else 2)
+        return child.save(3)
+
+    with slow_edit(editor, 8):
+        outcomes = flood("300 saves by one child", stranger, [bo] * 300 + clubmates, save)
+    assert outcomes[300:] == ["ok"] * len(clubmates)
+
+
+with running_server():
+    (ann, *crowd), (fox,) = add_club(601), add_club(1)
+    everyone_saves(ann, crowd, fox)
+    everyone_opens_the_largest_world(ann, crowd, fox)
+    one_child_floods(ann, crowd[0], crowd[1:31], fox)
