@@ -674,6 +674,69 @@ test "a request that waits too long for its turn is told to try again, and chang
   })
 }
 
+// Adds leaders to the first club, since they may call every route.
+fn add_crowd(size: Int) -> List<TestClient> {
+  expect try_to_commit("""
+    insert into member (club_id, name, role, token_hash)
+    select 1, 'Cy', 'leader', sha256(lpad(n::text, 32, '0')::bytea)
+    from generate_series(1, {size}::int) n
+    """)
+    == "committed"
+
+  List.filled_by(size, at => with_token("Cy {at}", (at + 1).zero_pad(32)))
+}
+
+table Crowd     | members: Int | requests_each: Int {
+  many_members  | 600          | 1
+  many_requests | 2            | 300
+  many_of_both  | 90           | 10
+}
+
+// These are a change and a read that have time limits of their own, and one of each that doesn't.
+fn crowd_requests(attic: Int, castle: Int) -> [Request; 4] {
+  [
+    Request { method: "POST", path: "/worlds/{castle}/publish" },
+    Request { method: "POST", path: "/rooms/{attic}/preview", body: room_body("Attic", red_key) },
+    Request { method: "POST", path: "/rooms", body: room_body("Den", nothing) },
+    Request { method: "GET", path: "/published/{castle}", body: "" },
+  ]
+}
+
+test "however a club is crowded, another is served, and its own members are told in time" {
+  set_time_limit(5m)
+  with_castle((club, attic, castle) => {
+    (foxes, shape) = (add_club("Foxes"), each(Crowd.all))
+    (den, crowd) = (add_room(foxes.ann, "Den"), add_crowd(shape.members))
+    request = crowd_requests(attic, castle)[each(0..4)]
+    _ = tasks.all(
+      () => hold("lock table publication", seconds: 28),
+      () => {
+        wait(100ms)
+        expect edit_room(club.bo, attic, red_key).status() == 200
+      },
+      () => {
+        wait(200ms)
+        replies = tasks.map_index(shape.members * shape.requests_each, turn => {
+          began = Clock.monotonic()
+          reply = request.send(crowd[turn % shape.members])
+          (is_refused(reply, 429, "busy") and Clock.monotonic() - began < 26s, reply.status())
+        })
+
+        // Only the one whose turn it was can have outlasted the wait.
+        late = replies.filter(((is_told, _)) => not is_told)
+        expect late.size <= 1 and late.all(((_, status)) => status < 500)
+      },
+      () => {
+        wait(2s)
+        began = Clock.monotonic()
+        expect edit_room(foxes.ann, den, one_star).status() == 200 and is_served_at_once(foxes)
+        expect Clock.monotonic() - began < 200ms
+        if shape.members < 100 { expect club.ann.get("/members").status() == 200 }
+      },
+    )
+  })
+}
+
 test "when the operator and a leader fill a club's last place at once, only one succeeds" {
   with_server(() => {
     club = add_club()
