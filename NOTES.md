@@ -27,10 +27,13 @@ None.
 15. Pressing undo twice never takes my room back further than pressing it once, and never brings the
     edit back.
 16. Once my publish, edit or undo has been done, sending it again that day with its key changes nothing.
+17. However many members of one other club are waiting, my club is served.
 
 ## Other rules
 - Friends are the members of one club, and nothing crosses from one club to another, not even a
   published world.
+- A club's limits on waiting count reads and changes together, and leaders with children. Each copy
+  of the server counts for itself. The operator's requests aren't counted.
 - Ids come from counters that all clubs share. Whoever adds a room, a world or a member can tell how
   many were added since their last, but not whose, in which club, or whether they still exist.
 - An edit that spoils only the editor's own published worlds is saved, and unpublishes them.

@@ -30,6 +30,12 @@ fn account_id(identity: Identity) -> Text {
   if identity is :member(seat, _) { "{seat.id}" } else { "operator" }
 }
 
+// The server library shares its slots among these. If it went by accounts, a club would get a
+// share for each of its members.
+fn tenant(identity: Identity) -> Text {
+  if identity is :member(seat, _) { "club {seat.club_id}" } else { "operator" }
+}
+
 // The operator's token is a setting. Every other is stored, as its hash.
 pub fn sign_in(request: http.SignInRequest, admin_token: keys.Key) -> auth.SignIn<Identity> {
   proof = auth.verify_key("ADMIN_TOKEN", request.bearer(), admin_token) catch e {
@@ -44,7 +50,7 @@ pub fn sign_in(request: http.SignInRequest, admin_token: keys.Key) -> auth.SignI
     )
   }
 
-  auth.by_hash_with_id(request.bearer(), find_token_owner, account_id)
+  auth.by_hash_with_id(request.bearer(), find_token_owner, account_id).limit_by_tenant(tenant)
 }
 
 fn find_token_owner(hash: [u8; 32]) -> auth.LookupResult<Identity> {

@@ -14,6 +14,7 @@ import ./clubs
 import ./database
 import ./drafts
 import ./leaders
+import ./places { Places, PlacesByClub }
 import ./publishing
 import ./queues
 import ./repairs
@@ -77,7 +78,12 @@ fn main() {
     fail config.invalid("ADMIN_TOKEN", "it's under 16 bytes, so it could be guessed")
   }
 
-  http_config = http.Config { max_body: api.max_body, staff_role: access.operator_rank }
+  // A busy core uses only a quarter of its slots, and a full club's requests have to fit in those.
+  http_config = http.Config {
+    max_body: api.max_body,
+    max_running: 4096,
+    staff_role: access.operator_rank,
+  }
 
   // Check the settings first, since a migration can't be undone.
   http_config.validate(host)
@@ -87,17 +93,19 @@ fn main() {
   var opened = db.open_from_settings(db.all_read_committed())
   opened.migrate<database.Migrations>()
 
-  cores.each(config.core_count(port), _ => {
-    with Db = opened {
-      http.serve(
-        host,
-        port,
-        http_config,
-        request => access.sign_in(request, admin_token),
-        http.json_errors,
-        add_routes,
-        order: queues.ByClub {},
-      )
-    }
-  })
+  with Places = PlacesByClub() {
+    cores.each(config.core_count(port), _ => {
+      with Db = opened {
+        http.serve(
+          host,
+          port,
+          http_config,
+          request => access.sign_in(request, admin_token),
+          http.json_errors,
+          add_routes,
+          order: queues.ByClub {},
+        )
+      }
+    })
+  }
 }

@@ -737,6 +737,46 @@ test "however a club is crowded, another is served, and its own members are told
   })
 }
 
+// Each of the senders adds a room while the club is held up, in this order. Returns how many were
+// saved, and checks that the rest were told at once that it's busy.
+fn count_saved(senders: [TestClient]) -> Int {
+  before = test_db.rows("select id from room").size
+  (_, saved) = tasks.all(
+    () => hold("lock table room in exclusive mode", seconds: 3),
+    () => tasks
+      .map_index(senders.size, turn => {
+        wait(100ms + 1ms * turn)
+        began = Clock.monotonic()
+        reply = senders[turn].post("/rooms", room_body("Den", nothing))
+        expect reply.status() == 201
+          or (is_refused(reply, 429, "busy") and Clock.monotonic() - began < 200ms)
+        reply.status() == 201
+      })
+      .count(is_saved => is_saved),
+  )
+
+  expect test_db.rows("select id from room").size == before + saved
+  saved
+}
+
+fn times(count: Int, senders: [TestClient]) -> List<TestClient> {
+  senders.flat_map(sender => List.filled(count, sender))
+}
+
+test "100 members may wait with 4 requests each, and share 100 more, up to 32 each" {
+  set_time_limit(5m)
+  with_server(() => {
+    _ = add_club()
+    crowd = add_crowd(110)
+    expect count_saved(crowd) == 101
+    expect count_saved(times(40, crowd[..1])) == 32
+
+    // Those who flood take no place that a clubmate is sure of.
+    expect count_saved(times(40, crowd[..5]) + times(5, crowd[5..])) == 101 * 4 + 100
+    expect count_saved(crowd[9..]) == 101
+  })
+}
+
 test "when the operator and a leader fill a club's last place at once, only one succeeds" {
   with_server(() => {
     club = add_club()

@@ -6,6 +6,7 @@ import server/rate
 import server/slots
 import ./access { Identity }
 import ./api
+import ./places { Place }
 
 // This leaves a request some of its 30 s to run in.
 const max_wait = 25s
@@ -35,6 +36,7 @@ pub ByClub is http.Order<Identity> {
       return in_turn("operator {club_id}", deadline, () => arrived.run(steps, route))
     }
 
+    _place = Place.find(seat) else fail busy()
     if route.writes and arrived.request().header("idempotency-key") is not none {
       rate.enforce(idempotency_keys, "{seat.id}")
     }
@@ -53,8 +55,12 @@ fn in_turn(
   deadline: MonotonicTime,
   run: fn() -> http.Response fails error.Error,
 ) -> http.Response {
-  slots.run_when_free(queue, () => 1, deadline - Clock.monotonic(), run) else {
-    busy = error.new(429, "Your club is very busy. Try again soon!", code: "busy")
-    fail error.with_retry_after(busy, 5s)
-  }
+  slots.run_when_free(queue, () => 1, deadline - Clock.monotonic(), run) else fail busy()
+}
+
+fn busy() -> error.Error {
+  error.with_retry_after(
+    error.new(429, "Your club is very busy. Try again soon!", code: "busy"),
+    5s,
+  )
 }
