@@ -674,6 +674,30 @@ test "a request that waits too long for its turn is told to try again, and chang
   })
 }
 
+test "a leader and the operator who wait too long behind a child's edit are told that it's busy" {
+  with_castle((club, attic, _) => {
+    before = all_rows()
+    _ = tasks.all(
+      () => hold("lock table publication", seconds: 40),
+      () => {
+        wait(100ms)
+        expect edit_room(club.bo, attic, red_key).status() == 200
+      },
+      () => {
+        wait(1s)
+        replies = tasks.map_index(5, turn => {
+          if turn < 4 { return club.leader.post("/rooms", room_body("Den", nothing)) }
+          operator().post("/clubs/{club.id}/members", `{"name":"Cy","role":"child"}`)
+        })
+
+        expect replies.all(reply => is_refused(reply, 429, "busy"))
+      },
+    )
+
+    expect all_rows() == before
+  })
+}
+
 // Adds leaders to the first club, since they may call every route.
 fn add_crowd(size: Int) -> List<TestClient> {
   expect try_to_commit("""
