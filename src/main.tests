@@ -698,6 +698,32 @@ test "a leader and the operator who wait too long behind a child's edit are told
   })
 }
 
+// The lock is held as another copy of the server would hold it. The first request waits for that,
+// the second in its queue, and the third for one and then the other.
+test "wherever a change waits for its club, it's told busy after 25 s, and can be sent again" {
+  set_time_limit(5m)
+  with_server(() => {
+    club = add_club()
+    (changes, by_operator) = (every_change(club), each(false, true))
+    for at, change in changes {
+      if by_operator and not change.path.starts_with("/clubs") { continue }
+      sender = with_key(if by_operator { operator() } else { club.leader }, "k{at}")
+      before = all_rows()
+      _ = tasks.all(
+        () => hold("select from club for update", seconds: 37),
+        () => tasks.map_index(3, turn => {
+          wait([100ms, 101ms, 10s][turn])
+          began = Clock.monotonic()
+          expect is_refused(change.send(sender), 429, "busy")
+          expect 24s < Clock.monotonic() - began < 26s
+        }),
+      )
+
+      expect all_rows() == before and change.send(sender).status() < 300
+    }
+  })
+}
+
 // Adds leaders to the first club, since they may call every route.
 fn add_crowd(size: Int) -> List<TestClient> {
   expect try_to_commit("""

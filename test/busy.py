@@ -1,9 +1,11 @@
 #!/usr/bin/env python3
 """Floods one club of the built server, while another club calls from the same address. A slow edit
-is stood in for by a lock on its room, which psql holds."""
+is stood in for by a lock on its room, which psql holds. With the argument "long", that lasts until
+they've all run out of time."""
 import contextlib
 import os
 import subprocess
+import sys
 import time
 from collections import Counter
 from concurrent.futures import ThreadPoolExecutor
@@ -105,8 +107,17 @@ def one_child_floods(editor, bo, clubmates, stranger):
     assert outcomes[300:] == ["ok"] * len(clubmates)
 
 
+def everyone_runs_out_of_time(editor, children, stranger):
+    with slow_edit(editor, 40):
+        outcomes = flood("600 late saves", stranger, children, lambda child: child.save(2))
+    assert [child.stars() for child in children] == [2 if o == "ok" else 0 for o in outcomes]
+
+
 with running_server():
     (ann, *crowd), (fox,) = add_club(601), add_club(1)
-    everyone_saves(ann, crowd, fox)
-    everyone_opens_the_largest_world(ann, crowd, fox)
-    one_child_floods(ann, crowd[0], crowd[1:31], fox)
+    if sys.argv[1:] == ["long"]:
+        everyone_runs_out_of_time(ann, crowd, fox)
+    else:
+        everyone_saves(ann, crowd, fox)
+        everyone_opens_the_largest_world(ann, crowd, fox)
+        one_child_floods(ann, crowd[0], crowd[1:31], fox)
