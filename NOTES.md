@@ -28,12 +28,16 @@ None.
     edit back.
 16. Once my publish, edit or undo has been done, sending it again that day with its key changes nothing.
 17. However many members of one other club are waiting, my club is served.
+18. If my club is too busy for my request, I'm told `busy`, and nothing has changed.
 
 ## Other rules
 - Friends are the members of one club, and nothing crosses from one club to another, not even a
   published world.
 - A club's limits on waiting count reads and changes together, and leaders with children. Each copy
   of the server counts for itself. The operator's requests aren't counted.
+- `busy` has a `Retry-After` of 5 s. It's also the reply, whatever the cause, to a request that the
+  server has no slot for, and to one that fails after more than 25 s with nothing saved and would
+  otherwise get 503.
 - Ids come from counters that all clubs share. Whoever adds a room, a world or a member can tell how
   many were added since their last, but not whose, in which club, or whether they still exist.
 - An edit that spoils only the editor's own published worlds is saved, and unpublishes them.

@@ -10,6 +10,7 @@ import server/db { Tx }
 import server/http { SignedIn, Staff }
 import server/tables
 import server/verbs
+import ./api
 
 // ## Callers
 
@@ -21,19 +22,22 @@ pub type Role = child | leader
 pub Role is Json
 pub Role is Row
 
-// Who sent a request. A member's has the hash of the token that they sent.
-pub type Identity = operator | member(Seat, token_hash: [u8; 32])
+// Who sent a request, and when it came. A member's has the hash of the token that they sent.
+pub type Sender = operator | member(Seat, token_hash: [u8; 32])
+pub data Identity { sender: Sender, came_at: MonotonicTime }
+
+fn Identity.new(sender: Sender) -> Identity { Identity { sender, came_at: Clock.monotonic() } }
 
 pub data Seat is Row { id: Int, club_id: Int, role: Role }
 
 fn account_id(identity: Identity) -> Text {
-  if identity is :member(seat, _) { "{seat.id}" } else { "operator" }
+  if identity.sender is :member(seat, _) { "{seat.id}" } else { "operator" }
 }
 
 // The server library shares its slots among these. If it went by accounts, a club would get a
 // share for each of its members.
 fn tenant(identity: Identity) -> Text {
-  if identity is :member(seat, _) { "club {seat.club_id}" } else { "operator" }
+  if identity.sender is :member(seat, _) { "club {seat.club_id}" } else { "operator" }
 }
 
 // The operator's token is a setting. Every other is stored, as its hash.
@@ -45,7 +49,7 @@ pub fn sign_in(request: http.SignInRequest, admin_token: keys.Key) -> auth.SignI
   if proof is not none {
     return auth.by_proof_lookup_with_id(
       proof,
-      _ => :found(Identity.operator, operator_rank),
+      _ => :found(Identity(:operator), operator_rank),
       account_id,
     )
   }
@@ -55,14 +59,20 @@ pub fn sign_in(request: http.SignInRequest, admin_token: keys.Key) -> auth.SignI
 
 fn find_token_owner(hash: [u8; 32]) -> auth.LookupResult<Identity> {
   seat = Members.whole().find_by_token<Seat>("token_hash", hash) else return :unknown
-  :found(:member(seat, hash), member_rank)
+  :found(Identity(:member(seat, hash)), member_rank)
 }
 
 // A club's changes run one at a time, across all copies of the server, since each takes this lock
 // before it reads. So what a handler has checked is still true when it commits. Fails with 404 if
 // there's no such club.
-fn lock_club(edit tx: Tx, id: Int) {
-  _ = error.found(tx.one<Int>("select id from {Clubs.rows()} where id = {id} for update"))
+fn lock_club(edit tx: Tx, id: Int, came_at: MonotonicTime) {
+  club = Clubs.rows().where("id = {id}")
+  if tx.one<Int>("select id from {club} for update skip locked") is not none { return }
+
+  // A transaction can't set itself a deadline, so this may wait until the request's time is up. A
+  // lock that comes late isn't used, since too little of that may be left for the change.
+  _ = error.found(tx.one<Int>("select id from {club} for update"))
+  if Clock.monotonic() - came_at > api.max_wait { fail api.busy() }
 }
 
 data Sent { request: http.Request }
@@ -75,9 +85,9 @@ fn find_member(edit tx: Tx, caller: SignedIn<Identity>, request: http.Request) -
   claim if succeeds and request.may_write() { lock_club(id: result.club_id) returned _ }
 
   :member(seat, token_hash) =
-    caller.id else fail error.forbidden("Only a club's members can do this.")
+    caller.id.sender else fail error.forbidden("Only a club's members can do this.")
 
-  if request.may_write() { lock_club(edit tx, seat.club_id) }
+  if request.may_write() { lock_club(edit tx, seat.club_id, caller.id.came_at) }
 
   // The token may have been replaced since it was looked up.
   id = tx.one<Int>("select id from {Members.rows()} where token_hash = {token_hash}")
@@ -118,9 +128,9 @@ pub Organizer is verbs.Caller<Identity> {
   fn admit(take by: SignedIn<Identity>, given: InClub, edit tx: Tx) -> Organizer {
     claim if succeeds and given.request.may_write() { lock_club(id: result.club_id) returned _ }
 
-    is_operator = by.id is :operator
+    is_operator = by.id.sender is :operator
     if is_operator {
-      lock_club(edit tx, given.club_id)
+      lock_club(edit tx, given.club_id, by.id.came_at)
     } else if find_leader(edit tx, by, given.request).club_id != given.club_id {
       fail error.not_found()
     }

@@ -101,7 +101,7 @@ fn main() {
           port,
           http_config,
           request => access.sign_in(request, admin_token),
-          http.json_errors,
+          queues.error_reply,
           add_routes,
           order: queues.ByClub {},
         )

@@ -700,27 +700,54 @@ test "a leader and the operator who wait too long behind a child's edit are told
 
 // The lock is held as another copy of the server would hold it. The first request waits for that,
 // the second in its queue, and the third for one and then the other.
-test "wherever a change waits for its club, it's told busy after 25 s, and can be sent again" {
+test "wherever a change waits for its club, it's told busy if that's over 25 s, and can be resent" {
   set_time_limit(5m)
   with_server(() => {
     club = add_club()
     (changes, by_operator) = (every_change(club), each(false, true))
+    seconds = each(37, 75)  // The lock comes before an edit's time is up, or after.
     for at, change in changes {
       if by_operator and not change.path.starts_with("/clubs") { continue }
       sender = with_key(if by_operator { operator() } else { club.leader }, "k{at}")
       before = all_rows()
       _ = tasks.all(
-        () => hold("select from club for update", seconds: 37),
+        () => hold("select from club for update", seconds),
         () => tasks.map_index(3, turn => {
           wait([100ms, 101ms, 10s][turn])
           began = Clock.monotonic()
           expect is_refused(change.send(sender), 429, "busy")
-          expect 24s < Clock.monotonic() - began < 26s
+          expect 24s < Clock.monotonic() - began < 61s
         }),
       )
 
       expect all_rows() == before and change.send(sender).status() < 300
     }
+  })
+}
+
+test "a change that gets its club's lock within 25 s is made, and a long preview isn't cut off" {
+  with_castle((club, attic, _) => {
+    _ = tasks.all(
+      () => hold("select from club for update", seconds: 24),
+      () => hold("lock table publication", seconds: 45),
+      () => {
+        wait(100ms)
+        expect club.ann.post("/rooms", room_body("Den", nothing)).status() == 201
+      },
+      () => {
+        wait(100ms)
+        expect club.leader.post("/rooms/{attic}/preview", room_body("Den", nothing)).status() == 200
+      },
+    )
+  })
+}
+
+test "with the database away, nobody is told that their club is busy" {
+  with_server(() => {
+    club = add_club()
+    scenarios.set_peer("sql", :down)
+    expect club.ann.post("/rooms", room_body("Den", nothing)).status() == 503
+    expect operator().post("/clubs/1/members", `{"name":"Cy","role":"child"}`).status() == 503
   })
 }
 

@@ -8,9 +8,6 @@ import ./access { Identity }
 import ./api
 import ./places { Place }
 
-// This leaves a request some of its 30 s to run in.
-const max_wait = 25s
-
 // Each is stored for a day. The burst is enough for a member to fill all of their quotas at once.
 const idempotency_keys = rate.Rate { name: "idempotency_keys", n: 1, per: 1s, burst: 6000 }
 
@@ -29,14 +26,14 @@ pub ByClub is http.Order<Identity> {
     // A slow upload mustn't hold up the queue. If it's too large, `run` refuses it.
     arrived.read_body(steps, api.max_body) catch error.Error { status: 413, .. } {}
 
-    deadline = Clock.monotonic() + max_wait
-    :member(seat, _) = caller else {
+    deadline = Clock.monotonic() + api.max_wait
+    :member(seat, _) = caller.sender else {
       // The operator may have to wait for a club's lock too, and so has a queue for each.
       club_id = arrived.values(route).first_where(((name, _)) => name == "club_id")?.1 else ""
       return in_turn("operator {club_id}", deadline, () => arrived.run(steps, route))
     }
 
-    _place = Place.find(seat) else fail busy()
+    _place = Place.find(seat) else fail api.busy()
     if route.writes and arrived.request().header("idempotency-key") is not none {
       rate.enforce(idempotency_keys, "{seat.id}")
     }
@@ -55,12 +52,19 @@ fn in_turn(
   deadline: MonotonicTime,
   run: fn() -> http.Response fails error.Error,
 ) -> http.Response {
-  slots.run_when_free(queue, () => 1, deadline - Clock.monotonic(), run) else fail busy()
+  reply = slots.run_when_free(queue, () => 1, deadline - Clock.monotonic(), run) catch e {
+    // Past its queue, a change may wait for the club's lock until its time is up. It can't answer
+    // for that itself, since the library replaces its failure if the request has a key.
+    is_late = e.status == 503 and e.had_no_effect() and Clock.monotonic() > deadline
+    fail if is_late { api.busy() } else { e }
+  }
+
+  reply else fail api.busy()
 }
 
-fn busy() -> error.Error {
-  error.with_retry_after(
-    error.new(429, "Your club is very busy. Try again soon!", code: "busy"),
-    5s,
-  )
+// The server library has a queue too, for its slots, and fails with 503 if a request gets none. It
+// shares them fairly among clubs, so that happens to the clubs that have the most waiting.
+pub fn error_reply(request: http.Request, e: error.Error) -> http.Response {
+  got_no_slot = e.status == 503 and e.cause is :request_check and e.had_no_effect()
+  http.json_errors(request, if got_no_slot and not http.is_stopping() { api.busy() } else { e })
 }
