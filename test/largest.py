@@ -1,7 +1,9 @@
 #!/usr/bin/env python3
 """Runs the built server at its limits. A whole class publishes the largest worlds at once, an edit
-would then spoil them all, two edits race, an edit is undone, the longest plans are carried out, and
-each quota is filled. An argument sets how many worlds there are."""
+would then spoil them all, two edits race, an edit is undone, the longest plans are carried out,
+the longest reply is kept for a repeat, and each quota is filled.
+An argument sets how many worlds there are."""
+import json
 import sys
 import time
 from concurrent.futures import ThreadPoolExecutor
@@ -55,6 +57,9 @@ def largest_worlds():
 
     check = f"/worlds/{worlds[0]}/check"
     assert timed("one check", lambda: call(children[0], "GET", check))["can_finish"]
+    path = f"/worlds/{worlds[0]}/publish"
+    first = call(children[0], "POST", path, key="maze")
+    assert timed("a resent publish", lambda: call(children[0], "POST", path, key="maze")) == first
     draft["layout"]["doors"].append({"from": rooms[0], "to": rooms[1]})
     call(maker, "POST", "/worlds", draft, 400)
 
@@ -152,6 +157,23 @@ def longest_repairs():
         call(maker, "POST", f"/worlds/{world}/publish")
 
 
+def longest_kept_reply():
+    """An edit unpublishes all of her worlds, each with the longest hint in the widest letters."""
+    maker, name = new_child("Moths"), "\U0001f3f0" * 60
+    switches = [{"switches": [chr(0x1F600 + i) * 30]} for i in range(3)]
+    start, *locked = [call(maker, "POST", "/rooms", {"name": name, "holds": holds}, 201)["id"]
+                      for holds in switches + switches[:1]]
+    doors = [{"from": start, "to": room, "needs": needs} for room, needs in zip(locked, switches)]
+    layout = {"rooms": [start] + locked, "start": start, "treasure": locked[-1], "doors": doors}
+    for world in fill(200, maker, "/worlds", {"name": name, "layout": layout}):
+        call(maker, "POST", f"/worlds/{world}/publish")
+    first, again = [call(maker, "PUT", f"/rooms/{start}", {"name": name, "holds": {}}, key="slip")
+                    for _ in range(2)]
+    assert len(first["unpublished"]) == 200 and again == first
+    assert first["unpublished"][0]["hint"].count(name) == 12
+    return len(json.dumps(first, ensure_ascii=False).encode())
+
+
 def fill(most, token, path, body):
     ids = [call(token, "POST", path, body, 201)["id"] for _ in range(most)]
     assert call(token, "POST", path, body, 409)["code"] == "too_many"
@@ -190,5 +212,6 @@ with running_server():
     largest_worlds()
     slowest_repair()
     longest_repairs()
+    print(f"the longest kept reply: {longest_kept_reply()} bytes")
     timed("filling the quotas", quotas)
     timed("using up a member's idempotency keys", idempotency_keys)
