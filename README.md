@@ -100,7 +100,9 @@ see and change that child's drafts and private rooms.
 - Two keys are the same if their names match after these steps. Switches go likewise, with "switch".
   1. U+00AD, U+200B, U+2060, U+FEFF, U+FE0E and U+FE0F are ignored. U+2018, U+2019, U+02BC, U+0060
      and U+00B4 count as `'`, and U+201C and U+201D as `"`.
-  2. Case is ignored, and each run of white space counts as one space.
+  2. Case is ignored, and each run of white space counts as one space. A name's language is
+     unknown, so case goes by Unicode's default rule, under which `I` matches `i`, and `İ` and `ı`
+     match neither. So `İnci` isn't `inci`, and `IŞIK` isn't `ışık`.
   3. "key" is added to a name whose last word isn't "key".
 
   So `Dragon’s Key` is `dragon's`, but `red key key`, `redkey` and `red keys` aren't `red`. Other

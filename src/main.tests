@@ -1362,6 +1362,15 @@ test "apostrophes, accents and joiners still count" {
   })
 }
 
+test "case goes by Unicode's default rule, and not by Turkish" {
+  with_server(() => {
+    club = add_club()
+    expect key_opens(club, "INCI", "inci")
+    expect not key_opens(club, "İnci", "inci") and not key_opens(club, "İnci", "Inci")
+    expect not key_opens(club, "IŞIK", "ışık") and not key_opens(club, "işik", "ışık")
+  })
+}
+
 test "curling a key's apostrophe spoils no world, and a room's name keeps its own" {
   with_server(() => {
     club = add_club()
