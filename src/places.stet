@@ -21,9 +21,15 @@ type Ticket = tasks.Notify
 fn has_place(members: Map<Int, Set<Ticket>>, member_id: Int) -> Bool {
   held = members.get(member_id)?.size else return members.size < max_members
   if held < sure_places { return true }
+  if held >= max_places_each { return false }
 
-  spares = members.map((_, tickets) => max(tickets.size - sure_places, 0))
-  held < max_places_each and spares.sum() < spare_places
+  var spares_left = spare_places
+  for _, tickets in members {
+    spares_left -= max(tickets.size - sure_places, 0)
+    if spares_left <= 0 { return false }
+  }
+
+  true
 }
 
 pub locked port Places = PlacesByClub
