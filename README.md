@@ -15,6 +15,8 @@ It needs Postgres 14 or later.
 
 That serves http://127.0.0.1:8080 on a development database. To use your own, set `DATABASE_URL` and
 run `tmp/main` by itself. `HOST` and `PORT` say where it listens, and `HOSTS` lists its public names.
+Let it open 20,000 files or more (`ulimit -Hn`). With fewer, a crowded club's requests may wait
+longer than is said below.
 
 Rooms and worlds are saved with `"stet_version": 3` in their lists of things. Older rows are still
 read, but a build from before that version can't read the new ones, so don't run one beside this.
@@ -140,8 +142,22 @@ see and change that child's drafts and private rooms.
 - A list is `{items, next}`. Pass `next` as `?after=` for the next page. An error is `{error, code}`,
   where `code` is optional. A request that adds a row can be retried with an `Idempotency-Key`.
   A member may send 6,000 writes with a key at once, and then one a second, or gets 429 `too_many`.
+- A publish, an edit or an undo can be sent with an `Idempotency-Key` too. A key belongs to one
+  member and lasts a day, also across restarts. A repeat changes nothing, not even what there is to
+  undo or the room's refused edit.
+  - A repeat of an edit or an undo gets the first reply, even if that was `would_spoil`.
+  - A repeat of a publish gets the `walkthrough` of the world as it's published now, or 409
+    `already_done` if it isn't published now.
+  - Any refusal but `would_spoil` leaves the key unused. A different request to the same route under
+    a used key gets 409 `key_reused`.
 - A club's members take turns, and its changes are made one at a time. Reads don't wait for changes.
-  A request that has waited 25 s for its turn gets 429 `busy`, and changes nothing.
+  If a club is too busy for a request, that gets 429 `busy` and changes nothing:
+  - At once, if 100 other members of the club are waiting, besides one whose turn it is.
+  - At once, if its member has too many requests under way. Each may have 4, whatever the others do.
+    Past those she may have up to 32 in all, while any of the club's 100 spare places are free.
+  - Once it has waited 25 s for its club, whether it's a child's, a leader's or the operator's. A
+    change that's behind one by someone in another role, or on another copy of the server, may be
+    told up to 60 s later.
 
 | At most | |
 |-|-|
@@ -184,6 +200,8 @@ reply are only tested. So is that a good request gets an answer, and isn't turne
 - A check is of the draft that was asked for, and says that it can be finished just if it can. The
   steps of its walkthrough, or its blockage, are true of that world. (src/drafts.stet)
 - A request that can change a club first asks for the club's lock. (src/access.stet)
+- A publish, an edit or an undo that's found to be a repeat isn't run again. Finding that by its key
+  is only tested. (src/publishing.stet, src/rooms.stet)
 - A world is published only with a walkthrough. A draft that can be finished is published, unless
   one of its rooms is in too many worlds. That limit is only tested. (src/publishing.stet)
 - An edit checks every published world that the database lists for its room. It finds those that it
@@ -204,8 +222,9 @@ reply are only tested. So is that a good request gets an answer, and isn't turne
 ### Checked by the compiler
 Only the functions that src/main.stet lists get src/access.stet's means to publish, unpublish or
 write to a room or to what's kept for its undo. Deleting a draft also unpublishes it, by a foreign
-key. package.stet forbids serializable transactions, which the club's lock wouldn't keep apart, and
-the usual calls for writing outside a route's own transaction.
+key. A route can only publish or edit a room through a handler that looks at its `Idempotency-Key`.
+package.stet forbids serializable transactions, which the club's lock wouldn't keep apart, and the
+usual calls for writing outside a route's own transaction.
 
 ### Checked as it runs
 - Postgres refuses any commit that leaves a published world's links different from the rooms in its
@@ -226,8 +245,12 @@ the usual calls for writing outside a route's own transaction.
   several undos at once is done. Drawn series of saves and undos are compared with earlier replies.
 - Publishing and editing at the same moment, which rests on the club's lock. The races include one
   in which both requests would otherwise read before either writes.
+- That a repeat is known by its key, writes no row and gets the right reply. Drawn series of changes
+  are resent in any order.
 - That a replaced token changes nothing, and that one club's slow requests don't hold up another's
-  or conflict with them. Several very busy clubs at once can still slow the rest.
+  or conflict with them. test/busy.py has 600 of a club's children call at once, from the same
+  address as the other club. Several very busy clubs at once can still slow the rest.
+- The limits on waiting, and that a request which is told `busy` changes nothing.
 - The words of a walkthrough and of a hint, and that working out a hint ends without a panic. Every
   sentence of a hint is checked in drawn worlds. A hint's advice isn't promised to be enough.
 - Which changes a plan picks, their words, and that planning doesn't panic, and only refuses a join
