@@ -26,7 +26,8 @@ None.
 14. When my undo is done, my room has just the name and things that it had before my last edit.
 15. Pressing undo twice never takes my room back further than pressing it once, and never brings the
     edit back.
-16. Once my publish, edit or undo has been done, sending it again that day with its key changes nothing.
+16. Once my publish, edit or undo has been done, sending it again that day with its key changes
+    nothing.
 17. However many members of one other club are waiting, my club is served.
 18. If my club is too busy for my request, I'm told `busy`, and nothing has changed.
 

@@ -22,8 +22,10 @@ pub type Role = child | leader
 pub Role is Json
 pub Role is Row
 
-// Who sent a request, and when it came. A member's has the hash of the token that they sent.
+// Who sent a request. A member's has the hash of the token that they sent.
 pub type Sender = operator | member(Seat, token_hash: [u8; 32])
+
+// It has the time too, since that's the only way to tell `admit` how long a request has waited.
 pub data Identity { sender: Sender, came_at: MonotonicTime }
 
 fn Identity.new(sender: Sender) -> Identity { Identity { sender, came_at: Clock.monotonic() } }
@@ -64,7 +66,7 @@ fn find_token_owner(hash: [u8; 32]) -> auth.LookupResult<Identity> {
 
 // A club's changes run one at a time, across all copies of the server, since each takes this lock
 // before it reads. So what a handler has checked is still true when it commits. Fails with 404 if
-// there's no such club.
+// there's no such club, and with `busy` if it's held until the request has waited too long.
 fn lock_club(edit tx: Tx, id: Int, came_at: MonotonicTime) {
   club = Clubs.rows().where("id = {id}")
   if tx.one<Int>("select id from {club} for update skip locked") is not none { return }
