@@ -6,30 +6,29 @@ None.
 ## Rules that must always hold
 1. My world is published only with a walkthrough that collects everything before it's needed.
 2. Each star counts once, however many paths reach it.
-3. A friend's edit to a shared room never makes my published world impossible to finish.
-4. I'm never told that my world can't be finished when it can, and a hint tells me the truth.
+3. A friend's edit or undo of a shared room never makes my published world impossible to finish.
+4. I'm never told that my world can't be finished when it can, and a hint tells me the truth. It
+   never says that my world lacks a key or switch that one of its rooms holds, under any name that
+   README.md counts as the same. Names that the service says in the same words are the same thing.
 5. My club leader sees exactly the published worlds that an edit would spoil.
 6. Only I change my rooms and drafts, and nobody outside my club sees anything of mine. No reply to
    a friend or a leader depends on my drafts, or on a private room that I haven't published. A gap
-   in the ids doesn't count as seeing anything of mine.
-7. A hint never says that my world lacks a key or switch that one of its rooms holds, under any name
-   that README.md counts as the same. Names that the service says in the same words are the same
-   thing.
-8. A world that was published before a change to how names match stays published, and can be
+   in the ids doesn't count as seeing anything of mine. An undo of my shared room offers the club
+   what that room had before, even if it was private then. So if the undo is refused, my leader sees
+   that name and those things as the room's refused edit.
+7. A world that was published before a change to how names match stays published, and can be
    finished.
-9. Once my token has been replaced, the old one changes nothing, even by a request that it began.
-10. Another club's changes never conflict with mine, and no one club can use all of the connections
-    to the database.
-11. Carrying out a plan always leaves my world possible to finish.
-12. A repair makes just the changes that I was shown, all of them or none.
-13. A repair never changes a published world, another draft, or a friend's or shared room.
-14. When my undo is done, my room has just the name and things that it had before my last edit.
-15. Pressing undo twice never takes my room back further than pressing it once, and never brings the
-    edit back.
-16. Once my publish, edit or undo has been done, sending it again that day with its key changes
+8. Once my token has been replaced, the old one changes nothing, even by a request that it began.
+9. However many members of one other club are waiting, my club is served. That club's changes never
+   conflict with mine, and it can't use all of the connections to the database.
+10. If my club is too busy for my request, I'm told `busy`, and nothing has changed.
+11. A repair makes just the changes that I was shown, all of them or none, and they always leave my
+    world possible to finish. It never changes a published world, another draft, or a friend's or
+    shared room.
+12. When my undo is done, my room has just the name and things that it had before my last edit.
+    Pressing undo again never takes it back further, and never brings the edit back.
+13. Once my publish, edit or undo has been done, sending it again that day with its key changes
     nothing.
-17. However many members of one other club are waiting, my club is served.
-18. If my club is too busy for my request, I'm told `busy`, and nothing has changed.
 
 ## Other rules
 - Friends are the members of one club, and nothing crosses from one club to another, not even a
@@ -41,7 +40,6 @@ None.
   otherwise get 503.
 - Ids come from counters that all clubs share. Whoever adds a room, a world or a member can tell how
   many were added since their last, but not whose, in which club, or whether they still exist.
-- An edit that spoils only the editor's own published worlds is saved, and unpublishes them.
 - A leader can't overrule a refused edit. They can unpublish the worlds that are in its way, and the
   child can then send it again.
 - A published world keeps the name and doors that it was published with until it's published again,
@@ -51,19 +49,15 @@ None.
 - A room can't be deleted while a published world has it, or unshared while a friend's does.
 - A draft isn't protected. If one of its rooms is deleted or unshared, saving, checking or
   publishing it gets 409 `room_unavailable` until that room is taken out.
-- Only a room's latest refused edit is kept. It's forgotten when another edit or an undo is saved,
-  or the room is unshared or deleted, and it's never applied by itself.
-- Rules 1 and 3 hold for an undo as they do for an edit. One that would spoil a friend's published
-  world is refused, and one that spoils only her own unpublishes them. An undo never publishes a
-  world again, even one that the undone edit unpublished.
-- A refused undo is kept as the room's refused edit, so that her leader can help. It shows the
-  leader what the undo would have shown the club, even if the room was private when it had that.
+- Only a room's latest refused edit is kept, and a refused undo counts as one (rule 6). It's never
+  applied by itself. It's forgotten when the room is next saved, even with no change or by an undo,
+  and when it's unshared or deleted.
+- An undo never publishes a world again, even one that the undone edit unpublished.
 - A room's own name is the same only if it's typed the same, so saving Hall as `hall` is an edit. A
-  save that isn't an edit still sets the order of the room's things, and forgets its refused edit.
-- A publish, an edit or an undo that's sent again without a key is run again. So an undo gets 409
-  `nothing_to_undo`, unless the room has been edited in between.
-- Each of those three routes has keys of its own, so a key that one has used is new to any other
-  route. An empty key gets 400 `odd_key`.
+  save that isn't an edit still sets the order of the room's things.
+- A publish, an edit, an undo and a repair each have keys of their own, so a key that one has used
+  is new to any other route. An empty key gets 400 `odd_key`, except that a repair takes it as any
+  other key.
 - Two edits are the same request if they give one room the same name and the same things in the
   same order, however those are spelled. A body that makes no sense gets 400 even under a used key.
 - A repeat of an edit or an undo gets its first reply even if the room, or a world that it lists,
@@ -95,4 +89,3 @@ None.
   many doors, `plan_changed`, and too many rooms.
 - A repair that's retried with its `Idempotency-Key` gets the same `copies`, and the walkthrough
   that a check gives then. If the draft can no longer be finished, it gets 409 `already_done`.
-  Repairs' keys are kept apart from those of other routes.
