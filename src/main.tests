@@ -52,6 +52,14 @@ fn add_club(name: Str = "Owls") -> Club {
   }
 }
 
+fn with_key(sender: TestClient, key: Str = "k") -> TestClient {
+  sender.with_header("idempotency-key", key)
+}
+
+fn is_refused(reply: Reply, status: Int, code: Str) -> Bool {
+  reply.status() == status and reply.text_at("code") == code
+}
+
 // ## Clubs
 
 test "only the operator adds a club" {
@@ -86,6 +94,7 @@ test "a leader manages only the children of their own club" {
 // ## Rooms
 
 const red_key: Str = `{"keys":["red"]}`
+const one_star: Str = `{"stars":1}`
 const nothing: Str = `{}`
 
 fn room_body(name: Str, holds: Str) -> Text { "\{\"name\":{json.quote(name)},\"holds\":{holds}}" }
@@ -98,6 +107,10 @@ fn add_shared_room(maker: TestClient, name: Str, holds: Str = nothing) -> Int {
   id = add_room(maker, name, holds)
   expect maker.put("/rooms/{id}/shared", "").status() == 204
   id
+}
+
+fn save_room(maker: TestClient, id: Int, name: Str, holds: Str) -> Reply {
+  maker.put("/rooms/{id}", room_body(name, holds))
 }
 
 test "a room is private until it's shared, and then the club can see it but not change it" {
@@ -134,7 +147,7 @@ test "a room that makes no sense is refused" {
 // This runs many times, and loses a different reply each time.
 test "a retry doesn't add a room twice" {
   with_server(() => {
-    ann = add_club().ann.with_header("idempotency-key", "k")
+    ann = with_key(add_club().ann)
     _ = simulate(only: [:lost_reply], () => ann.post("/rooms", room_body("Attic", red_key)))
     expect ann.post("/rooms", room_body("Attic", red_key)).status() == 201
     expect ann.get("/rooms").int_at("items.size") == 1
@@ -159,10 +172,6 @@ fn add_world(maker: TestClient, name: Str, side_room: Int, needs: Str = red_key)
   maker.post("/worlds", world_body(maker, name, side_room, needs)).int_at("id")
 }
 
-fn edit_room(maker: TestClient, id: Int, holds: Str) -> Reply {
-  maker.put("/rooms/{id}", room_body("Attic", holds))
-}
-
 test "a check gives a hint or a walkthrough, by a friend's room as it is now" {
   with_server(() => {
     club = add_club()
@@ -173,13 +182,13 @@ test "a check gives a hint or a walkthrough, by a friend's room as it is now" {
     expect stuck.text_at("blockage.hint").contains("This world has no red key.")
     expect stuck.text_at("blockage.locks.0.missing.keys.0") == "red"
 
-    _ = edit_room(club.bo, attic, `{"keys":["RED"]}`)
+    _ = save_room(club.bo, attic, "Attic", `{"keys":["RED"]}`)
     finished = club.ann.get(path)
     expect finished.json_at("can_finish") == "true" and finished.int_at("walkthrough.size") == 3
     expect finished.text_at("walkthrough.1.say") == "Go into Attic. Pick up the red key."
 
     _ = club.bo.delete("/rooms/{attic}/shared")
-    expect club.ann.get(path).text_at("code") == "room_unavailable"
+    expect is_refused(club.ann.get(path), 409, "room_unavailable")
   })
 }
 
@@ -189,8 +198,8 @@ test "a world can't link a private room, another club's or one that isn't there"
     id = add_world(owls.ann, "Castle", add_room(owls.ann, "Attic"))
     for room in [add_room(owls.bo, "Den"), add_shared_room(foxes.bo, "Den"), 999] {
       body = world_body(owls.ann, "Fort", room)
-      expect owls.ann.post("/worlds", body).text_at("code") == "room_unavailable"
-      expect owls.ann.put("/worlds/{id}", body).text_at("code") == "room_unavailable"
+      expect is_refused(owls.ann.post("/worlds", body), 409, "room_unavailable")
+      expect is_refused(owls.ann.put("/worlds/{id}", body), 409, "room_unavailable")
     }
 
     expect owls.ann.get("/worlds").json_at("items") == "[\{\"id\":{id},\"name\":\"Castle\"}]"
@@ -245,11 +254,11 @@ test "a world is published only once it can be finished, and only to its club" {
     attic = add_room(owls.ann, "Attic")
     id = add_world(owls.ann, "Castle", attic)
     refused = publish(owls.ann, id)
-    expect refused.status() == 409 and refused.text_at("code") == "cannot_be_finished"
+    expect is_refused(refused, 409, "cannot_be_finished")
     expect refused.text_at("error").contains("This world has no red key.")
     expect owls.bo.get("/published").int_at("items.size") == 0
 
-    _ = edit_room(owls.ann, attic, red_key)
+    _ = save_room(owls.ann, attic, "Attic", red_key)
     expect publish(owls.bo, id).status() == 404 and publish(owls.leader, id).status() == 404
     lines = publish(owls.ann, id).json_at("walkthrough")
     expect owls.bo.get("/published").text_at("items.0.name") == "Castle"
@@ -266,7 +275,7 @@ test "a published world stays as it was until its draft is published again" {
     attic = add_room(ann, "Attic", red_key)
     id = add_published(ann, "Castle", attic)
     before = ann.get("/published/{id}").body
-    _ = ann.put("/worlds/{id}", world_body(ann, "Fort", attic, `{"stars":1}`))
+    _ = ann.put("/worlds/{id}", world_body(ann, "Fort", attic, one_star))
     expect publish(ann, id).status() == 409
     expect ann.get("/published/{id}").body == before
 
@@ -307,8 +316,8 @@ test "an edit that would spoil a friend's published world is refused, and change
   with_castle((club, attic, castle) => {
     own = add_published(club.bo, "Fort", attic)
     before = club.ann.get("/published/{castle}").body
-    refused = edit_room(club.bo, attic, `{"keys":["blue"]}`)
-    expect refused.status() == 409 and refused.text_at("code") == "would_spoil"
+    refused = save_room(club.bo, attic, "Attic", `{"keys":["blue"]}`)
+    expect is_refused(refused, 409, "would_spoil")
     expect club.ann.get("/published/{castle}").body == before
     expect club.ann.get("/published/{own}").status() == 200
   })
@@ -316,7 +325,8 @@ test "an edit that would spoil a friend's published world is refused, and change
 
 test "a harmless edit shows in the published walkthrough" {
   with_castle((club, attic, castle) => {
-    expect edit_room(club.bo, attic, `{"keys":["red"],"stars":2}`).json_at("unpublished") == "[]"
+    expect save_room(club.bo, attic, "Attic", `{"keys":["red"],"stars":2}`).json_at("unpublished")
+      == "[]"
     expect club.ann.get("/published/{castle}").text_at("walkthrough.1.say")
       == "Go into Attic. Pick up the red key and 2 stars."
   })
@@ -324,10 +334,10 @@ test "a harmless edit shows in the published walkthrough" {
 
 test "an edit that spoils only the editor's own world unpublishes it, and a draft isn't protected" {
   with_castle((club, attic, castle) => {
-    _ = edit_room(club.bo, attic, `{"keys":["red"],"stars":1}`)
-    own = add_published(club.bo, "Fort", attic, `{"stars":1}`)
-    _ = add_world(club.ann, "Draft", attic, `{"stars":1}`)
-    edited = edit_room(club.bo, attic, red_key)
+    _ = save_room(club.bo, attic, "Attic", `{"keys":["red"],"stars":1}`)
+    own = add_published(club.bo, "Fort", attic, one_star)
+    _ = add_world(club.ann, "Draft", attic, one_star)
+    edited = save_room(club.bo, attic, "Attic", red_key)
     expect edited.int_at("unpublished.size") == 1 and edited.int_at("unpublished.0.id") == own
     expect edited.text_at("unpublished.0.hint").contains("needs 1 star")
     expect club.bo.get("/published/{own}").status() == 404
@@ -340,14 +350,14 @@ test "a room stays, and stays shared, while a friend's published world has it" {
   with_castle((club, attic, castle) => {
     // It's the published layout that counts, and not the draft's.
     _ = club.ann.put("/worlds/{castle}", world_body(club.ann, "Castle", add_room(club.ann, "Den")))
-    expect edit_room(club.bo, attic, nothing).status() == 409
-    expect club.bo.delete("/rooms/{attic}").text_at("code") == "in_use"
-    expect club.bo.delete("/rooms/{attic}/shared").text_at("code") == "in_use"
+    expect save_room(club.bo, attic, "Attic", nothing).status() == 409
+    expect is_refused(club.bo.delete("/rooms/{attic}"), 409, "in_use")
+    expect is_refused(club.bo.delete("/rooms/{attic}/shared"), 409, "in_use")
 
     own = add_published(club.bo, "Fort", attic)
     _ = club.ann.delete("/published/{castle}")
     expect club.bo.delete("/rooms/{attic}/shared").status() == 204
-    expect club.bo.delete("/rooms/{attic}").text_at("code") == "in_use"
+    expect is_refused(club.bo.delete("/rooms/{attic}"), 409, "in_use")
     _ = club.bo.delete("/published/{own}")
     expect club.bo.delete("/rooms/{attic}").status() == 204
   })
@@ -377,7 +387,7 @@ test "the database refuses a published world whose links aren't exactly its room
     ]
     for slip in slips { expect try_to_commit(slip).contains("links_match_layout") }
     expect test_db.rows("select * from link order by room_id") == before
-    expect edit_room(club.bo, attic, nothing).status() == 409
+    expect save_room(club.bo, attic, "Attic", nothing).status() == 409
   })
 }
 
@@ -432,7 +442,7 @@ test "when a world is published as its room is emptied, unshared or deleted, onl
     way = each(0..3)
     statuses = race.run(turn => match (turn, way) {
       (0, _) => publish(club.ann, castle)
-      (_, 0) => edit_room(friend, attic, nothing)
+      (_, 0) => save_room(friend, attic, "Attic", nothing)
       (_, 1) => friend.delete("/rooms/{attic}/shared")
       else => friend.delete("/rooms/{attic}")
     })
@@ -447,7 +457,7 @@ test "when two friends each remove one of a world's two stars at once, the last 
   with_server(() => {
     club = add_club()
     friends = [club.bo, club.leader]
-    expect friends.map(friend => add_shared_room(friend, "Attic", `{"stars":1}`)) == [1, 2]
+    expect friends.map(friend => add_shared_room(friend, "Attic", one_star)) == [1, 2]
     expect add_room(club.ann, "Vault") == 3
     castle = club.ann.post(
       "/worlds",
@@ -458,7 +468,7 @@ test "when two friends each remove one of a world's two stars at once, the last 
     ).int_at("id")
     expect publish(club.ann, castle).status() == 200
 
-    statuses = each(Race.all).run(turn => edit_room(friends[turn], turn + 1, nothing))
+    statuses = each(Race.all).run(turn => save_room(friends[turn], turn + 1, "Attic", nothing))
     expect statuses.sorted() == [200, 409]
     expect club.ann.get("/published/{castle}").status() == 200
   })
@@ -486,7 +496,7 @@ test "a slow edit isn't saved after its token has been replaced" {
       () => hold("lock table room in exclusive mode"),
       () => {
         wait(100ms)
-        edit_room(club.ann, attic, nothing)
+        save_room(club.ann, attic, "Attic", nothing)
       },
       () => {
         wait(200ms)
@@ -595,14 +605,17 @@ fn is_served_at_once(club: Club) -> Bool {
 test "one child's slow edits don't hold up another club" {
   with_castle((club, attic, _) => {
     foxes = add_club("Foxes")
-    during_flood(_ => edit_room(club.bo, attic, red_key), () => { expect is_served_at_once(foxes) })
+    during_flood(
+      _ => save_room(club.bo, attic, "Attic", red_key),
+      () => { expect is_served_at_once(foxes) },
+    )
   })
 }
 
 test "no kind of slow request holds up another club, however many members send it" {
   with_castle((club, attic, castle) => {
     (foxes, changes) = (add_club("Foxes"), every_change(club))
-    expect edit_room(club.bo, attic, nothing).status() == 409
+    expect save_room(club.bo, attic, "Attic", nothing).status() == 409
     crowd = List.filled_by(flood_size, at => add_member(club.id, "Member {at}", "leader"))
     reads = [
       Request { method: "POST", path: "/rooms/{attic}/preview", body: room_body("Attic", nothing) },
@@ -623,7 +636,7 @@ test "the operator's requests to a busy club don't hold up another" {
     foxes = add_club("Foxes")
     during_flood(
       turn => {
-        if turn == 0 { return edit_room(club.bo, attic, red_key) }
+        if turn == 0 { return save_room(club.bo, attic, "Attic", red_key) }
         wait(100ms)
         operator().post("/clubs/{club.id}/members", `{"name":"Cy","role":"child"}`)
       },
@@ -660,13 +673,13 @@ test "a request that waits too long for its turn is told to try again, and chang
       () => hold("lock table room in exclusive mode", seconds: 50),
       () => {
         wait(100ms)
-        expect edit_room(club.bo, attic, red_key).status() == 200
+        expect save_room(club.bo, attic, "Attic", red_key).status() == 200
       },
       () => {
         wait(200ms)
         expect club.ann.get("/rooms/{attic}").status() == 200
         refused = club.ann.post("/rooms", room_body("Den", nothing))
-        expect refused.status() == 429 and refused.text_at("code") == "busy"
+        expect is_refused(refused, 429, "busy")
       },
     )
 
@@ -681,7 +694,7 @@ test "a leader and the operator who wait too long behind a child's edit are told
       () => hold("lock table publication", seconds: 40),
       () => {
         wait(100ms)
-        expect edit_room(club.bo, attic, red_key).status() == 200
+        expect save_room(club.bo, attic, "Attic", red_key).status() == 200
       },
       () => {
         wait(1s)
@@ -789,7 +802,7 @@ test "however a club is crowded, another is served, and its own members are told
       () => hold("lock table publication", seconds: 28),
       () => {
         wait(100ms)
-        expect edit_room(club.bo, attic, red_key).status() == 200
+        expect save_room(club.bo, attic, "Attic", red_key).status() == 200
       },
       () => {
         wait(200ms)
@@ -806,7 +819,8 @@ test "however a club is crowded, another is served, and its own members are told
       () => {
         wait(2s)
         began = Clock.monotonic()
-        expect edit_room(foxes.ann, den, one_star).status() == 200 and is_served_at_once(foxes)
+        expect save_room(foxes.ann, den, "Attic", one_star).status() == 200
+          and is_served_at_once(foxes)
         expect Clock.monotonic() - began < 200ms
         if shape.members < 100 { expect club.ann.get("/members").status() == 200 }
       },
@@ -955,8 +969,8 @@ test "a leader sees exactly the published worlds that an edit would spoil" {
 
 test "a refused edit is shown to the leader, who can clear its way" {
   with_castle((club, attic, castle) => {
-    for holds in [nothing, `{"stars":1}`] {
-      expect edit_room(club.bo, attic, holds).status() == 409
+    for holds in [nothing, one_star] {
+      expect save_room(club.bo, attic, "Attic", holds).status() == 409
     }
 
     listed = club.leader.get("/refused-edits")
@@ -969,14 +983,14 @@ test "a refused edit is shown to the leader, who can clear its way" {
 
     _ = club.leader.delete("/published/{castle}")
     expect club.leader.get(path).json_at("is_allowed") == "true"
-    expect edit_room(club.bo, attic, `{"stars":1}`).status() == 200
+    expect save_room(club.bo, attic, "Attic", one_star).status() == 200
     expect club.leader.get(path).status() == 404
   })
 }
 
 test "a refused edit is forgotten once its room is private or gone" {
   with_castle((club, attic, castle) => {
-    _ = edit_room(club.bo, attic, nothing)
+    _ = save_room(club.bo, attic, "Attic", nothing)
     _ = club.ann.delete("/published/{castle}")
     expect club.bo.delete(each("/rooms/{attic}/shared", "/rooms/{attic}")).status() == 204
     expect club.leader.get("/refused-edits").int_at("items.size") == 0
@@ -1030,7 +1044,7 @@ fn slots_in(reply: Reply, list: Str) -> List<Int> {
 fn Model.publish_plan(edit self, maker: TestClient, world: Slot, plan: Plan) {
   drafted = maker.put("/worlds/{world + 1}", plan_body(world, plan))
   if plan.rooms.any(room => not @is_shared[room] and not has_same_maker(room, world)) {
-    expect drafted.text_at("code") == "room_unavailable"
+    expect is_refused(drafted, 409, "room_unavailable")
     return
   }
 
@@ -1061,7 +1075,7 @@ fn Model.change_stars(
   edited = send()
   expect leader.get("/refused-edits/{room + 1}").status() == if is_allowed { 404 } else { 200 }
   if not is_allowed {
-    expect edited.text_at("code") == "would_spoil"
+    expect is_refused(edited, 409, "would_spoil")
     return false
   }
 
@@ -1073,7 +1087,8 @@ fn Model.change_stars(
 
 fn Model.set_stars(edit self, maker: TestClient, leader: TestClient, room: Slot, stars: Int) {
   before = @stars[room]
-  is_saved = @change_stars(leader, room, stars, () => edit_room(maker, room + 1, with_stars(stars)))
+  is_saved =
+    @change_stars(leader, room, stars, () => save_room(maker, room + 1, "Attic", with_stars(stars)))
   if is_saved and stars != before { @stars_before_edit[room] = before }
 }
 
@@ -1102,7 +1117,7 @@ test "publishing and editing agree with a plain model" (seed: u64) {
   with_server(() => {
     club = add_club()
     makers = [club.ann, club.bo, club.ann, club.bo]
-    for maker in makers { _ = add_shared_room(maker, "Attic", `{"stars":1}`) }
+    for maker in makers { _ = add_shared_room(maker, "Attic", one_star) }
     for maker in makers[..2] { _ = add_room(maker, "Vault") }
     for world, maker in makers {
       _ = maker.post("/worlds", plan_body(world, Plan { rooms: [0], needs: 0 }))
@@ -1196,11 +1211,11 @@ test "spelling a key another way spoils no world" {
     respelled = `{"keys":["red key"]}`
     seen = club.leader.post("/rooms/{attic}/preview", room_body("Attic", respelled))
     expect seen.json_at("would_spoil") == "[]" and seen.json_at("is_allowed") == "true"
-    expect edit_room(club.bo, attic, respelled).status() == 200
+    expect save_room(club.bo, attic, "Attic", respelled).status() == 200
     expect lines_of(club.ann.get("/published/{castle}")) == fetching_the_red_key
 
-    refused = edit_room(club.bo, attic, `{"keys":["blue key"]}`)
-    expect refused.status() == 409 and refused.text_at("code") == "would_spoil"
+    refused = save_room(club.bo, attic, "Attic", `{"keys":["blue key"]}`)
+    expect is_refused(refused, 409, "would_spoil")
   })
 }
 
@@ -1257,7 +1272,7 @@ test "a room can be saved again with what was read from it" {
       expect added.status() == 201
       id = added.int_at("id")
       read_back = ann.get("/rooms/{id}").json_at("holds")
-      expect edit_room(ann, id, read_back).status() == 200
+      expect save_room(ann, id, "Attic", read_back).status() == 200
       expect ann.get("/rooms/{id}").json_at("holds") == read_back
     }
   })
@@ -1299,8 +1314,8 @@ test "what was saved with two spellings of a name has that thing once" {
     expect leader.get("/refused-edits").int_at("items.0.holds.switches.size") == 1
     expect leader.get("/refused-edits/1").json_at("is_allowed") == "true"
 
-    expect edit_room(bo, 1, nothing).status() == 409
-    expect edit_room(bo, 1, room.json_at("holds")).status() == 200
+    expect save_room(bo, 1, "Attic", nothing).status() == 409
+    expect save_room(bo, 1, "Attic", room.json_at("holds")).status() == 200
     expect lines_of(ann.get("/published/1")) == fetching_the_red_key
     sent_back = "\{\"name\":\"Castle\",\"layout\":{draft.json_at("layout")}}"
     expect ann.put("/worlds/1", sent_back).status() == 204
@@ -1379,11 +1394,11 @@ test "curling a key's apostrophe spoils no world, and a room's name keeps its ow
     _ = add_published(club.ann, "Castle", attic, plain)
     seen = club.leader.post("/rooms/{attic}/preview", room_body("Attic", curled))
     expect seen.json_at("would_spoil") == "[]" and seen.json_at("is_allowed") == "true"
-    expect club.bo.put("/rooms/{attic}", room_body("Bo\u{2019}s Attic", curled)).status() == 200
+    expect save_room(club.bo, attic, "Bo\u{2019}s Attic", curled).status() == 200
     expect club.bo.get("/rooms/{attic}").text_at("name") == "Bo\u{2019}s Attic"
 
-    refused = edit_room(club.bo, attic, keys_named(["dragons"]))
-    expect refused.status() == 409 and refused.text_at("code") == "would_spoil"
+    refused = save_room(club.bo, attic, "Attic", keys_named(["dragons"]))
+    expect is_refused(refused, 409, "would_spoil")
   })
 }
 
@@ -1428,7 +1443,7 @@ test "what was saved with names that look alike, or can't be seen, has each thin
     expect draft.json_at("layout.doors.1.needs") == room.json_at("holds")
     expect lines_of(published)[2].ends_with("You found the treasure!")
 
-    expect edit_room(club.bo, 1, room.json_at("holds")).status() == 200
+    expect save_room(club.bo, 1, "Attic", room.json_at("holds")).status() == 200
     sent_back = "\{\"name\":\"Castle\",\"layout\":{draft.json_at("layout")}}"
     expect club.ann.put("/worlds/1", sent_back).status() == 204
     expect lines_of(publish(club.ann, 1)) == lines_of(published)
@@ -1440,8 +1455,7 @@ test "an edit that was refused for its apostrophe is allowed, once it's sent aga
     seen = club.leader.get("/refused-edits/2")
     expect seen.json_at("would_spoil") == "[]" and seen.json_at("is_allowed") == "true"
     expect club.bo.get("/rooms/2").text_at("name") == "Attic"
-    expect club.bo.put("/rooms/2", room_body("Loft", keys_named(["dragon\u{2019}s"]))).status()
-      == 200
+    expect save_room(club.bo, 2, "Loft", keys_named(["dragon\u{2019}s"])).status() == 200
     expect club.bo.get("/rooms/2").text_at("name") == "Loft"
   })
 }
@@ -1469,8 +1483,6 @@ fn get_plan(maker: TestClient, id: Int) -> Reply { maker.get("/worlds/{id}/repai
 fn says(shown: Reply) -> List<Text> {
   List.filled_by(shown.int_at("changes.size"), at => shown.text_at("changes.{at}.say"))
 }
-
-const one_star: Str = `{"stars":1}`
 
 // Ann's hall is room 1, Bo's attic is room 2, and her vault is room 3.
 fn add_locked_vault(club: Club) -> Int {
@@ -1508,16 +1520,16 @@ test "a plan differs just when its changes do" {
     id = add_borrowed_world(club.ann, club.bo)
     first = get_plan(club.ann, id)
     _ = club.ann.put("/worlds/{id}", draft_body([1, 2, 3], bos_doors(), "Fort"))
-    _ = edit_room(club.bo, 1, `{"keys":["tin"],"stars":1}`)
-    _ = club.bo.put("/rooms/2", room_body("Roof", nothing))
+    _ = save_room(club.bo, 1, "Attic", `{"keys":["tin"],"stars":1}`)
+    _ = save_room(club.bo, 2, "Roof", nothing)
     expect get_plan(club.ann, id).body == first.body
 
     for (name, holds) in [("Garret", one_star), ("Attic", nothing)] {
-      _ = club.bo.put("/rooms/1", room_body(name, holds))
+      _ = save_room(club.bo, 1, name, holds)
       expect get_plan(club.ann, id).text_at("plan") != first.text_at("plan")
     }
 
-    _ = edit_room(club.bo, 1, one_star)
+    _ = save_room(club.bo, 1, "Attic", one_star)
     expect get_plan(club.ann, id).body == first.body
   })
 }
@@ -1628,7 +1640,7 @@ test "a plan adds its door at the end, unless there are 500" {
     _ = ann.put("/worlds/{id}", draft_body(ids, doors + List.filled(497, door(1, 3))))
     before = all_rows()
     for refused in [get_plan(ann, id), send_plan(ann, id, shown)] {
-      expect refused.status() == 409 and refused.text_at("code") == "too_many"
+      expect is_refused(refused, 409, "too_many")
     }
 
     expect all_rows() == before
@@ -1662,10 +1674,10 @@ test "a plan is carried out only while it's the one that she'd be given" {
     club = add_club()
     (ann, id) = (club.ann, add_borrowed_world(club.ann, club.bo))
     stale = get_plan(ann, id)
-    _ = edit_room(club.bo, 1, `{"stars":2}`)
+    _ = save_room(club.bo, 1, "Attic", `{"stars":2}`)
     before = all_rows()
     refused = send_plan(ann, id, stale)
-    expect refused.status() == 409 and refused.text_at("code") == "plan_changed"
+    expect is_refused(refused, 409, "plan_changed")
     expect all_rows() == before
 
     fresh = get_plan(ann, id)
@@ -1673,7 +1685,7 @@ test "a plan is carried out only while it's the one that she'd be given" {
     expect send_plan(ann, add_draft(ann, [1, 2, 3], bos_doors()), fresh).status() == 409
     _ = ann.put("/worlds/{id}", draft_body([1, 2, 3], bos_doors(), "Fort"))
     expect send_plan(ann, id, fresh).status() == 200
-    expect send_plan(ann, id, fresh).text_at("code") == "plan_changed"
+    expect is_refused(send_plan(ann, id, fresh), 409, "plan_changed")
     expect ann.get("/rooms").int_at("items.size") == 4
     expect ann.get("/worlds/{id}").text_at("name") == "Fort"
   })
@@ -1725,7 +1737,7 @@ test "with 2,000 rooms she's shown a plan that copies one, but can't carry it ou
     expect get_plan(club.ann, id).body == shown.body
     reply = send_plan(club.ann, id, shown)
     if is_full {
-      expect reply.status() == 409 and reply.text_at("code") == "too_many" and all_rows() == before
+      expect is_refused(reply, 409, "too_many") and all_rows() == before
     } else {
       expect reply.status() == 200
     }
@@ -1745,7 +1757,7 @@ test "if a plan's last copy is one too many, none of its changes are made" {
     id = add_draft(club.ann, ids[..] + more, doors)
     give_ann_rooms(1997)
     before = all_rows()
-    expect send_plan(club.ann, id, get_plan(club.ann, id)).text_at("code") == "too_many"
+    expect is_refused(send_plan(club.ann, id, get_plan(club.ann, id)), 409, "too_many")
     expect all_rows() == before
 
     _ = club.ann.delete("/rooms/5")
@@ -1759,7 +1771,7 @@ test "a plan that's retried with its key is told of the one copy that it made" {
   with_server(() => {
     club = add_club()
     id = add_borrowed_world(club.ann, club.bo)
-    (shown, ann) = (get_plan(club.ann, id), club.ann.with_header("idempotency-key", "k"))
+    (shown, ann) = (get_plan(club.ann, id), with_key(club.ann))
     _ = simulate(only: [:lost_reply], () => send_plan(ann, id, shown))
     again = send_plan(ann, id, shown)
     expect again.status() == 200 and again.int_at("copies.size") == 1
@@ -1773,14 +1785,14 @@ test "a plan's key is for one member and one request, and its retry changes noth
   with_server(() => {
     club = add_club()
     id = add_borrowed_world(club.ann, club.bo)
-    (shown, ann) = (get_plan(club.ann, id), club.ann.with_header("idempotency-key", "k"))
+    (shown, ann) = (get_plan(club.ann, id), with_key(club.ann))
     expect send_plan(ann, id, shown).status() == 200
-    expect send_plan(ann, id, get_plan(ann, id)).text_at("code") == "key_reused"
-    _ = repair(club.bo.with_header("idempotency-key", "k"), add_draft(club.bo, [1, 2], []))
+    expect is_refused(send_plan(ann, id, get_plan(ann, id)), 409, "key_reused")
+    _ = repair(with_key(club.bo), add_draft(club.bo, [1, 2], []))
 
     _ = club.ann.put("/worlds/{id}", draft_body([1, 2, 3], bos_doors()))
     before = all_rows()
-    expect send_plan(ann, id, shown).text_at("code") == "already_done" and all_rows() == before
+    expect is_refused(send_plan(ann, id, shown), 409, "already_done") and all_rows() == before
   })
 }
 
@@ -1803,7 +1815,7 @@ test "when a friend empties a room as a plan copies it, the copy is as shown or 
       if turn == ann_turn {
         send_plan(club.ann, id, shown)
       } else {
-        edit_room(club.leader, 1, nothing)
+        save_room(club.leader, 1, "Attic", nothing)
       }
     })
 
@@ -1834,7 +1846,7 @@ test "a plan isn't carried out on a room that has come to be used elsewhere" {
     }
 
     before = all_rows()
-    expect send_plan(club.ann, id, shown).text_at("code") == "plan_changed" and all_rows() == before
+    expect is_refused(send_plan(club.ann, id, shown), 409, "plan_changed") and all_rows() == before
   })
 }
 
@@ -1946,14 +1958,9 @@ fn undo(maker: TestClient, id: Int) -> Reply { maker.post("/rooms/{id}/undo", ""
 fn has_nothing_to_undo(maker: TestClient, id: Int) -> Bool {
   before = all_rows()
   refused = undo(maker, id)
-  refused.status() == 409
-    and refused.text_at("code") == "nothing_to_undo"
+  is_refused(refused, 409, "nothing_to_undo")
     and refused.text_at("error") == "There's nothing to undo in this room."
     and all_rows() == before
-}
-
-fn save_room(maker: TestClient, id: Int, name: Str, holds: Str) {
-  expect maker.put("/rooms/{id}", room_body(name, holds)).status() == 200
 }
 
 fn shows_room(reply: Reply, name: Str, holds: Str) -> Bool {
@@ -1977,7 +1984,7 @@ test "an undo gives a room back its name and things, and there's no redo" {
     hall = add_room(ann, "Hall", `{"keys":["red"],"stars":2}`)
     expect has_nothing_to_undo(ann, hall)
 
-    save_room(ann, hall, "Porch", `{"switches":["moon"]}`)
+    expect save_room(ann, hall, "Porch", `{"switches":["moon"]}`).status() == 200
     expect undo(ann, hall).body
       == `{"name":"Hall","holds":{"keys":["red"],"switches":[],"stars":2},"unpublished":[]}`
     expect has_nothing_to_undo(ann, hall)
@@ -1989,13 +1996,16 @@ test "an undo goes back one step, even after a restart and a long wait" {
   with_server(() => {
     ann = add_club().ann
     hall = add_room(ann, "Hall", one_star)
-    for count in [2, 3] { save_room(ann, hall, "Hall", with_stars(count)) }
+    for count in [2, 3] {
+      expect save_room(ann, hall, "Hall", with_stars(count)).status() == 200
+    }
+
     scenarios.kill()
     wait(400 * 24h)
     scenarios.start([])
     expect undoes_to(ann, hall, "Hall", with_stars(2))
 
-    save_room(ann, hall, "Hall", with_stars(5))
+    expect save_room(ann, hall, "Hall", with_stars(5)).status() == 200
     expect undoes_to(ann, hall, "Hall", with_stars(2))
   })
 }
@@ -2004,16 +2014,18 @@ test "a save that changes nothing, or makes no sense, isn't an edit to undo" {
   with_server(() => {
     ann = add_club().ann
     hall = add_room(ann, "Hall", one_star)
-    save_room(ann, hall, "Hall", one_star)
+    expect save_room(ann, hall, "Hall", one_star).status() == 200
     expect has_nothing_to_undo(ann, hall)
 
-    save_room(ann, hall, "Hall", keys_named(["red", "blue"]))
-    save_room(ann, hall, "Hall", keys_named(["Blue Key", "RED"]))
+    expect save_room(ann, hall, "Hall", keys_named(["red", "blue"])).status() == 200
+    expect save_room(ann, hall, "Hall", keys_named(["Blue Key", "RED"])).status() == 200
     expect ann.get("/rooms/{hall}").json_at("holds.keys") == `["blue","red"]`
-    expect edit_room(ann, hall, keys_named("a b c d e f g h i j k".words().list())).status() == 400
+    expect save_room(ann, hall, "Attic", keys_named("a b c d e f g h i j k".words().list()))
+        .status()
+      == 400
     expect undoes_to(ann, hall, "Hall", one_star)
 
-    save_room(ann, hall, "hall", one_star)
+    expect save_room(ann, hall, "hall", one_star).status() == 200
     expect undoes_to(ann, hall, "Hall", one_star)
   })
 }
@@ -2022,11 +2034,12 @@ test "only its maker undoes an edit to a room, and sharing is no part of it" {
   with_server(() => {
     (owls, foxes) = (add_club("Owls"), add_club("Foxes"))
     attic = add_room(owls.ann, "Attic", red_key)
-    save_room(owls.ann, attic, "Attic", `{"keys":["blue"]}`)
+    expect save_room(owls.ann, attic, "Attic", `{"keys":["blue"]}`).status() == 200
     expect owls.ann.put("/rooms/{attic}/shared", "").status() == 204
     for other in [owls.bo, owls.leader, foxes.bo] {
       refused = undo(other, attic)
-      expect refused.status() == 404 and refused.body == edit_room(other, attic, nothing).body
+      expect refused.status() == 404
+        and refused.body == save_room(other, attic, "Attic", nothing).body
     }
 
     expect undoes_to(owls.ann, attic, "Attic", red_key)
@@ -2034,7 +2047,7 @@ test "only its maker undoes an edit to a room, and sharing is no part of it" {
     expect shows_room(owls.bo.get("/rooms/{attic}"), "Attic", red_key)
     expect undo(owls.bo, attic).status() == 404
 
-    save_room(owls.ann, attic, "Loft", nothing)
+    expect save_room(owls.ann, attic, "Loft", nothing).status() == 200
     expect owls.ann.delete("/rooms/{attic}/shared").status() == 204
     expect undoes_to(owls.ann, attic, "Attic", red_key)
     expect owls.bo.get("/rooms/{attic}").status() == 404
@@ -2045,7 +2058,7 @@ test "each room has its own edit to undo, which is deleted with it" {
   with_server(() => {
     ann = add_club().ann
     ids = ["Hall", "Shed", "Yard"].map(name => add_room(ann, name, one_star))
-    for id in ids { save_room(ann, id, "Porch", nothing) }
+    for id in ids { expect save_room(ann, id, "Porch", nothing).status() == 200 }
     expect ann.delete("/rooms/{ids[2]}").status() == 204 and undo(ann, ids[2]).status() == 404
     expect undoes_to(ann, ids[0], "Hall", one_star) and undoes_to(ann, ids[1], "Shed", one_star)
     expect test_db.rows("select * from earlier_room").is_empty()
@@ -2055,7 +2068,7 @@ test "each room has its own edit to undo, which is deleted with it" {
 // The last edit of this shared room gave it the red key.
 fn add_edited_attic(maker: TestClient) -> Int {
   attic = add_shared_room(maker, "Loft", one_star)
-  save_room(maker, attic, "Attic", red_key)
+  expect save_room(maker, attic, "Attic", red_key).status() == 200
   attic
 }
 
@@ -2066,7 +2079,7 @@ test "an undo that would spoil a friend's world is refused, and the leader can c
     (castle, _) = (add_published(club.ann, "Castle", attic), add_published(club.bo, "Fort", attic))
     before = all_rows()
     refused = undo(club.bo, attic)
-    expect refused.status() == 409 and refused.text_at("code") == "would_spoil"
+    expect is_refused(refused, 409, "would_spoil")
     expect all_rows() == before
 
     seen = club.leader.get("/refused-edits/{attic}")
@@ -2098,7 +2111,7 @@ test "an undo doesn't publish the world that its edit unpublished" {
     ann = add_club().ann
     attic = add_room(ann, "Attic", red_key)
     castle = add_published(ann, "Castle", attic)
-    expect edit_room(ann, attic, nothing).int_at("unpublished.0.id") == castle
+    expect save_room(ann, attic, "Attic", nothing).int_at("unpublished.0.id") == castle
     expect undoes_to(ann, attic, "Attic", red_key)
     expect ann.get("/published/{castle}").status() == 404 and publish(ann, castle).status() == 200
   })
@@ -2106,12 +2119,12 @@ test "an undo doesn't publish the world that its edit unpublished" {
 
 test "a refused edit leaves what there is to undo, and a refused undo doesn't forget that edit" {
   with_castle((club, attic, _) => {
-    expect edit_room(club.bo, attic, nothing).status() == 409
+    expect save_room(club.bo, attic, "Attic", nothing).status() == 409
     expect has_nothing_to_undo(club.bo, attic)
     expect club.leader.get("/refused-edits/{attic}").status() == 200
 
-    save_room(club.bo, attic, "Loft", `{"keys":["red"],"stars":1}`)
-    expect edit_room(club.bo, attic, nothing).status() == 409
+    expect save_room(club.bo, attic, "Loft", `{"keys":["red"],"stars":1}`).status() == 200
+    expect save_room(club.bo, attic, "Attic", nothing).status() == 409
     expect undoes_to(club.bo, attic, "Attic", red_key)
   })
 }
@@ -2137,7 +2150,7 @@ test "an undo leaves a repair's other changes, and the repair's retry doesn't re
     ann = add_club().ann
     ids = ["Hall", "Shed", "Cave", "Vault"].map(name => add_room(ann, name))
     id = add_draft(ann, ids, [door(2, 3, red_key), door(3, 4, one_star)])
-    (shown, keyed) = (get_plan(ann, id), ann.with_header("idempotency-key", "k"))
+    (shown, keyed) = (get_plan(ann, id), with_key(ann))
     expect says(shown)
       == ["Add a door from Hall to Shed.", "Put the red key in Shed.", "Put 1 star in Cave."]
 
@@ -2145,7 +2158,7 @@ test "an undo leaves a repair's other changes, and the repair's retry doesn't re
     expect undoes_to(ann, 2, "Shed", nothing) and shows_room(ann.get("/rooms/3"), "Cave", one_star)
     expect ann.get("/worlds/{id}").int_at("layout.doors.size") == 3
 
-    expect send_plan(keyed, id, shown).text_at("code") == "already_done"
+    expect is_refused(send_plan(keyed, id, shown), 409, "already_done")
     expect has_nothing_to_undo(ann, 2) and undoes_to(ann, 3, "Cave", nothing)
   })
 }
@@ -2154,7 +2167,7 @@ test "a repair's copy has nothing to undo, and its original keeps what it had to
   with_server(() => {
     club = add_club()
     attic = add_shared_room(club.bo, "Loft", one_star)
-    save_room(club.bo, attic, "Attic", nothing)
+    expect save_room(club.bo, attic, "Attic", nothing).status() == 200
     vault = add_room(club.ann, "Vault")
     id = add_draft(club.ann, [attic, vault], [door(attic, vault, red_key)])
     copied = repair(club.ann, id).int_at("copies.0.id")
@@ -2175,11 +2188,11 @@ test "a room from before undo existed has nothing to undo until it's really edit
     (ann, bo) = (sign_in(1, 2, "Ann"), sign_in(1, 3, "Bo"))
     expect has_nothing_to_undo(bo, 1)
     if each(true, false) {
-      save_room(bo, 1, "Attic", keys)
+      expect save_room(bo, 1, "Attic", keys).status() == 200
       expect has_nothing_to_undo(bo, 1)
     }
 
-    save_room(bo, 1, "Loft", keys)
+    expect save_room(bo, 1, "Loft", keys).status() == 200
     expect undoes_to(bo, 1, "Attic", keys) and ann.get("/published/1").status() == 200
   })
 }
@@ -2188,13 +2201,11 @@ test "of ten undos at once, one is done" {
   with_server(() => {
     ann = add_club().ann
     hall = add_room(ann, "Hall", one_star)
-    save_room(ann, hall, "Hall", with_stars(2))
+    expect save_room(ann, hall, "Hall", with_stars(2)).status() == 200
     replies = simulate(only: [], () => tasks.map_index(10, _ => undo(ann, hall)))
     refused = replies.filter(reply => reply.status() != 200)
     expect refused.size == 9
-    expect refused.all(
-      reply => reply.status() == 409 and reply.text_at("code") == "nothing_to_undo"
-    )
+    expect refused.all(reply => is_refused(reply, 409, "nothing_to_undo"))
     expect shows_room(ann.get("/rooms/{hall}"), "Hall", one_star)
   })
 }
@@ -2204,7 +2215,10 @@ test "an undo that's retried, with or without a key, goes back one step" {
   with_server(() => {
     ann = add_club().ann
     hall = add_room(ann, "Hall", one_star)
-    for count in [2, 3] { save_room(ann, hall, "Hall", with_stars(count)) }
+    for count in [2, 3] {
+      expect save_room(ann, hall, "Hall", with_stars(count)).status() == 200
+    }
+
     has_key = each(true, false)
     sender = if has_key { with_key(ann) } else { ann }
     _ = simulate(only: [:lost_reply], () => undo(sender, hall))
@@ -2276,14 +2290,6 @@ test "whatever she saves and undoes, an undo gives what she saw before her last 
 
 // ## Resent requests
 
-fn with_key(sender: TestClient, key: Str = "k") -> TestClient {
-  sender.with_header("idempotency-key", key)
-}
-
-fn is_refused(reply: Reply, status: Int, code: Str) -> Bool {
-  reply.status() == status and reply.text_at("code") == code
-}
-
 test "a resent publish shows no newer work, and doesn't bring a world back" {
   with_server(() => {
     club = add_club()
@@ -2316,7 +2322,7 @@ test "a resent publish tells the world as it's published now, whatever has becom
     castle = add_world(ann, "Castle", attic)
     expect publish(with_key(ann), castle).status() == 200
 
-    save_room(ann, attic, "Loft", red_key)
+    expect save_room(ann, attic, "Loft", red_key).status() == 200
     expect ann.put("/worlds/{castle}", draft_body([den], [])).status() == 204
     expect ann.delete("/rooms/{den}").status() == 204
     expect lines_of(publish(with_key(ann), castle))
@@ -2334,7 +2340,7 @@ test "a publish's key is used up only once it's done, and is for one member and 
     (hall, vault) = (add_room(ann, "Hall"), add_room(ann, "Vault"))
     castle = add_draft(ann, [hall, vault], [door(hall, vault, red_key)])
     expect is_refused(publish(keyed, castle), 409, "cannot_be_finished")
-    save_room(ann, hall, "Hall", red_key)
+    expect save_room(ann, hall, "Hall", red_key).status() == 200
     expect publish(keyed, castle).status() == 200
     expect club.bo.get("/published/{castle}").status() == 200
 
@@ -2352,11 +2358,11 @@ test "a resent undo gets its first reply and leaves newer work, even after a res
   with_server(() => {
     ann = add_club().ann
     (hall, gold) = (add_room(ann, "Hall", one_star), `{"keys":["gold"],"stars":1}`)
-    save_room(ann, hall, "Hall", with_stars(2))
+    expect save_room(ann, hall, "Hall", with_stars(2)).status() == 200
     first = undo(with_key(ann), hall)
     expect shows_room(first, "Hall", one_star)
 
-    save_room(ann, hall, "Hall", gold)
+    expect save_room(ann, hall, "Hall", gold).status() == 200
     scenarios.kill()
     scenarios.start([])
     again = undo(with_key(ann), hall)
@@ -2371,31 +2377,31 @@ test "a resent edit gets its first reply, and doesn't bring back a slip that she
     ann = add_club().ann
     attic = add_room(ann, "Attic", red_key)
     castle = add_published(ann, "Castle", attic)
-    first = edit_room(with_key(ann), attic, nothing)
+    first = save_room(with_key(ann), attic, "Attic", nothing)
     expect first.int_at("unpublished.0.id") == castle
     expect undo(ann, attic).status() == 200 and publish(ann, castle).status() == 200
 
-    again = edit_room(with_key(ann), attic, nothing)
+    again = save_room(with_key(ann), attic, "Attic", nothing)
     expect again.status() == 200 and again.body == first.body
     expect shows_room(ann.get("/rooms/{attic}"), "Attic", red_key)
     expect ann.get("/published/{castle}").status() == 200 and has_nothing_to_undo(ann, attic)
-    expect is_refused(edit_room(with_key(ann), attic, with_stars(5)), 409, "key_reused")
+    expect is_refused(save_room(with_key(ann), attic, "Attic", with_stars(5)), 409, "key_reused")
   })
 }
 
 test "a resent edit that was refused is refused again, and leaves the leader the later one" {
   with_castle((club, attic, castle) => {
-    first = edit_room(with_key(club.bo), attic, nothing)
+    first = save_room(with_key(club.bo), attic, "Attic", nothing)
     expect is_refused(first, 409, "would_spoil")
-    expect is_refused(edit_room(club.bo, attic, `{"keys":["blue"]}`), 409, "would_spoil")
+    expect is_refused(save_room(club.bo, attic, "Attic", `{"keys":["blue"]}`), 409, "would_spoil")
     expect club.leader.delete("/published/{castle}").status() == 204
 
-    again = edit_room(with_key(club.bo), attic, nothing)
+    again = save_room(with_key(club.bo), attic, "Attic", nothing)
     expect again.status() == 409 and again.body == first.body
-    expect is_refused(edit_room(with_key(club.bo), attic, one_star), 409, "key_reused")
+    expect is_refused(save_room(with_key(club.bo), attic, "Attic", one_star), 409, "key_reused")
     expect shows_room(club.bo.get("/rooms/{attic}"), "Attic", red_key)
     expect club.leader.get("/refused-edits/{attic}").text_at("edited.holds.keys.0") == "blue"
-    expect edit_room(club.bo, attic, nothing).status() == 200
+    expect save_room(club.bo, attic, "Attic", nothing).status() == 200
   })
 }
 
@@ -2404,11 +2410,12 @@ test "an edit's or an undo's key is left unused by any refusal but would_spoil" 
     club = add_club()
     (hall, keyed) = (add_room(club.ann, "Hall", one_star), with_key(club.ann))
     expect is_refused(undo(keyed, hall), 409, "nothing_to_undo")
-    expect undo(keyed, 99).status() == 404 and edit_room(keyed, 99, nothing).status() == 404
-    expect edit_room(keyed, hall, with_stars(-1)).status() == 400
-    expect is_refused(edit_room(with_key(club.ann, " "), hall, nothing), 400, "odd_key")
+    expect undo(keyed, 99).status() == 404
+      and save_room(keyed, 99, "Attic", nothing).status() == 404
+    expect save_room(keyed, hall, "Attic", with_stars(-1)).status() == 400
+    expect is_refused(save_room(with_key(club.ann, " "), hall, "Attic", nothing), 400, "odd_key")
 
-    save_room(keyed, hall, "Porch", nothing)
+    expect save_room(keyed, hall, "Porch", nothing).status() == 200
     expect shows_room(club.ann.get("/rooms/{hall}"), "Porch", nothing)
     expect shows_room(undo(keyed, hall), "Hall", one_star)
     expect shows_room(club.ann.get("/rooms/{hall}"), "Hall", one_star)
@@ -2421,18 +2428,18 @@ test "a key is for one member, one route and one room, and lasts a day" {
     for maker in [club.ann, club.bo] {
       keyed = with_key(maker)
       (hall, shed) = (add_room(keyed, "Hall"), add_room(maker, "Shed"))
-      save_room(keyed, hall, "Attic", one_star)
+      expect save_room(keyed, hall, "Attic", one_star).status() == 200
       expect shows_room(undo(keyed, hall), "Hall", nothing)
       castle = add_draft(maker, [hall, shed], [])
       _ = repair(keyed, castle)
       expect publish(keyed, castle).status() == 200
-      for other in [edit_room(keyed, shed, one_star), undo(keyed, shed)] {
+      for other in [save_room(keyed, shed, "Attic", one_star), undo(keyed, shed)] {
         expect is_refused(other, 409, "key_reused")
       }
     }
 
     scenarios.move_clock(24h + 1m)
-    save_room(with_key(club.ann), 1, "Attic", one_star)
+    expect save_room(with_key(club.ann), 1, "Attic", one_star).status() == 200
     expect shows_room(club.ann.get("/rooms/1"), "Attic", one_star)
   })
 }
@@ -2573,7 +2580,7 @@ test "no reply to a friend or a leader depends on a child's private rooms or dra
         outsiders: [club.ann, club.leader],
         () => {
           expect add_room(club.bo, "Den", red_key) == den
-          save_room(club.bo, den, "Lair", red_key)
+          expect save_room(club.bo, den, "Lair", red_key).status() == 200
           club.bo.post("/worlds", world_body(club.bo, "Fort", attic))
         },
         () => use_up_ids(stranger),
@@ -2590,7 +2597,7 @@ test "no reply to a friend or a leader depends on a child's private rooms or dra
     // Bo's draft needs the attic's key, and nobody may learn that by taking it away.
     for room in [den, attic] {
       _ = club.leader.post("/rooms/{room}/preview", room_body("Attic", nothing))
-      _ = edit_room(club.ann, room, nothing)
+      _ = save_room(club.ann, room, "Attic", nothing)
       _ = undo(club.ann, room)
     }
   })
@@ -2609,7 +2616,7 @@ test "no reply to another club depends on what a club shares, publishes or is re
       () => {
         expect add_shared_room(owls.bo, "Attic", red_key) == attic
         castle = add_published(owls.ann, "Castle", attic)
-        expect edit_room(owls.bo, attic, nothing).status() == 409
+        expect save_room(owls.bo, attic, "Attic", nothing).status() == 409
         owls.ann.get("/published/{castle}")
       },
       () => use_up_ids(owls.bo),
@@ -2631,12 +2638,12 @@ fn set_up_club(name: Str) -> Customer {
   club = add_club(name)
   attic = add_shared_room(club.leader, "{name} attic", red_key)
   everything = `{"keys":["red"],"switches":["moon"],"stars":1}`
-  _ = club.leader.put("/rooms/{attic}", room_body("{name} loft", everything))
+  _ = save_room(club.leader, attic, "{name} loft", everything)
   _ = undo(club.leader, add_edited_attic(club.leader))
   draft = add_world(club.leader, "{name} draft", attic)
   _ = club.leader.put("/worlds/{draft}", world_body(club.leader, "{name} fort", attic, everything))
   for maker in [club.leader, club.ann] { _ = add_published(maker, "{name} castle", attic) }
-  _ = club.leader.put("/rooms/{attic}", room_body("{name} loft", nothing))
+  _ = save_room(club.leader, attic, "{name} loft", nothing)
   _ = club.leader.post("/rooms/{attic}/preview", room_body("{name} loft", nothing))
   _ = repair(club.leader, add_world(club.leader, "{name} ruin", attic, `{"stars":2}`))
   _ = club.leader.post("/clubs/{club.id}/members", "\{\"name\":\"{name} Cy\",\"role\":\"child\"}")
