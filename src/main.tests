@@ -60,6 +60,15 @@ fn is_refused(reply: Reply, status: Int, code: Str) -> Bool {
   reply.status() == status and reply.text_at("code") == code
 }
 
+// Runs a scene on a club that an earlier build saved, in a database that has only that build's
+// `migrations`. Its members have to be the leader, Ann and Bo, in that order.
+fn with_saved_club(migrations: [db.Step], rows: Sql, scene: fn(Club)) {
+  test_db.run(main, migrations, inserts: [rows], () => {
+    (leader, ann, bo) = (sign_in(1, 1, "leader"), sign_in(1, 2, "Ann"), sign_in(1, 3, "Bo"))
+    scene(Club { id: 1, leader, ann, bo })
+  })
+}
+
 // ## Clubs
 
 test "only the operator adds a club" {
@@ -156,20 +165,37 @@ test "a retry doesn't add a room twice" {
 
 // ## Drafts
 
-// The maker's hall has an open door to `side_room`, and a locked one to the maker's vault.
-fn world_body(maker: TestClient, name: Str, side_room: Int, needs: Str = red_key) -> Text {
+fn door(from: Int, to: Int, needs: Str? = none) -> Text {
+  ends = "\"from\":{from},\"to\":{to}"
+  if needs is some(things) { "\{{ends},\"needs\":{things}}" } else { "\{{ends}}" }
+}
+
+// The first room is the start, and the last has the treasure.
+fn draft_body(rooms: [Int], doors: [Text], name: Str = "Castle") -> Text {
+  with_layout(name, """
+    \{"rooms": {json.encode(rooms)}, "start": {rooms[0]}, "treasure": {rooms[rooms.size - 1]},
+      "doors": [{doors.join(",")}]}
+    """)
+}
+
+// For a layout that was read from a reply, or that makes no sense.
+fn with_layout(name: Str, layout: Str) -> Text {
+  "\{\"name\":{json.quote(name)},\"layout\":{layout}}"
+}
+
+fn add_draft(maker: TestClient, rooms: [Int], doors: [Text]) -> Int {
+  maker.post("/worlds", draft_body(rooms, doors)).int_at("id")
+}
+
+// Adds a hall and a vault for the maker, and returns the body of a draft in which the hall has an
+// open door to `side_room`, and a locked one to the vault.
+fn build_around(maker: TestClient, name: Str, side_room: Int, needs: Str = red_key) -> Text {
   (hall, vault) = (add_room(maker, "Hall"), add_room(maker, "Vault"))
-  """
-    \{"name": "{name}", "layout": \{
-      "rooms": [{hall}, {side_room}, {vault}], "start": {hall}, "treasure": {vault},
-      "doors": [
-        \{"from": {hall}, "to": {side_room}},
-        \{"from": {hall}, "to": {vault}, "needs": {needs}}]}}
-    """
+  draft_body([hall, side_room, vault], [door(hall, side_room), door(hall, vault, needs)], name)
 }
 
 fn add_world(maker: TestClient, name: Str, side_room: Int, needs: Str = red_key) -> Int {
-  maker.post("/worlds", world_body(maker, name, side_room, needs)).int_at("id")
+  maker.post("/worlds", build_around(maker, name, side_room, needs)).int_at("id")
 }
 
 test "a check gives a hint or a walkthrough, by a friend's room as it is now" {
@@ -197,7 +223,7 @@ test "a world can't link a private room, another club's or one that isn't there"
     (owls, foxes) = (add_club("Owls"), add_club("Foxes"))
     id = add_world(owls.ann, "Castle", add_room(owls.ann, "Attic"))
     for room in [add_room(owls.bo, "Den"), add_shared_room(foxes.bo, "Den"), 999] {
-      body = world_body(owls.ann, "Fort", room)
+      body = build_around(owls.ann, "Fort", room)
       expect is_refused(owls.ann.post("/worlds", body), 409, "room_unavailable")
       expect is_refused(owls.ann.put("/worlds/{id}", body), 409, "room_unavailable")
     }
@@ -216,7 +242,7 @@ test "a layout lists each of its rooms once" {
       `{"rooms":[1],"start":1,"treasure":2,"doors":[]}`,
       `{"rooms":[1],"start":1,"treasure":1,"doors":[{"from":1,"to":2}]}`,
     ] {
-      expect ann.post("/worlds", "\{\"name\":\"Castle\",\"layout\":{layout}}").status() == 400
+      expect ann.post("/worlds", with_layout("Castle", layout)).status() == 400
     }
   })
 }
@@ -228,11 +254,11 @@ test "only its maker sees or changes a draft" {
     path = "/worlds/{add_world(club.ann, "Castle", attic)}"
     for other in [club.bo, club.leader] {
       expect other.get(path).status() == 404 and other.get("{path}/check").status() == 404
-      expect other.put(path, world_body(other, "Mine", attic)).status() == 404
+      expect other.put(path, build_around(other, "Mine", attic)).status() == 404
       expect other.delete(path).status() == 404
     }
 
-    expect club.ann.put(path, world_body(club.ann, "Fort", attic)).status() == 204
+    expect club.ann.put(path, build_around(club.ann, "Fort", attic)).status() == 204
     expect club.ann.get(path).text_at("name") == "Fort"
     expect club.ann.delete(path).status() == 204 and club.ann.get(path).status() == 404
   })
@@ -275,11 +301,11 @@ test "a published world stays as it was until its draft is published again" {
     attic = add_room(ann, "Attic", red_key)
     id = add_published(ann, "Castle", attic)
     before = ann.get("/published/{id}").body
-    _ = ann.put("/worlds/{id}", world_body(ann, "Fort", attic, one_star))
+    _ = ann.put("/worlds/{id}", build_around(ann, "Fort", attic, one_star))
     expect publish(ann, id).status() == 409
     expect ann.get("/published/{id}").body == before
 
-    _ = ann.put("/worlds/{id}", world_body(ann, "Fort", attic))
+    _ = ann.put("/worlds/{id}", build_around(ann, "Fort", attic))
     expect publish(ann, id).status() == 200
     expect ann.get("/published/{id}").text_at("name") == "Fort"
     expect ann.delete("/worlds/{id}").status() == 204
@@ -349,7 +375,10 @@ test "an edit that spoils only the editor's own world unpublishes it, and a draf
 test "a room stays, and stays shared, while a friend's published world has it" {
   with_castle((club, attic, castle) => {
     // It's the published layout that counts, and not the draft's.
-    _ = club.ann.put("/worlds/{castle}", world_body(club.ann, "Castle", add_room(club.ann, "Den")))
+    _ = club.ann.put(
+      "/worlds/{castle}",
+      build_around(club.ann, "Castle", add_room(club.ann, "Den")),
+    )
     expect save_room(club.bo, attic, "Attic", nothing).status() == 409
     expect is_refused(club.bo.delete("/rooms/{attic}"), 409, "in_use")
     expect is_refused(club.bo.delete("/rooms/{attic}/shared"), 409, "in_use")
@@ -459,13 +488,7 @@ test "when two friends each remove one of a world's two stars at once, the last 
     friends = [club.bo, club.leader]
     expect friends.map(friend => add_shared_room(friend, "Attic", one_star)) == [1, 2]
     expect add_room(club.ann, "Vault") == 3
-    castle = club.ann.post(
-      "/worlds",
-      """
-        \{"name": "Castle", "layout": \{"rooms": [1, 2, 3], "start": 1, "treasure": 3,
-          "doors": [\{"from": 1, "to": 2}, \{"from": 2, "to": 3, "needs": \{"stars": 1}}]}}
-        """,
-    ).int_at("id")
+    castle = add_draft(club.ann, [1, 2, 3], [door(1, 2), door(2, 3, one_star)])
     expect publish(club.ann, castle).status() == 200
 
     statuses = each(Race.all).run(turn => save_room(friends[turn], turn + 1, "Attic", nothing))
@@ -518,7 +541,7 @@ const kinds_of_change = 14
 fn every_change(club: Club) -> [Request; kinds_of_change] {
   (me, members) = (club.leader, "/clubs/{club.id}/members")
   (attic, child) = (add_shared_room(me, "Attic", red_key), `{"name":"Cy","role":"child"}`)
-  (room, world) = (room_body("Loft", red_key), world_body(me, "Fort", attic))
+  (room, world) = (room_body("Loft", red_key), build_around(me, "Fort", attic))
   broken = add_world(me, "Ruin", add_shared_room(me, "Den"))
   [
     Request { method: "POST", path: "/rooms", body: room },
@@ -542,12 +565,25 @@ fn every_change(club: Club) -> [Request; kinds_of_change] {
   ]
 }
 
-fn all_rows() -> List<List<Text?>> {
+// Every row that a route can write, as its table, its values and its xmin. Postgres gives a row a
+// new xmin whenever it's written, even with the values that it had. The server library's table of
+// idempotency keys is left out, since it's swept whether or not a request comes.
+fn row_versions() -> List<List<Text?>> {
   test_db.rows("""
-    select member::text from member union select room::text from room
-    union select world::text from world union select publication::text from publication
-    union select earlier_room::text from earlier_room order by 1
+    select 'club', club::text, xmin::text from club
+    union select 'member', member::text, xmin::text from member
+    union select 'room', room::text, xmin::text from room
+    union select 'earlier_room', earlier_room::text, xmin::text from earlier_room
+    union select 'refused_edit', refused_edit::text, xmin::text from refused_edit
+    union select 'world', world::text, xmin::text from world
+    union select 'publication', publication::text, xmin::text from publication
+    union select 'link', link::text, xmin::text from link order by 1, 2
     """)
+}
+
+// The same without xmin, so that a save which changes nothing doesn't show.
+fn all_rows(except: Str? = none) -> List<List<Text?>> {
+  row_versions().filter(row => row[0] != except).map(row => copy row[..2])
 }
 
 // A slow body holds a request up after its token is looked up, and a lock does so as it writes.
@@ -1001,55 +1037,63 @@ test "a refused edit is forgotten once its room is private or gone" {
 // The proofs stop at the SQL, so this goes through it. Ann and Bo each have two rooms of stars and
 // two worlds. A world's last door needs some stars, so it can be finished if its rooms have enough.
 
-// Slots 0 and 2 are Ann's, and 1 and 3 are Bo's.
+// Slots 0 and 2 are Ann's, and 1 and 3 are Bo's. A slot's room and its world have the id slot + 1.
 type Slot = Int where 0 <= it <= 3
 
 fn has_same_maker(one: Slot, other: Slot) -> Bool { one % 2 == other % 2 }
 
-data Plan { rooms: List<Slot>, needs: Int }
+// A world of these rooms and then its maker's vault, whose door needs this many stars.
+data Design { rooms: List<Slot>, needs: Int }
+
+// Each maker's vault comes after the slots' rooms.
+fn Design.body(self, world: Slot) -> Text {
+  (ids, vault) = (@rooms.map(room => room + 1), 5 + world % 2)
+  doors = ids.map(id => door(ids[0], id)) + [door(ids[0], vault, with_stars(@needs))]
+  draft_body(ids + [vault], doors)
+}
+
+// Gives each slot a shared room with one star, and a draft. Returns the maker of each.
+fn fill_slots(club: Club, design_for: fn(Slot) -> Design) -> [TestClient; 4] {
+  makers = [club.ann, club.bo, club.ann, club.bo]
+  for maker in makers { _ = add_shared_room(maker, "Attic", one_star) }
+  for maker in makers[..2] { _ = add_room(maker, "Vault") }
+  for world, maker in makers { _ = maker.post("/worlds", design_for(world).body(world)) }
+  makers
+}
 
 data Model {
   stars: [Int; 4] = [1; 4],
   stars_before_edit: [Int?; 4] = [none, none, none, none],
   is_shared: [Bool; 4] = [true; 4],
-  published: [Plan?; 4] = [none, none, none, none],
+  published: [Design?; 4] = [none, none, none, none],
 }
 
-fn Model.can_finish(self, plan: Plan) -> Bool { plan.rooms.sum(room => @stars[room]) >= plan.needs }
+fn Model.can_finish(self, design: Design) -> Bool {
+  design.rooms.sum(room => @stars[room]) >= design.needs
+}
 
-fn Model.worlds_where(self, is_wanted: fn(Plan) -> Bool) -> List<Slot> {
+fn Model.worlds_where(self, is_wanted: fn(Design) -> Bool) -> List<Slot> {
   var worlds = List<Slot>()
-  for world, plan in @published {
-    if plan is some(found) and is_wanted(found) { worlds.push(world) }
+  for world, design in @published {
+    if design is some(found) and is_wanted(found) { worlds.push(world) }
   }
 
   worlds
-}
-
-// A slot's room or world has the id slot + 1. Each maker's vault comes after those rooms.
-fn plan_body(world: Slot, plan: Plan) -> Text {
-  (ids, vault) = (plan.rooms.map(room => room + 1), 5 + world % 2)
-  doors = ids.map(id => "\{\"from\": {ids[0]}, \"to\": {id}}").join(", ")
-  """
-    \{"name": "Castle", "layout": \{
-      "rooms": {json.encode(ids + [vault])}, "start": {ids[0]}, "treasure": {vault},
-      "doors": [{doors}, \{"from": {ids[0]}, "to": {vault}, "needs": \{"stars": {plan.needs}}}]}}
-    """
 }
 
 fn slots_in(reply: Reply, list: Str) -> List<Int> {
   List.filled_by(reply.int_at("{list}.size"), at => reply.int_at("{list}.{at}.id") - 1)
 }
 
-fn Model.publish_plan(edit self, maker: TestClient, world: Slot, plan: Plan) {
-  drafted = maker.put("/worlds/{world + 1}", plan_body(world, plan))
-  if plan.rooms.any(room => not @is_shared[room] and not has_same_maker(room, world)) {
+fn Model.publish_design(edit self, maker: TestClient, world: Slot, design: Design) {
+  drafted = maker.put("/worlds/{world + 1}", design.body(world))
+  if design.rooms.any(room => not @is_shared[room] and not has_same_maker(room, world)) {
     expect is_refused(drafted, 409, "room_unavailable")
     return
   }
 
-  expect publish(maker, world + 1).status() == if @can_finish(plan) { 200 } else { 409 }
-  if @can_finish(plan) { @published[world] = plan }
+  expect publish(maker, world + 1).status() == if @can_finish(design) { 200 } else { 409 }
+  if @can_finish(design) { @published[world] = design }
 }
 
 // `send` is an edit or an undo that should leave the room with these stars. Returns true if it did.
@@ -1062,7 +1106,7 @@ fn Model.change_stars(
 ) -> Bool {
   var after = copy self
   after.stars[room] = stars
-  spoiled = after.worlds_where(plan => not after.can_finish(plan))
+  spoiled = after.worlds_where(design => not after.can_finish(design))
   is_allowed = spoiled.all(world => has_same_maker(world, room))
 
   seen = leader.post("/rooms/{room + 1}/preview", room_body("Attic", with_stars(stars)))
@@ -1106,7 +1150,7 @@ fn Model.undo_stars(edit self, maker: TestClient, leader: TestClient, room: Slot
 fn Model.switch_sharing(edit self, maker: TestClient, room: Slot) {
   path = "/rooms/{room + 1}/shared"
   reply = if @is_shared[room] { maker.delete(path) } else { maker.put(path, "") }
-  users = @worlds_where(plan => plan.rooms.has(room))
+  users = @worlds_where(design => design.rooms.has(room))
   is_allowed = users.all(world => has_same_maker(world, room))
   expect reply.status() == if is_allowed { 204 } else { 409 }
   if is_allowed { @is_shared[room] = not @is_shared[room] }
@@ -1116,20 +1160,14 @@ test "publishing and editing agree with a plain model" (seed: u64) {
   set_time_limit(5m)
   with_server(() => {
     club = add_club()
-    makers = [club.ann, club.bo, club.ann, club.bo]
-    for maker in makers { _ = add_shared_room(maker, "Attic", one_star) }
-    for maker in makers[..2] { _ = add_room(maker, "Vault") }
-    for world, maker in makers {
-      _ = maker.post("/worlds", plan_body(world, Plan { rooms: [0], needs: 0 }))
-    }
-
+    makers = fill_slots(club, _ => Design { rooms: [0], needs: 0 })
     var model = Model {}, rng = random.new(seed)
     for _ in 0..39 {
       slot = rng.below(4)
       match rng.below(13) {
         0..=3 => {
           rooms = Set.of([Slot(rng.below(4)), Slot(rng.below(4))]).keys()
-          model.publish_plan(makers[slot], slot, Plan { rooms, needs: 1 + rng.below(2) })
+          model.publish_design(makers[slot], slot, Design { rooms, needs: 1 + rng.below(2) })
         }
         4..=7 => model.set_stars(makers[slot], club.leader, slot, max(rng.below(4) - 1, 0))
         8 => model.switch_sharing(makers[slot], slot)
@@ -1224,13 +1262,7 @@ test "a hint finds a key that's spelled another way" {
     club = add_club()
     expect add_shared_room(club.bo, "Attic", `{"keys":["red key"]}`) == 1
     expect add_room(club.ann, "Hall") == 2 and add_room(club.ann, "Vault") == 3
-    id = club.ann.post(
-      "/worlds",
-      """
-        \{"name": "Castle", "layout": \{"rooms": [1, 2, 3], "start": 2, "treasure": 3,
-          "doors": [\{"from": 3, "to": 1}, \{"from": 2, "to": 3, "needs": {red_key}}]}}
-        """,
-    ).int_at("id")
+    id = add_draft(club.ann, [2, 1, 3], [door(3, 1), door(2, 3, red_key)])
 
     hint = club.ann.get("/worlds/{id}/check").text_at("blockage.hint")
     expect hint.contains("The red key is in Attic.") and not hint.contains("This world has no")
@@ -1248,7 +1280,7 @@ test "no request may list the same key or switch twice, or one with nothing left
       `{"keys":["\u200b"]}`,
       `{"switches":["\ufe0f \u2060"]}`,
     ] {
-      (room, world) = (room_body("Attic", things), world_body(club.ann, "Fort", attic, things))
+      (room, world) = (room_body("Attic", things), build_around(club.ann, "Fort", attic, things))
       expect club.bo.post("/rooms", room).status() == 400
       expect club.bo.put("/rooms/{attic}", room).status() == 400
       expect club.leader.post("/rooms/{attic}/preview", room).status() == 400
@@ -1300,9 +1332,8 @@ const rows_with_both_spellings: Sql = """
 
 test "what was saved with two spellings of a name has that thing once" {
   // The database is as that build left it, so the server also has to add the later rules to it.
-  steps_then = database.Migrations.steps[..8]
-  test_db.run(main, steps_then, inserts: [rows_with_both_spellings], () => {
-    (leader, ann, bo) = (sign_in(1, 1, "leader"), sign_in(1, 2, "Ann"), sign_in(1, 3, "Bo"))
+  with_saved_club(database.Migrations.steps[..8], rows_with_both_spellings, club => {
+    (leader, ann, bo) = (club.leader, club.ann, club.bo)
     (room, draft) = (bo.get("/rooms/1"), ann.get("/worlds/1"))
     expect room.status() == 200 and room.int_at("holds.keys.size") == 1
     expect bo.get("/rooms").json_at("items.0.holds") == room.json_at("holds")
@@ -1317,7 +1348,7 @@ test "what was saved with two spellings of a name has that thing once" {
     expect save_room(bo, 1, "Attic", nothing).status() == 409
     expect save_room(bo, 1, "Attic", room.json_at("holds")).status() == 200
     expect lines_of(ann.get("/published/1")) == fetching_the_red_key
-    sent_back = "\{\"name\":\"Castle\",\"layout\":{draft.json_at("layout")}}"
+    sent_back = with_layout("Castle", draft.json_at("layout"))
     expect ann.put("/worlds/1", sent_back).status() == 204
     expect lines_of(publish(ann, 1)) == fetching_the_red_key
   })
@@ -1427,15 +1458,8 @@ const rows_with_look_alikes: Sql = """
     (2, 1, 'Loft', '\{"stet_version": 2, "keys": ["dragon\u{2019}s"]}')
   """
 
-fn with_saved_look_alikes(scene: fn(Club)) {
-  test_db.run(main, database.Migrations.steps, inserts: [rows_with_look_alikes], () => {
-    (leader, ann, bo) = (sign_in(1, 1, "leader"), sign_in(1, 2, "Ann"), sign_in(1, 3, "Bo"))
-    scene(Club { id: 1, leader, ann, bo })
-  })
-}
-
 test "what was saved with names that look alike, or can't be seen, has each thing once" {
-  with_saved_look_alikes(club => {
+  with_saved_club(database.Migrations.steps, rows_with_look_alikes, club => {
     (room, draft) = (club.bo.get("/rooms/1"), club.ann.get("/worlds/1"))
     published = club.ann.get("/published/1")
     expect room.status() == 200 and draft.status() == 200 and published.status() == 200
@@ -1444,14 +1468,14 @@ test "what was saved with names that look alike, or can't be seen, has each thin
     expect lines_of(published)[2].ends_with("You found the treasure!")
 
     expect save_room(club.bo, 1, "Attic", room.json_at("holds")).status() == 200
-    sent_back = "\{\"name\":\"Castle\",\"layout\":{draft.json_at("layout")}}"
+    sent_back = with_layout("Castle", draft.json_at("layout"))
     expect club.ann.put("/worlds/1", sent_back).status() == 204
     expect lines_of(publish(club.ann, 1)) == lines_of(published)
   })
 }
 
 test "an edit that was refused for its apostrophe is allowed, once it's sent again" {
-  with_saved_look_alikes(club => {
+  with_saved_club(database.Migrations.steps, rows_with_look_alikes, club => {
     seen = club.leader.get("/refused-edits/2")
     expect seen.json_at("would_spoil") == "[]" and seen.json_at("is_allowed") == "true"
     expect club.bo.get("/rooms/2").text_at("name") == "Attic"
@@ -1461,22 +1485,6 @@ test "an edit that was refused for its apostrophe is allowed, once it's sent aga
 }
 
 // ## Repairs
-
-fn door(from: Int, to: Int, needs: Str = nothing) -> Text {
-  "\{\"from\":{from},\"to\":{to},\"needs\":{needs}}"
-}
-
-// The first room is the start, and the last has the treasure.
-fn draft_body(rooms: [Int], doors: [Text], name: Str = "Castle") -> Text {
-  """
-    \{"name": "{name}", "layout": \{"rooms": {json.encode(rooms)},
-      "start": {rooms[0]}, "treasure": {rooms[rooms.size - 1]}, "doors": [{doors.join(",")}]}}
-    """
-}
-
-fn add_draft(maker: TestClient, rooms: [Int], doors: [Text]) -> Int {
-  maker.post("/worlds", draft_body(rooms, doors)).int_at("id")
-}
 
 fn get_plan(maker: TestClient, id: Int) -> Reply { maker.get("/worlds/{id}/repair") }
 
@@ -1610,7 +1618,7 @@ test "a plan leaves her own room alone if it's used elsewhere" {
       :shared => expect ann.put("/rooms/1/shared", "").status() == 204
       :in_another_draft => expect add_draft(ann, [1], []) == 2
       :published_earlier => {
-        locked = "\{\"name\":\"Castle\",\"layout\":{ann.get("/worlds/{id}").json_at("layout")}}"
+        locked = with_layout("Castle", ann.get("/worlds/{id}").json_at("layout"))
         _ = ann.put("/worlds/{id}", draft_body([1, 2, 3], [door(1, 2), door(1, 3)]))
         expect publish(ann, id).status() == 200 and ann.put("/worlds/{id}", locked).status() == 204
       }
@@ -2077,10 +2085,10 @@ test "an undo that would spoil a friend's world is refused, and the leader can c
     club = add_club()
     attic = add_edited_attic(club.bo)
     (castle, _) = (add_published(club.ann, "Castle", attic), add_published(club.bo, "Fort", attic))
-    before = all_rows()
+    before = all_rows(except: "refused_edit")
     refused = undo(club.bo, attic)
     expect is_refused(refused, 409, "would_spoil")
-    expect all_rows() == before
+    expect all_rows(except: "refused_edit") == before
 
     seen = club.leader.get("/refused-edits/{attic}")
     expect seen.text_at("edited.name") == "Loft" and seen.int_at("edited.holds.stars") == 1
@@ -2184,8 +2192,8 @@ test "a room from before undo existed has nothing to undo until it's really edit
     (9, rows_with_look_alikes, `{"keys":["bo's","key"]}`)
   }
 
-  test_db.run(main, database.Migrations.steps[..step_count], inserts: [rows], () => {
-    (ann, bo) = (sign_in(1, 2, "Ann"), sign_in(1, 3, "Bo"))
+  with_saved_club(database.Migrations.steps[..step_count], rows, club => {
+    (ann, bo) = (club.ann, club.bo)
     expect has_nothing_to_undo(bo, 1)
     if each(true, false) {
       expect save_room(bo, 1, "Attic", keys).status() == 200
@@ -2454,18 +2462,6 @@ test "an undo that's sent several times at once with its key is done once, and a
   })
 }
 
-// Postgres gives a row a new xmin whenever it's written, even with the values that it had.
-fn row_versions() -> List<List<Text?>> {
-  test_db.rows("""
-    select 'member' || xmin || member::text from member
-    union select 'room' || xmin || room::text from room
-    union select 'world' || xmin || world::text from world
-    union select 'publication' || xmin || publication::text from publication
-    union select 'earlier' || xmin || earlier_room::text from earlier_room
-    union select 'refused' || xmin || refused_edit::text from refused_edit order by 1
-    """)
-}
-
 // Replacing a token is the one change that's made each time.
 test "no route writes again for a repeat that day, even after a restart and a new token" {
   with_server(() => {
@@ -2487,7 +2483,6 @@ test "no route writes again for a repeat that day, even after a restart and a ne
   })
 }
 
-// Ann makes the slots 0 and 2, and Bo 1 and 3, as in the plain model.
 fn drawn_change(slot: Slot, edit rng: random.Rng) -> Request {
   (room, world) = ("/rooms/{slot + 1}", "/worlds/{slot + 1}")
   match rng.below(10) {
@@ -2501,8 +2496,8 @@ fn drawn_change(slot: Slot, edit rng: random.Rng) -> Request {
     7 => Request { method: "DELETE", path: "/published/{slot + 1}" }
     8 => Request { method: ["PUT", "DELETE"][rng.below(2)], path: "{room}/shared" }
     else => {
-      plan = Plan { rooms: [Slot(rng.below(4))], needs: 1 }
-      Request { method: "PUT", path: world, body: plan_body(slot, plan) }
+      design = Design { rooms: [Slot(rng.below(4))], needs: 1 }
+      Request { method: "PUT", path: world, body: design.body(slot) }
     }
   }
 }
@@ -2529,13 +2524,7 @@ test "whatever has happened since, a repeat changes nothing and gets its reply" 
   set_time_limit(5m)
   with_server(() => {
     club = add_club()
-    makers = [club.ann, club.bo, club.ann, club.bo]
-    for maker in makers { _ = add_shared_room(maker, "Attic", one_star) }
-    for maker in makers[..2] { _ = add_room(maker, "Vault") }
-    for world, maker in makers {
-      _ = maker.post("/worlds", plan_body(world, Plan { rooms: [Slot(1 - world % 2)], needs: 1 }))
-    }
-
+    makers = fill_slots(club, world => Design { rooms: [Slot(1 - world % 2)], needs: 1 })
     expect publish(club.ann, 1).status() == 200
     var rng = random.new(seed), done = List<Sent>()
     for _ in 0..25 {
@@ -2561,7 +2550,7 @@ test "whatever has happened since, a repeat changes nothing and gets its reply" 
 // (NOTES.md). The scene without the secret uses up as many ids, and leaves nothing behind.
 fn use_up_ids(stranger: TestClient) -> Reply {
   side_room = add_room(stranger, "Shed")
-  world = stranger.post("/worlds", world_body(stranger, "Scrap", side_room))
+  world = stranger.post("/worlds", build_around(stranger, "Scrap", side_room))
   expect stranger.delete("/worlds/{world.int_at("id")}").status() == 204
   for id in side_room..side_room + 3 { expect stranger.delete("/rooms/{id}").status() == 204 }
   world
@@ -2581,7 +2570,7 @@ test "no reply to a friend or a leader depends on a child's private rooms or dra
         () => {
           expect add_room(club.bo, "Den", red_key) == den
           expect save_room(club.bo, den, "Lair", red_key).status() == 200
-          club.bo.post("/worlds", world_body(club.bo, "Fort", attic))
+          club.bo.post("/worlds", build_around(club.bo, "Fort", attic))
         },
         () => use_up_ids(stranger),
       )
@@ -2589,8 +2578,8 @@ test "no reply to a friend or a leader depends on a child's private rooms or dra
 
     // These need several inputs to agree, so the outsiders might not make them up.
     for friend in [club.ann, club.leader] {
-      _ = friend.post("/worlds", world_body(friend, "Guess", den))
-      _ = friend.put("/worlds/{draft}", world_body(friend, "Guess", attic))
+      _ = friend.post("/worlds", build_around(friend, "Guess", den))
+      _ = friend.put("/worlds/{draft}", build_around(friend, "Guess", attic))
       for world in [draft, castle] { _ = publish(friend, world) }
     }
 
@@ -2623,7 +2612,7 @@ test "no reply to another club depends on what a club shares, publishes or is re
     )
 
     for room in [attic, loft] {
-      guess = world_body(foxes.leader, "Guess", room)
+      guess = build_around(foxes.leader, "Guess", room)
       _ = foxes.leader.post("/worlds", guess)
       for world in [lair, lair + 1] { _ = foxes.leader.put("/worlds/{world}", guess) }
     }
@@ -2641,7 +2630,10 @@ fn set_up_club(name: Str) -> Customer {
   _ = save_room(club.leader, attic, "{name} loft", everything)
   _ = undo(club.leader, add_edited_attic(club.leader))
   draft = add_world(club.leader, "{name} draft", attic)
-  _ = club.leader.put("/worlds/{draft}", world_body(club.leader, "{name} fort", attic, everything))
+  _ = club.leader.put(
+    "/worlds/{draft}",
+    build_around(club.leader, "{name} fort", attic, everything),
+  )
   for maker in [club.leader, club.ann] { _ = add_published(maker, "{name} castle", attic) }
   _ = save_room(club.leader, attic, "{name} loft", nothing)
   _ = club.leader.post("/rooms/{attic}/preview", room_body("{name} loft", nothing))
