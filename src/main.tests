@@ -1,73 +1,37 @@
 // These tests run the real server beside an empty database, on a simulated network and clock.
 import json
-import keys { FakeKeys }
 import random
 import sql
 import tasks
 import server/access_test { Customer }
 import server/db { Schema }
 import server/request_search
-import server/scenarios { Reply, TestClient, anonymous, as_user, wait }
+import server/scenarios { Reply, TestClient, anonymous, wait }
 import server/test_db
 import server/two_worlds
 import ./layout { Layout }
 import ./samples
 import ./world { Door, Room, Things }
+import ./scenes/helpers/building {
+  add_borrowed_world, add_draft, add_edited_attic, add_published, add_room, add_shared_room,
+  add_world, bos_doors, build_around, door, draft_body, fetching_the_red_key, get_plan,
+  has_nothing_to_undo, keys_named, lines_of, nothing, one_star, publish, red_key, repair, room_body,
+  save_room, says, send_plan, shows_room, undo, undoes_to, with_castle, with_layout, with_stars,
+}
+import ./scenes/helpers/races { Race, hold }
+import ./scenes/helpers/requests { Request, every_change, kinds_of_change }
+import ./scenes/helpers/rows {
+  all_rows, row_versions, rows_with_both_spellings, rows_with_look_alikes, try_to_commit,
+  with_saved_club,
+}
+import ./scenes/helpers/service {
+  Club, add_club, add_member, fake_keys, is_refused, operator, sign_in, with_key, with_server,
+  with_token,
+}
+import ./scenes/helpers/slots { Design, Slot, fill_slots, has_same_maker }
 
 with scenarios
-
-const admin_token: Str = "the operator's token for tests"
-
-// The test database accepts any client, so its password is empty.
-with Keys, KeyChecks =
-  FakeKeys.with_keys([("DATABASE_URL", "".bytes), ("ADMIN_TOKEN", admin_token.bytes)])
-
-fn with_server(scene: fn()) { test_db.run(main, database.Migrations.steps, scene) }
-
-fn with_token(name: Str, token: Str) -> TestClient {
-  as_user(name).with_header("authorization", "Bearer {token}")
-}
-
-fn operator() -> TestClient { with_token("operator", admin_token) }
-
-fn sign_in(club_id: Int, id: Int, name: Str) -> TestClient {
-  with_token(name, operator().post("/clubs/{club_id}/members/{id}/token", "").text_at("token"))
-}
-
-fn add_member(club_id: Int, name: Str, role: Str) -> TestClient {
-  body = json.object().text("name", name).text("role", role).finish()
-  sign_in(club_id, operator().post("/clubs/{club_id}/members", body).int_at("id"), name)
-}
-
-// Its members are added in this order, so in the first club their ids are 1, 2 and 3.
-data Club { id: Int, leader: TestClient, ann: TestClient, bo: TestClient }
-
-fn add_club(name: Str = "Owls") -> Club {
-  id = operator().post("/clubs", json.object().text("name", name).finish()).int_at("id")
-  Club {
-    id,
-    leader: add_member(id, "{name} leader", "leader"),
-    ann: add_member(id, "{name} Ann", "child"),
-    bo: add_member(id, "{name} Bo", "child"),
-  }
-}
-
-fn with_key(sender: TestClient, key: Str = "k") -> TestClient {
-  sender.with_header("idempotency-key", key)
-}
-
-fn is_refused(reply: Reply, status: Int, code: Str) -> Bool {
-  reply.status() == status and reply.text_at("code") == code
-}
-
-// Runs a scene on a club that an earlier build saved, in a database that has only that build's
-// `migrations`. Its members have to be the leader, Ann and Bo, in that order.
-fn with_saved_club(migrations: [db.Step], rows: Sql, scene: fn(Club)) {
-  test_db.run(main, migrations, inserts: [rows], () => {
-    (leader, ann, bo) = (sign_in(1, 1, "leader"), sign_in(1, 2, "Ann"), sign_in(1, 3, "Bo"))
-    scene(Club { id: 1, leader, ann, bo })
-  })
-}
+with Keys, KeyChecks = fake_keys()
 
 // ## Clubs
 
@@ -101,26 +65,6 @@ test "a leader manages only the children of their own club" {
 }
 
 // ## Rooms
-
-const red_key: Str = `{"keys":["red"]}`
-const one_star: Str = `{"stars":1}`
-const nothing: Str = `{}`
-
-fn room_body(name: Str, holds: Str) -> Text { "\{\"name\":{json.quote(name)},\"holds\":{holds}}" }
-
-fn add_room(maker: TestClient, name: Str, holds: Str = nothing) -> Int {
-  maker.post("/rooms", room_body(name, holds)).int_at("id")
-}
-
-fn add_shared_room(maker: TestClient, name: Str, holds: Str = nothing) -> Int {
-  id = add_room(maker, name, holds)
-  expect maker.put("/rooms/{id}/shared", "").status() == 204
-  id
-}
-
-fn save_room(maker: TestClient, id: Int, name: Str, holds: Str) -> Reply {
-  maker.put("/rooms/{id}", room_body(name, holds))
-}
 
 test "a room is private until it's shared, and then the club can see it but not change it" {
   with_server(() => {
@@ -164,39 +108,6 @@ test "a retry doesn't add a room twice" {
 }
 
 // ## Drafts
-
-fn door(from: Int, to: Int, needs: Str? = none) -> Text {
-  ends = "\"from\":{from},\"to\":{to}"
-  if needs is some(things) { "\{{ends},\"needs\":{things}}" } else { "\{{ends}}" }
-}
-
-// The first room is the start, and the last has the treasure.
-fn draft_body(rooms: [Int], doors: [Text], name: Str = "Castle") -> Text {
-  with_layout(name, """
-    \{"rooms": {json.encode(rooms)}, "start": {rooms[0]}, "treasure": {rooms[rooms.size - 1]},
-      "doors": [{doors.join(",")}]}
-    """)
-}
-
-// For a layout that was read from a reply, or that makes no sense.
-fn with_layout(name: Str, layout: Str) -> Text {
-  "\{\"name\":{json.quote(name)},\"layout\":{layout}}"
-}
-
-fn add_draft(maker: TestClient, rooms: [Int], doors: [Text]) -> Int {
-  maker.post("/worlds", draft_body(rooms, doors)).int_at("id")
-}
-
-// Adds a hall and a vault for the maker, and returns the body of a draft in which the hall has an
-// open door to `side_room`, and a locked one to the vault.
-fn build_around(maker: TestClient, name: Str, side_room: Int, needs: Str = red_key) -> Text {
-  (hall, vault) = (add_room(maker, "Hall"), add_room(maker, "Vault"))
-  draft_body([hall, side_room, vault], [door(hall, side_room), door(hall, vault, needs)], name)
-}
-
-fn add_world(maker: TestClient, name: Str, side_room: Int, needs: Str = red_key) -> Int {
-  maker.post("/worlds", build_around(maker, name, side_room, needs)).int_at("id")
-}
 
 test "a check gives a hint or a walkthrough, by a friend's room as it is now" {
   with_server(() => {
@@ -266,14 +177,6 @@ test "only its maker sees or changes a draft" {
 
 // ## Publishing
 
-fn publish(maker: TestClient, id: Int) -> Reply { maker.post("/worlds/{id}/publish", "") }
-
-fn add_published(maker: TestClient, name: Str, side_room: Int, needs: Str = red_key) -> Int {
-  id = add_world(maker, name, side_room, needs)
-  expect publish(maker, id).status() == 200
-  id
-}
-
 test "a world is published only once it can be finished, and only to its club" {
   with_server(() => {
     (owls, foxes) = (add_club("Owls"), add_club("Foxes"))
@@ -329,15 +232,6 @@ test "a world is unpublished only by its maker or their leader" {
 
 // ## Editing a shared room
 
-// Bo's attic has the key that Ann's published castle needs.
-fn with_castle(scene: fn(Club, Int, Int)) {
-  with_server(() => {
-    club = add_club()
-    attic = add_shared_room(club.bo, "Attic", red_key)
-    scene(club, attic, add_published(club.ann, "Castle", attic))
-  })
-}
-
 test "an edit that would spoil a friend's published world is refused, and changes no world" {
   with_castle((club, attic, castle) => {
     own = add_published(club.bo, "Fort", attic)
@@ -392,14 +286,6 @@ test "a room stays, and stays shared, while a friend's published world has it" {
   })
 }
 
-fn try_to_commit(statement: sql.Statement) -> Text {
-  with db.Pool = db.new_pool(), db.Db = test_db.of_scene() {
-    db.transaction(tx => tx.execute(statement)) catch e { return "{e}" }
-  }
-
-  "committed"
-}
-
 // No route sends these, so they stand for a later bug, or for another program.
 test "the database refuses a published world whose links aren't exactly its rooms" {
   with_castle((club, attic, castle) => {
@@ -421,43 +307,6 @@ test "the database refuses a published world whose links aren't exactly its room
 }
 
 // ## Two requests at once
-
-// A simulation tries many orders, but seldom the worst, in which both requests have read all that
-// they need before either writes. Only the club's lock prevents that.
-type Race = in_any_order | both_read_first
-
-// Sends the requests for turns 0 and 1 at the same time, and returns their statuses.
-fn Race.run(self, send: concurrent fn(Int) -> Reply) -> List<Int> {
-  if self is :in_any_order {
-    return simulate(only: [], () => tasks.map_index(2, turn => send(turn).status()))
-  }
-
-  (_, statuses) = tasks.all(
-    () => hold_writes_until_two_wait(),
-    () => {
-      wait(100ms)
-      tasks.map_index(2, turn => send(turn).status())
-    },
-  )
-
-  statuses
-}
-
-// This lock lets a request read rooms, and stops it when it first changes or links one. The other
-// then waits for the club's lock, or without that would read too, and wait here.
-fn hold_writes_until_two_wait() {
-  with db.Pool = db.new_pool(), db.Db = test_db.of_scene() {
-    db.transaction_no_retry(tx => {
-      _ = tx.execute_and_count("lock table room in exclusive mode")
-      waiting: Sql = """
-        select pid from pg_locks join pg_stat_activity using (pid)
-        where not granted and datname = current_database()
-        """
-      wait(1s)
-      expect test_db.rows(waiting).size == 2
-    })
-  }
-}
 
 test "when a world is published as its room is emptied, unshared or deleted, only one succeeds" {
   with_server(() => {
@@ -499,18 +348,6 @@ test "when two friends each remove one of a world's two stars at once, the last 
 
 // ## Slow requests
 
-// This holds up whatever needs the lock, as slow work would.
-fn hold(lock: sql.Statement, seconds: Int = 1) {
-  with db.Pool = db.new_pool(), db.Db = test_db.of_scene() {
-    db.transaction_no_retry(tx => {
-      for _ in 0..seconds {
-        _ = tx.execute_and_count(lock)  // An idle transaction would be ended.
-        wait(1s)
-      }
-    })
-  }
-}
-
 test "a slow edit isn't saved after its token has been replaced" {
   with_server(() => {
     club = add_club()
@@ -529,61 +366,6 @@ test "a slow edit isn't saved after its token has been replaced" {
 
     expect club.bo.get("/rooms/{attic}").body == seen
   })
-}
-
-data Request { method: Text, path: Text, body: Text = "\{}" }
-
-fn Request.send(self, sender: TestClient) -> Reply { sender.call(@method, @path, @body) }
-
-const kinds_of_change = 14
-
-// Sets up a request by the club's leader to each route that writes. They succeed in any order.
-fn every_change(club: Club) -> [Request; kinds_of_change] {
-  (me, members) = (club.leader, "/clubs/{club.id}/members")
-  (attic, child) = (add_shared_room(me, "Attic", red_key), `{"name":"Cy","role":"child"}`)
-  (room, world) = (room_body("Loft", red_key), build_around(me, "Fort", attic))
-  broken = add_world(me, "Ruin", add_shared_room(me, "Den"))
-  [
-    Request { method: "POST", path: "/rooms", body: room },
-    Request { method: "PUT", path: "/rooms/{attic}", body: room },
-    Request { method: "POST", path: "/rooms/{add_edited_attic(me)}/undo" },
-    Request { method: "DELETE", path: "/rooms/{add_room(me, "Den")}" },
-    Request { method: "PUT", path: "/rooms/{add_room(me, "Den")}/shared" },
-    Request { method: "DELETE", path: "/rooms/{add_shared_room(me, "Den")}/shared" },
-    Request { method: "POST", path: "/worlds", body: world },
-    Request { method: "PUT", path: "/worlds/{add_world(me, "Castle", attic)}", body: world },
-    Request { method: "DELETE", path: "/worlds/{add_published(me, "Castle", attic)}" },
-    Request { method: "POST", path: "/worlds/{add_world(me, "Castle", attic)}/publish" },
-    Request {
-      method: "POST",
-      path: "/worlds/{broken}/repair",
-      body: consent(get_plan(me, broken)),
-    },
-    Request { method: "DELETE", path: "/published/{add_published(me, "Castle", attic)}" },
-    Request { method: "POST", path: members, body: child },
-    Request { method: "POST", path: "{members}/{me.post(members, child).int_at("id")}/token" },
-  ]
-}
-
-// Every row that a route can write, as its table, its values and its xmin. Postgres gives a row a
-// new xmin whenever it's written, even with the values that it had. The server library's table of
-// idempotency keys is left out, since it's swept whether or not a request comes.
-fn row_versions() -> List<List<Text?>> {
-  test_db.rows("""
-    select 'club', club::text, xmin::text from club
-    union select 'member', member::text, xmin::text from member
-    union select 'room', room::text, xmin::text from room
-    union select 'earlier_room', earlier_room::text, xmin::text from earlier_room
-    union select 'refused_edit', refused_edit::text, xmin::text from refused_edit
-    union select 'world', world::text, xmin::text from world
-    union select 'publication', publication::text, xmin::text from publication
-    union select 'link', link::text, xmin::text from link order by 1, 2
-    """)
-}
-
-// The same without xmin, so that a save which changes nothing doesn't show.
-fn all_rows(except: Str? = none) -> List<List<Text?>> {
-  row_versions().filter(row => row[0] != except).map(row => copy row[..2])
 }
 
 // A slow body holds a request up after its token is looked up, and a lock does so as it writes.
@@ -1037,30 +819,6 @@ test "a refused edit is forgotten once its room is private or gone" {
 // The proofs stop at the SQL, so this goes through it. Ann and Bo each have two rooms of stars and
 // two worlds. A world's last door needs some stars, so it can be finished if its rooms have enough.
 
-// Slots 0 and 2 are Ann's, and 1 and 3 are Bo's. A slot's room and its world have the id slot + 1.
-type Slot = Int where 0 <= it <= 3
-
-fn has_same_maker(one: Slot, other: Slot) -> Bool { one % 2 == other % 2 }
-
-// A world of these rooms and then its maker's vault, whose door needs this many stars.
-data Design { rooms: List<Slot>, needs: Int }
-
-// Each maker's vault comes after the slots' rooms.
-fn Design.body(self, world: Slot) -> Text {
-  (ids, vault) = (@rooms.map(room => room + 1), 5 + world % 2)
-  doors = ids.map(id => door(ids[0], id)) + [door(ids[0], vault, with_stars(@needs))]
-  draft_body(ids + [vault], doors)
-}
-
-// Gives each slot a shared room with one star, and a draft. Returns the maker of each.
-fn fill_slots(club: Club, design_for: fn(Slot) -> Design) -> [TestClient; 4] {
-  makers = [club.ann, club.bo, club.ann, club.bo]
-  for maker in makers { _ = add_shared_room(maker, "Attic", one_star) }
-  for maker in makers[..2] { _ = add_room(maker, "Vault") }
-  for world, maker in makers { _ = maker.post("/worlds", design_for(world).body(world)) }
-  makers
-}
-
 data Model {
   stars: [Int; 4] = [1; 4],
   stars_before_edit: [Int?; 4] = [none, none, none, none],
@@ -1192,16 +950,6 @@ test "publishing and editing agree with a plain model" (seed: u64) {
 
 // ## Names of keys and switches
 
-fn lines_of(reply: Reply) -> List<Text> {
-  List.filled_by(reply.int_at("walkthrough.size"), at => reply.text_at("walkthrough.{at}.say"))
-}
-
-const fetching_the_red_key: List<Text> = [
-  "Start in Hall.",
-  "Go into Attic. Pick up the red key.",
-  "Go back to Hall. The door opens with the red key. Go into Vault. You found the treasure!",
-]
-
 // Checks a world of Ann's whose side room is Bo's.
 fn check_with(club: Club, holds: Str, needs: Str) -> Reply {
   id = add_world(club.ann, "Castle", add_shared_room(club.bo, "Attic", holds), needs)
@@ -1310,26 +1058,6 @@ test "a room can be saved again with what was read from it" {
   })
 }
 
-// These rows were saved when `red` and `red key` were different keys.
-const rows_with_both_spellings: Sql = """
-  insert into club (name) values ('Owls');
-  insert into member (club_id, name, role)
-    values (1, 'Leader', 'leader'), (1, 'Ann', 'child'), (1, 'Bo', 'child');
-  insert into room (club_id, owner_id, name, is_shared, holds) values
-    (1, 3, 'Attic', true, '\{"keys": ["red", "red key"], "switches": [], "stars": 0}'),
-    (1, 2, 'Hall', false, '\{"keys": [], "switches": [], "stars": 0}'),
-    (1, 2, 'Vault', false, '\{"keys": [], "switches": [], "stars": 0}');
-  insert into world (club_id, owner_id, name, layout) values (1, 2, 'Castle',
-    '\{"rooms": [1, 2, 3], "start": 2, "treasure": 3, "doors": [
-      \{"from": 2, "to": 1, "needs": \{"keys": [], "switches": [], "stars": 0}},
-      \{"from": 2, "to": 3, "needs": \{"keys": ["red", "red key"], "switches": [], "stars": 0}}]}');
-  insert into publication (id, club_id, owner_id, name, layout)
-    select id, club_id, owner_id, name, layout from world;
-  insert into link (club_id, room_id, world_id) select 1, id, 1 from room;
-  insert into refused_edit (room_id, club_id, name, holds) values
-    (1, 1, 'Attic', '\{"keys": ["red key"], "switches": ["moon", "moon  switch"], "stars": 0}')
-  """
-
 test "what was saved with two spellings of a name has that thing once" {
   // The database is as that build left it, so the server also has to add the later rules to it.
   with_saved_club(database.Migrations.steps[..8], rows_with_both_spellings, club => {
@@ -1355,8 +1083,6 @@ test "what was saved with two spellings of a name has that thing once" {
 }
 
 // ## Names that look alike
-
-fn keys_named(names: [Str]) -> Text { json.object().put("keys", names).finish() }
 
 test "the dragon's key from a tablet opens the dragon's door" {
   with_server(() => {
@@ -1433,31 +1159,6 @@ test "curling a key's apostrophe spoils no world, and a room's name keeps its ow
   })
 }
 
-// These rows were saved when each apostrophe and each invisible character counted.
-const rows_with_look_alikes: Sql = """
-  insert into club (name) values ('Owls');
-  insert into member (club_id, name, role)
-    values (1, 'Leader', 'leader'), (1, 'Ann', 'child'), (1, 'Bo', 'child');
-  insert into room (club_id, owner_id, name, is_shared, holds) values
-    (1, 3, 'Attic', true, '\{"stet_version": 2, "keys": ["bo''s", "bo\u{2019}s", "\u{200b}"]}'),
-    (1, 3, 'Attic', true, '\{"stet_version": 2, "keys": ["dragon''s"]}'),
-    (1, 2, 'Hall', false, '\{"stet_version": 2}'),
-    (1, 2, 'Vault', false, '\{"stet_version": 2}');
-  insert into world (club_id, owner_id, name, layout) values
-    (1, 2, 'Castle', '\{"rooms": [1, 3, 4], "start": 3, "treasure": 4, "doors": [
-      \{"from": 3, "to": 1, "needs": \{"stet_version": 2}},
-      \{"from": 3, "to": 4,
-        "needs": \{"stet_version": 2, "keys": ["bo''s", "bo\u{2019}s", "\u{200b}"]}}]}'),
-    (1, 2, 'Lair', '\{"rooms": [2, 3, 4], "start": 3, "treasure": 4, "doors": [
-      \{"from": 3, "to": 2, "needs": \{"stet_version": 2}},
-      \{"from": 3, "to": 4, "needs": \{"stet_version": 2, "keys": ["dragon''s"]}}]}');
-  with published as (insert into publication select * from world returning id, layout)
-    insert into link (club_id, room_id, world_id)
-    select 1, jsonb_array_elements_text(layout -> 'rooms')::bigint, id from published;
-  insert into refused_edit (room_id, club_id, name, holds) values
-    (2, 1, 'Loft', '\{"stet_version": 2, "keys": ["dragon\u{2019}s"]}')
-  """
-
 test "what was saved with names that look alike, or can't be seen, has each thing once" {
   with_saved_club(database.Migrations.steps, rows_with_look_alikes, club => {
     (room, draft) = (club.bo.get("/rooms/1"), club.ann.get("/worlds/1"))
@@ -1486,26 +1187,12 @@ test "an edit that was refused for its apostrophe is allowed, once it's sent aga
 
 // ## Repairs
 
-fn get_plan(maker: TestClient, id: Int) -> Reply { maker.get("/worlds/{id}/repair") }
-
-fn says(shown: Reply) -> List<Text> {
-  List.filled_by(shown.int_at("changes.size"), at => shown.text_at("changes.{at}.say"))
-}
-
 // Ann's hall is room 1, Bo's attic is room 2, and her vault is room 3.
 fn add_locked_vault(club: Club) -> Int {
   hall = add_room(club.ann, "Hall", one_star)
   (attic, vault) = (add_shared_room(club.bo, "Attic"), add_room(club.ann, "Vault", red_key))
   doors = [door(hall, attic), door(hall, vault, `{"keys":["red"],"stars":3}`)]
   add_draft(club.ann, [hall, attic, vault], doors)
-}
-
-fn bos_doors() -> List<Text> { [door(1, 2, red_key), door(2, 3, `{"stars":2}`)] }
-
-// The attic and the loft, which are rooms 1 and 2, are the friend's. Ann's vault is room 3.
-fn add_borrowed_world(ann: TestClient, friend: TestClient) -> Int {
-  attic = add_shared_room(friend, "Attic", one_star)
-  add_draft(ann, [attic, add_shared_room(friend, "Loft"), add_room(ann, "Vault")], bos_doors())
 }
 
 test "asking for a plan changes nothing" {
@@ -1552,19 +1239,6 @@ test "a plan doesn't give away that a friend's draft has a room" {
     expect club.ann.delete("/rooms/1/shared").status() == 204
     expect get_plan(club.ann, id).body == before
   })
-}
-
-fn consent(shown: Reply) -> Text { json.object().text("plan", shown.text_at("plan")).finish() }
-
-fn send_plan(maker: TestClient, id: Int, shown: Reply) -> Reply {
-  maker.post("/worlds/{id}/repair", consent(shown))
-}
-
-fn repair(maker: TestClient, id: Int) -> Reply {
-  done = send_plan(maker, id, get_plan(maker, id))
-  expect done.status() == 200
-  expect done.json_at("walkthrough") == maker.get("/worlds/{id}/check").json_at("walkthrough")
-  done
 }
 
 fn holds_of(viewer: TestClient, id: Int) -> Text { viewer.get("/rooms/{id}").json_at("holds") }
@@ -1961,31 +1635,6 @@ test "carrying out a drawn plan makes the changes that were shown, and no others
 
 // ## Undo
 
-fn undo(maker: TestClient, id: Int) -> Reply { maker.post("/rooms/{id}/undo", "") }
-
-fn has_nothing_to_undo(maker: TestClient, id: Int) -> Bool {
-  before = all_rows()
-  refused = undo(maker, id)
-  is_refused(refused, 409, "nothing_to_undo")
-    and refused.text_at("error") == "There's nothing to undo in this room."
-    and all_rows() == before
-}
-
-fn shows_room(reply: Reply, name: Str, holds: Str) -> Bool {
-  reply.status() == 200
-    and reply.text_at("name") == name
-    and json.decode<Things>(reply.json_at("holds")) == json.decode<Things>(holds)
-}
-
-// Checks the reply to an undo, how the room then reads, and that a second undo changes nothing.
-fn undoes_to(maker: TestClient, id: Int, name: Str, holds: Str) -> Bool {
-  shows_room(undo(maker, id), name, holds)
-    and shows_room(maker.get("/rooms/{id}"), name, holds)
-    and has_nothing_to_undo(maker, id)
-}
-
-fn with_stars(count: Int) -> Text { json.object().put("stars", count).finish() }
-
 test "an undo gives a room back its name and things, and there's no redo" {
   with_server(() => {
     ann = add_club().ann
@@ -2071,13 +1720,6 @@ test "each room has its own edit to undo, which is deleted with it" {
     expect undoes_to(ann, ids[0], "Hall", one_star) and undoes_to(ann, ids[1], "Shed", one_star)
     expect test_db.rows("select * from earlier_room").is_empty()
   })
-}
-
-// The last edit of this shared room gave it the red key.
-fn add_edited_attic(maker: TestClient) -> Int {
-  attic = add_shared_room(maker, "Loft", one_star)
-  expect save_room(maker, attic, "Attic", red_key).status() == 200
-  attic
 }
 
 test "an undo that would spoil a friend's world is refused, and the leader can clear its way" {
