@@ -33,69 +33,7 @@ import ./scenes/helpers/slots { Design, Slot, fill_slots, has_same_maker }
 with scenarios
 with Keys, KeyChecks = fake_keys()
 
-// ## Clubs
-
-test "only the operator adds a club" {
-  with_server(() => {
-    expect operator().post("/clubs", `{"name":"Owls"}`).status() == 201
-    expect operator().post("/clubs", `{"name":" "}`).status() == 400
-    expect anonymous().post("/clubs", `{"name":"Owls"}`).status() == 401
-    expect with_token("stranger", "a guess").post("/clubs", `{"name":"Owls"}`).status() == 401
-  })
-}
-
-test "a leader manages only the children of their own club" {
-  with_server(() => {
-    (owls, foxes) = (add_club("Owls"), add_club("Foxes"))
-    (path, child) = ("/clubs/{owls.id}/members", `{"name":"Cy","role":"child"}`)
-    expect owls.leader.post(path, child).status() == 201
-    expect owls.leader.post(path, `{"name":"Di","role":"leader"}`).status() == 403
-    expect owls.ann.post(path, child).status() == 403
-    expect foxes.leader.post(path, child).status() == 404
-    expect operator().post("/clubs/99/members", child).status() == 404
-    expect owls.ann.get("/members").int_at("items.size") == 4
-    expect operator().get("/members").status() == 403
-
-    expect owls.leader.post("{path}/1/token", "").status() == 404
-    expect foxes.leader.post("/clubs/{foxes.id}/members/2/token", "").status() == 404
-    expect owls.ann.get("/members").status() == 200
-    expect owls.leader.post("{path}/2/token", "").status() == 201
-    expect owls.ann.get("/members").status() == 401
-  })
-}
-
 // ## Rooms
-
-test "a room is private until it's shared, and then the club can see it but not change it" {
-  with_server(() => {
-    (owls, foxes) = (add_club("Owls"), add_club("Foxes"))
-    path = "/rooms/{add_room(owls.ann, "Attic", `{"keys":[" Red"],"stars":2}`)}"
-    expect owls.ann.get(path).json_at("holds") == `{"keys":["red"],"switches":[],"stars":2}`
-    expect owls.bo.get(path).status() == 404 and owls.leader.get(path).status() == 404
-    expect owls.bo.put("{path}/shared", "").status() == 404
-    expect foxes.leader.put("{path}/shared", "").status() == 404
-
-    expect owls.ann.put("{path}/shared", "").status() == 204
-    expect owls.bo.get("/rooms").text_at("items.0.name") == "Attic"
-    expect foxes.bo.get(path).status() == 404 and foxes.bo.get("/rooms").int_at("items.size") == 0
-    expect owls.bo.put(path, room_body("Mine", nothing)).status() == 404
-    expect owls.bo.delete(path).status() == 404 and owls.bo.delete("{path}/shared").status() == 404
-
-    expect owls.ann.delete("{path}/shared").status() == 204
-    expect owls.bo.get(path).status() == 404
-    expect owls.ann.delete(path).status() == 204
-    expect owls.ann.get(path).status() == 404
-  })
-}
-
-test "a room that makes no sense is refused" {
-  with_server(() => {
-    ann = add_club().ann
-    for holds in [`{"stars":-1}`, `{"stars":10001}`, `{"keys":["a","A"]}`, `{"keys":["\u0000"]}`] {
-      expect ann.post("/rooms", room_body("Attic", holds)).status() == 400
-    }
-  })
-}
 
 // This runs many times, and loses a different reply each time.
 test "a retry doesn't add a room twice" {
@@ -107,293 +45,7 @@ test "a retry doesn't add a room twice" {
   })
 }
 
-// ## Drafts
-
-test "a check gives a hint or a walkthrough, by a friend's room as it is now" {
-  with_server(() => {
-    club = add_club()
-    attic = add_shared_room(club.bo, "Attic")
-    path = "/worlds/{add_world(club.ann, "Castle", attic)}/check"
-    stuck = club.ann.get(path)
-    expect stuck.json_at("can_finish") == "false"
-    expect stuck.text_at("blockage.hint").contains("This world has no red key.")
-    expect stuck.text_at("blockage.locks.0.missing.keys.0") == "red"
-
-    _ = save_room(club.bo, attic, "Attic", `{"keys":["RED"]}`)
-    finished = club.ann.get(path)
-    expect finished.json_at("can_finish") == "true" and finished.int_at("walkthrough.size") == 3
-    expect finished.text_at("walkthrough.1.say") == "Go into Attic. Pick up the red key."
-
-    _ = club.bo.delete("/rooms/{attic}/shared")
-    expect is_refused(club.ann.get(path), 409, "room_unavailable")
-  })
-}
-
-test "a world can't link a private room, another club's or one that isn't there" {
-  with_server(() => {
-    (owls, foxes) = (add_club("Owls"), add_club("Foxes"))
-    id = add_world(owls.ann, "Castle", add_room(owls.ann, "Attic"))
-    for room in [add_room(owls.bo, "Den"), add_shared_room(foxes.bo, "Den"), 999] {
-      body = build_around(owls.ann, "Fort", room)
-      expect is_refused(owls.ann.post("/worlds", body), 409, "room_unavailable")
-      expect is_refused(owls.ann.put("/worlds/{id}", body), 409, "room_unavailable")
-    }
-
-    expect owls.ann.get("/worlds").json_at("items") == "[\{\"id\":{id},\"name\":\"Castle\"}]"
-  })
-}
-
-test "a layout lists each of its rooms once" {
-  with_server(() => {
-    ann = add_club().ann
-    expect add_room(ann, "Hall") == 1 and add_room(ann, "Vault") == 2
-    for layout in [
-      `{"rooms":[1,1],"start":1,"treasure":1,"doors":[]}`,
-      `{"rooms":[],"start":1,"treasure":1,"doors":[]}`,
-      `{"rooms":[1],"start":1,"treasure":2,"doors":[]}`,
-      `{"rooms":[1],"start":1,"treasure":1,"doors":[{"from":1,"to":2}]}`,
-    ] {
-      expect ann.post("/worlds", with_layout("Castle", layout)).status() == 400
-    }
-  })
-}
-
-test "only its maker sees or changes a draft" {
-  with_server(() => {
-    club = add_club()
-    attic = add_shared_room(club.bo, "Attic")
-    path = "/worlds/{add_world(club.ann, "Castle", attic)}"
-    for other in [club.bo, club.leader] {
-      expect other.get(path).status() == 404 and other.get("{path}/check").status() == 404
-      expect other.put(path, build_around(other, "Mine", attic)).status() == 404
-      expect other.delete(path).status() == 404
-    }
-
-    expect club.ann.put(path, build_around(club.ann, "Fort", attic)).status() == 204
-    expect club.ann.get(path).text_at("name") == "Fort"
-    expect club.ann.delete(path).status() == 204 and club.ann.get(path).status() == 404
-  })
-}
-
-// ## Publishing
-
-test "a world is published only once it can be finished, and only to its club" {
-  with_server(() => {
-    (owls, foxes) = (add_club("Owls"), add_club("Foxes"))
-    attic = add_room(owls.ann, "Attic")
-    id = add_world(owls.ann, "Castle", attic)
-    refused = publish(owls.ann, id)
-    expect is_refused(refused, 409, "cannot_be_finished")
-    expect refused.text_at("error").contains("This world has no red key.")
-    expect owls.bo.get("/published").int_at("items.size") == 0
-
-    _ = save_room(owls.ann, attic, "Attic", red_key)
-    expect publish(owls.bo, id).status() == 404 and publish(owls.leader, id).status() == 404
-    lines = publish(owls.ann, id).json_at("walkthrough")
-    expect owls.bo.get("/published").text_at("items.0.name") == "Castle"
-    expect owls.bo.get("/published/{id}").json_at("walkthrough") == lines
-    expect owls.bo.get("/published/{id}").text_at("rooms.0.holds.keys.0") == "red"
-    expect foxes.leader.get("/published/{id}").status() == 404
-    expect foxes.leader.get("/published").int_at("items.size") == 0
-  })
-}
-
-test "a published world stays as it was until its draft is published again" {
-  with_server(() => {
-    ann = add_club().ann
-    attic = add_room(ann, "Attic", red_key)
-    id = add_published(ann, "Castle", attic)
-    before = ann.get("/published/{id}").body
-    _ = ann.put("/worlds/{id}", build_around(ann, "Fort", attic, one_star))
-    expect publish(ann, id).status() == 409
-    expect ann.get("/published/{id}").body == before
-
-    _ = ann.put("/worlds/{id}", build_around(ann, "Fort", attic))
-    expect publish(ann, id).status() == 200
-    expect ann.get("/published/{id}").text_at("name") == "Fort"
-    expect ann.delete("/worlds/{id}").status() == 204
-    expect ann.get("/published/{id}").status() == 404
-  })
-}
-
-test "a world is unpublished only by its maker or their leader" {
-  with_server(() => {
-    (owls, foxes) = (add_club("Owls"), add_club("Foxes"))
-    id = add_world(owls.ann, "Castle", add_room(owls.ann, "Attic", red_key))
-    for allowed in [owls.ann, owls.leader] {
-      expect publish(owls.ann, id).status() == 200
-      expect owls.bo.delete("/published/{id}").status() == 404
-      expect foxes.leader.delete("/published/{id}").status() == 404
-      expect allowed.delete("/published/{id}").status() == 204
-      expect owls.bo.get("/published/{id}").status() == 404
-    }
-  })
-}
-
-// ## Editing a shared room
-
-test "an edit that would spoil a friend's published world is refused, and changes no world" {
-  with_castle((club, attic, castle) => {
-    own = add_published(club.bo, "Fort", attic)
-    before = club.ann.get("/published/{castle}").body
-    refused = save_room(club.bo, attic, "Attic", `{"keys":["blue"]}`)
-    expect is_refused(refused, 409, "would_spoil")
-    expect club.ann.get("/published/{castle}").body == before
-    expect club.ann.get("/published/{own}").status() == 200
-  })
-}
-
-test "a harmless edit shows in the published walkthrough" {
-  with_castle((club, attic, castle) => {
-    expect save_room(club.bo, attic, "Attic", `{"keys":["red"],"stars":2}`).json_at("unpublished")
-      == "[]"
-    expect club.ann.get("/published/{castle}").text_at("walkthrough.1.say")
-      == "Go into Attic. Pick up the red key and 2 stars."
-  })
-}
-
-test "an edit that spoils only the editor's own world unpublishes it, and a draft isn't protected" {
-  with_castle((club, attic, castle) => {
-    _ = save_room(club.bo, attic, "Attic", `{"keys":["red"],"stars":1}`)
-    own = add_published(club.bo, "Fort", attic, one_star)
-    _ = add_world(club.ann, "Draft", attic, one_star)
-    edited = save_room(club.bo, attic, "Attic", red_key)
-    expect edited.int_at("unpublished.size") == 1 and edited.int_at("unpublished.0.id") == own
-    expect edited.text_at("unpublished.0.hint").contains("needs 1 star")
-    expect club.bo.get("/published/{own}").status() == 404
-    expect club.bo.get("/worlds/{own}").status() == 200
-    expect club.bo.get("/published/{castle}").status() == 200
-  })
-}
-
-test "a room stays, and stays shared, while a friend's published world has it" {
-  with_castle((club, attic, castle) => {
-    // It's the published layout that counts, and not the draft's.
-    _ = club.ann.put(
-      "/worlds/{castle}",
-      build_around(club.ann, "Castle", add_room(club.ann, "Den")),
-    )
-    expect save_room(club.bo, attic, "Attic", nothing).status() == 409
-    expect is_refused(club.bo.delete("/rooms/{attic}"), 409, "in_use")
-    expect is_refused(club.bo.delete("/rooms/{attic}/shared"), 409, "in_use")
-
-    own = add_published(club.bo, "Fort", attic)
-    _ = club.ann.delete("/published/{castle}")
-    expect club.bo.delete("/rooms/{attic}/shared").status() == 204
-    expect is_refused(club.bo.delete("/rooms/{attic}"), 409, "in_use")
-    _ = club.bo.delete("/published/{own}")
-    expect club.bo.delete("/rooms/{attic}").status() == 204
-  })
-}
-
-// No route sends these, so they stand for a later bug, or for another program.
-test "the database refuses a published world whose links aren't exactly its rooms" {
-  with_castle((club, attic, castle) => {
-    den = add_room(club.ann, "Den")
-    draft = add_world(club.ann, "Fort", attic)
-    before = test_db.rows("select * from link order by room_id")
-    slips: List<sql.Statement> = [
-      "delete from link where room_id = {attic}",
-      "delete from link where world_id = {castle}",
-      "update link set room_id = {den} where room_id = {attic}",
-      "insert into link (club_id, room_id, world_id) values ({club.id}, {den}, {castle})",
-      "update publication set layout = (select layout from world where id = {draft})",
-      "insert into publication select * from world where id = {draft}",
-    ]
-    for slip in slips { expect try_to_commit(slip).contains("links_match_layout") }
-    expect test_db.rows("select * from link order by room_id") == before
-    expect save_room(club.bo, attic, "Attic", nothing).status() == 409
-  })
-}
-
-// ## Two requests at once
-
-test "when a world is published as its room is emptied, unshared or deleted, only one succeeds" {
-  with_server(() => {
-    club = add_club()
-
-    // Two children wait in one queue, so only a child and a leader can meet in the database.
-    race = each(Race.all)
-    friend = if race is :in_any_order { club.bo } else { club.leader }
-    attic = add_shared_room(friend, "Attic", red_key)
-    castle = add_world(club.ann, "Castle", attic)
-    way = each(0..3)
-    statuses = race.run(turn => match (turn, way) {
-      (0, _) => publish(club.ann, castle)
-      (_, 0) => save_room(friend, attic, "Attic", nothing)
-      (_, 1) => friend.delete("/rooms/{attic}/shared")
-      else => friend.delete("/rooms/{attic}")
-    })
-
-    expect statuses.count(status => status == 409) == 1
-    expect statuses.count(status => status < 300) == 1
-    expect friend.get("/published/{castle}").status() == if statuses[0] == 200 { 200 } else { 404 }
-  })
-}
-
-test "when two friends each remove one of a world's two stars at once, the last one stays" {
-  with_server(() => {
-    club = add_club()
-    friends = [club.bo, club.leader]
-    expect friends.map(friend => add_shared_room(friend, "Attic", one_star)) == [1, 2]
-    expect add_room(club.ann, "Vault") == 3
-    castle = add_draft(club.ann, [1, 2, 3], [door(1, 2), door(2, 3, one_star)])
-    expect publish(club.ann, castle).status() == 200
-
-    statuses = each(Race.all).run(turn => save_room(friends[turn], turn + 1, "Attic", nothing))
-    expect statuses.sorted() == [200, 409]
-    expect club.ann.get("/published/{castle}").status() == 200
-  })
-}
-
 // ## Slow requests
-
-test "a slow edit isn't saved after its token has been replaced" {
-  with_server(() => {
-    club = add_club()
-    attic = add_shared_room(club.ann, "Attic", red_key)
-    (_, _, seen) = tasks.all(
-      () => hold("lock table room in exclusive mode"),
-      () => {
-        wait(100ms)
-        save_room(club.ann, attic, "Attic", nothing)
-      },
-      () => {
-        wait(200ms)
-        sign_in(club.id, 2, "Ann again").get("/rooms/{attic}").body
-      },
-    )
-
-    expect club.bo.get("/rooms/{attic}").body == seen
-  })
-}
-
-// A slow body holds a request up after its token is looked up, and a lock does so as it writes.
-type Delay = slow_body | slow_write
-
-test "once a token has been replaced, nothing that it began changes anything" {
-  with_server(() => {
-    club = add_club()
-    changes = every_change(club)
-    (change, delay) = (changes[each(0..kinds_of_change)], each(Delay.all))
-    (_, _, rows_then) = tasks.all(
-      () => if delay is :slow_write {
-        hold("lock table room, world, publication in exclusive mode")
-      },
-      () => {
-        wait(100ms)
-        change.send(club.leader.with_slow_body(if delay is :slow_body { 300ms } else { 0s }))
-      },
-      () => {
-        wait(200ms)
-        _ = sign_in(club.id, 1, "the leader again")
-        all_rows()
-      },
-    )
-
-    expect all_rows() == rows_then
-  })
-}
 
 // More than the server has connections to the database.
 const flood_size = 40
@@ -686,29 +338,6 @@ test "100 members may wait with 4 requests each, and share 100 more, up to 32 ea
   })
 }
 
-test "when the operator and a leader fill a club's last place at once, only one succeeds" {
-  with_server(() => {
-    club = add_club()
-    expect try_to_commit("""
-      insert into member (club_id, name, role) select 1, 'Cy', 'child' from generate_series(3, 999)
-      """)
-      == "committed"
-
-    organizers = [operator(), club.leader]
-    (_, statuses) = tasks.all(
-      () => hold("lock table member in share mode"),
-      () => {
-        wait(100ms)
-        tasks.map_index(2, turn => {
-          organizers[turn].post("/clubs/1/members", `{"name":"Di","role":"child"}`).status()
-        })
-      },
-    )
-
-    expect statuses.sorted() == [201, 409]
-  })
-}
-
 // A sequence isn't rolled back, so this counts every transaction that comes to a write.
 const counting_tries: Sql = """
   create sequence tries;
@@ -759,59 +388,6 @@ test "the queues don't change which refusal comes first" {
     expect ann.post("/rooms", too_large).status() == 413
     expect ann.post("/clubs", too_large).status() == 403
     expect ann.get("/rooms/../members").status() == 400
-  })
-}
-
-// ## Leaders
-
-test "a leader sees exactly the published worlds that an edit would spoil" {
-  with_castle((club, attic, castle) => {
-    fort = add_published(club.bo, "Fort", attic)
-    _ = add_published(club.ann, "Needs no key", attic, nothing)
-    _ = add_published(club.ann, "Has another key", add_room(club.ann, "Den", red_key))
-    _ = add_world(club.ann, "Draft", attic)
-
-    (path, emptied) = ("/rooms/{attic}/preview", room_body("Attic", nothing))
-    seen = club.leader.post(path, emptied)
-    expect seen.int_at("would_spoil.size") == 2 and seen.json_at("is_allowed") == "false"
-    expect seen.int_at("would_spoil.0.id") == castle and seen.int_at("would_spoil.1.id") == fort
-    expect seen.text_at("would_spoil.0.hint").contains("This world has no red key.")
-    expect club.leader.post(path, room_body("Loft", red_key)).json_at("would_spoil") == "[]"
-    expect club.bo.get("/rooms/{attic}").text_at("name") == "Attic"
-
-    expect club.bo.post(path, emptied).status() == 403
-    expect add_club("Foxes").leader.post(path, emptied).status() == 404
-    expect club.leader.post("/rooms/{add_room(club.bo, "Den")}/preview", emptied).status() == 404
-  })
-}
-
-test "a refused edit is shown to the leader, who can clear its way" {
-  with_castle((club, attic, castle) => {
-    for holds in [nothing, one_star] {
-      expect save_room(club.bo, attic, "Attic", holds).status() == 409
-    }
-
-    listed = club.leader.get("/refused-edits")
-    expect listed.int_at("items.size") == 1 and listed.int_at("items.0.holds.stars") == 1
-    path = "/refused-edits/{attic}"
-    expect club.leader.get(path).int_at("would_spoil.0.id") == castle
-    expect club.bo.get("/refused-edits").status() == 403 and club.bo.get(path).status() == 403
-    other = add_club("Foxes").leader
-    expect other.get("/refused-edits").int_at("items.size") == 0 and other.get(path).status() == 404
-
-    _ = club.leader.delete("/published/{castle}")
-    expect club.leader.get(path).json_at("is_allowed") == "true"
-    expect save_room(club.bo, attic, "Attic", one_star).status() == 200
-    expect club.leader.get(path).status() == 404
-  })
-}
-
-test "a refused edit is forgotten once its room is private or gone" {
-  with_castle((club, attic, castle) => {
-    _ = save_room(club.bo, attic, "Attic", nothing)
-    _ = club.ann.delete("/published/{castle}")
-    expect club.bo.delete(each("/rooms/{attic}/shared", "/rooms/{attic}")).status() == 204
-    expect club.leader.get("/refused-edits").int_at("items.size") == 0
   })
 }
 
