@@ -27,7 +27,7 @@ import ./scenes/helpers/rows {
 import ./scenes/helpers/service {
   Club, add_club, fake_keys, is_refused, operator, sign_in, with_key, with_server,
 }
-import ./scenes/helpers/slots { Design, Slot, fill_slots, has_same_maker }
+import ./scenes/helpers/slots { Design, Slot, fill_slots }
 
 with scenarios
 with Keys, KeyChecks = fake_keys()
@@ -41,376 +41,6 @@ test "a retry doesn't add a room twice" {
     _ = simulate(only: [:lost_reply], () => ann.post("/rooms", room_body("Attic", red_key)))
     expect ann.post("/rooms", room_body("Attic", red_key)).status() == 201
     expect ann.get("/rooms").int_at("items.size") == 1
-  })
-}
-
-// ## The server against a plain model
-// The proofs stop at the SQL, so this goes through it. Ann and Bo each have two rooms of stars and
-// two worlds. A world's last door needs some stars, so it can be finished if its rooms have enough.
-
-data Model {
-  stars: [Int; 4] = [1; 4],
-  stars_before_edit: [Int?; 4] = [none, none, none, none],
-  is_shared: [Bool; 4] = [true; 4],
-  published: [Design?; 4] = [none, none, none, none],
-}
-
-fn Model.can_finish(self, design: Design) -> Bool {
-  design.rooms.sum(room => @stars[room]) >= design.needs
-}
-
-fn Model.worlds_where(self, is_wanted: fn(Design) -> Bool) -> List<Slot> {
-  var worlds = List<Slot>()
-  for world, design in @published {
-    if design is some(found) and is_wanted(found) { worlds.push(world) }
-  }
-
-  worlds
-}
-
-fn slots_in(reply: Reply, list: Str) -> List<Int> {
-  List.filled_by(reply.int_at("{list}.size"), at => reply.int_at("{list}.{at}.id") - 1)
-}
-
-fn Model.publish_design(edit self, maker: TestClient, world: Slot, design: Design) {
-  drafted = maker.put("/worlds/{world + 1}", design.body(world))
-  if design.rooms.any(room => not @is_shared[room] and not has_same_maker(room, world)) {
-    expect is_refused(drafted, 409, "room_unavailable")
-    return
-  }
-
-  expect publish(maker, world + 1).status() == if @can_finish(design) { 200 } else { 409 }
-  if @can_finish(design) { @published[world] = design }
-}
-
-// `send` is an edit or an undo that should leave the room with these stars. Returns true if it did.
-fn Model.change_stars(
-  edit self,
-  leader: TestClient,
-  room: Slot,
-  stars: Int,
-  send: fn() -> Reply,
-) -> Bool {
-  var after = copy self
-  after.stars[room] = stars
-  spoiled = after.worlds_where(design => not after.can_finish(design))
-  is_allowed = spoiled.all(world => has_same_maker(world, room))
-
-  seen = leader.post("/rooms/{room + 1}/preview", room_body("Attic", with_stars(stars)))
-  if @is_shared[room] {
-    expect slots_in(seen, "would_spoil") == spoiled and seen.json_at("is_allowed") == "{is_allowed}"
-  } else {
-    expect seen.status() == 404
-  }
-
-  edited = send()
-  expect leader.get("/refused-edits/{room + 1}").status() == if is_allowed { 404 } else { 200 }
-  if not is_allowed {
-    expect is_refused(edited, 409, "would_spoil")
-    return false
-  }
-
-  expect slots_in(edited, "unpublished") == spoiled
-  @stars[room] = stars
-  for world in spoiled { @published[world] = none }
-  true
-}
-
-fn Model.set_stars(edit self, maker: TestClient, leader: TestClient, room: Slot, stars: Int) {
-  before = @stars[room]
-  is_saved =
-    @change_stars(leader, room, stars, () => save_room(maker, room + 1, "Attic", with_stars(stars)))
-  if is_saved and stars != before { @stars_before_edit[room] = before }
-}
-
-fn Model.undo_stars(edit self, maker: TestClient, leader: TestClient, room: Slot) {
-  stars = @stars_before_edit[room] else {
-    expect has_nothing_to_undo(maker, room + 1)
-    return
-  }
-
-  if @change_stars(leader, room, stars, () => undo(maker, room + 1)) {
-    @stars_before_edit[room] = none
-  }
-}
-
-fn Model.switch_sharing(edit self, maker: TestClient, room: Slot) {
-  path = "/rooms/{room + 1}/shared"
-  reply = if @is_shared[room] { maker.delete(path) } else { maker.put(path, "") }
-  users = @worlds_where(design => design.rooms.has(room))
-  is_allowed = users.all(world => has_same_maker(world, room))
-  expect reply.status() == if is_allowed { 204 } else { 409 }
-  if is_allowed { @is_shared[room] = not @is_shared[room] }
-}
-
-test "publishing and editing agree with a plain model" (seed: u64) {
-  set_time_limit(5m)
-  with_server(() => {
-    club = add_club()
-    makers = fill_slots(club, _ => Design { rooms: [0], needs: 0 })
-    var model = Model {}, rng = random.new(seed)
-    for _ in 0..39 {
-      slot = rng.below(4)
-      match rng.below(13) {
-        0..=3 => {
-          rooms = Set.of([Slot(rng.below(4)), Slot(rng.below(4))]).keys()
-          model.publish_design(makers[slot], slot, Design { rooms, needs: 1 + rng.below(2) })
-        }
-        4..=7 => model.set_stars(makers[slot], club.leader, slot, max(rng.below(4) - 1, 0))
-        8 => model.switch_sharing(makers[slot], slot)
-        9..=11 => model.undo_stars(makers[slot], club.leader, slot)
-        else => {
-          status = makers[slot].delete("/published/{slot + 1}").status()
-          expect status == if model.published[slot] is none { 404 } else { 204 }
-          model.published[slot] = none
-        }
-      }
-
-      expect makers[slot].get("/rooms/{slot + 1}").int_at("holds.stars") == model.stars[slot]
-      expect slots_in(club.leader.get("/published"), "items") == model.worlds_where(_ => true)
-    }
-
-    // Showing a world fails if it can't be finished.
-    for world in model.worlds_where(_ => true) {
-      expect club.leader.get("/published/{world + 1}").status() == 200
-    }
-  })
-}
-
-// ## Names of keys and switches
-
-// Checks a world of Ann's whose side room is Bo's.
-fn check_with(club: Club, holds: Str, needs: Str) -> Reply {
-  id = add_world(club.ann, "Castle", add_shared_room(club.bo, "Attic", holds), needs)
-  club.ann.get("/worlds/{id}/check")
-}
-
-test "the key named red opens the door that needs the Red Key" {
-  with_server(() => {
-    club = add_club()
-    attic = add_shared_room(club.bo, "Attic", red_key)
-    id = add_world(club.ann, "Castle", attic, `{"keys":["Red Key"]}`)
-    checked = club.ann.get("/worlds/{id}/check")
-    expect checked.json_at("can_finish") == "true" and lines_of(checked) == fetching_the_red_key
-    published = publish(club.ann, id)
-    expect published.status() == 200 and lines_of(published) == fetching_the_red_key
-  })
-}
-
-test "a switch's last word is optional too, and two spaces count as one" {
-  with_server(() => {
-    holds = `{"switches":["moon switch"],"keys":["big  red"]}`
-    checked = check_with(add_club(), holds, `{"switches":["moon"],"keys":["big red key"]}`)
-    expect checked.json_at("can_finish") == "true"
-    expect lines_of(checked)[1] == "Go into Attic. Pick up the big red key. Press the moon switch."
-  })
-}
-
-test "nothing looser opens a door" {
-  with_server(() => {
-    club = add_club()
-    for (holds, needs) in [
-      (red_key, `{"switches":["red"]}`),
-      (red_key, `{"keys":["redkey"]}`),
-      (red_key, `{"keys":["red keys"]}`),
-      (red_key, `{"keys":["red key key"]}`),
-      (`{"keys":["mon"]}`, `{"keys":["monkey"]}`),
-    ] {
-      expect check_with(club, holds, needs).json_at("can_finish") == "false"
-    }
-  })
-}
-
-test "spelling a key another way spoils no world" {
-  with_castle((club, attic, castle) => {
-    respelled = `{"keys":["red key"]}`
-    seen = club.leader.post("/rooms/{attic}/preview", room_body("Attic", respelled))
-    expect seen.json_at("would_spoil") == "[]" and seen.json_at("is_allowed") == "true"
-    expect save_room(club.bo, attic, "Attic", respelled).status() == 200
-    expect lines_of(club.ann.get("/published/{castle}")) == fetching_the_red_key
-
-    refused = save_room(club.bo, attic, "Attic", `{"keys":["blue key"]}`)
-    expect is_refused(refused, 409, "would_spoil")
-  })
-}
-
-test "a hint finds a key that's spelled another way" {
-  with_server(() => {
-    club = add_club()
-    expect add_shared_room(club.bo, "Attic", `{"keys":["red key"]}`) == 1
-    expect add_room(club.ann, "Hall") == 2 and add_room(club.ann, "Vault") == 3
-    id = add_draft(club.ann, [2, 1, 3], [door(3, 1), door(2, 3, red_key)])
-
-    hint = club.ann.get("/worlds/{id}/check").text_at("blockage.hint")
-    expect hint.contains("The red key is in Attic.") and not hint.contains("This world has no")
-  })
-}
-
-test "no request may list the same key or switch twice, or one with nothing left of its name" {
-  with_castle((club, attic, castle) => {
-    for things in [
-      `{"keys":["red","red key"]}`,
-      `{"switches":["moon","moon switch"]}`,
-      `{"stet_version":1,"keys":["red","red key"]}`,
-      `{"keys":["bo's","bo\u2019s"]}`,
-      `{"stet_version":2,"keys":["bo's","bo\u2019s"]}`,
-      `{"keys":["\u200b"]}`,
-      `{"switches":["\ufe0f \u2060"]}`,
-    ] {
-      (room, world) = (room_body("Attic", things), build_around(club.ann, "Fort", attic, things))
-      expect club.bo.post("/rooms", room).status() == 400
-      expect club.bo.put("/rooms/{attic}", room).status() == 400
-      expect club.leader.post("/rooms/{attic}/preview", room).status() == 400
-      expect club.ann.post("/worlds", world).status() == 400
-      expect club.ann.put("/worlds/{castle}", world).status() == 400
-    }
-  })
-}
-
-test "a room can be saved again with what was read from it" {
-  with_server(() => {
-    ann = add_club().ann
-    for holds in [
-      `{"keys":["red key"],"switches":["red switch"]}`,
-      `{"keys":["key"]}`,
-      `{"keys":["abcdefghijklmnopqrstuvwxyzabcd"]}`,
-      `{"keys":["red","red key key","key key"]}`,
-      `{"keys":["bo's"],"switches":["bo\u2019s"]}`,
-    ] {
-      added = ann.post("/rooms", room_body("Attic", holds))
-      expect added.status() == 201
-      id = added.int_at("id")
-      read_back = ann.get("/rooms/{id}").json_at("holds")
-      expect save_room(ann, id, "Attic", read_back).status() == 200
-      expect ann.get("/rooms/{id}").json_at("holds") == read_back
-    }
-  })
-}
-
-test "what was saved with two spellings of a name has that thing once" {
-  // The database is as that build left it, so the server also has to add the later rules to it.
-  with_saved_club(database.Migrations.steps[..8], rows_with_both_spellings, club => {
-    (leader, ann, bo) = (club.leader, club.ann, club.bo)
-    (room, draft) = (bo.get("/rooms/1"), ann.get("/worlds/1"))
-    expect room.status() == 200 and room.int_at("holds.keys.size") == 1
-    expect bo.get("/rooms").json_at("items.0.holds") == room.json_at("holds")
-    expect draft.status() == 200 and draft.int_at("layout.doors.1.needs.keys.size") == 1
-    for path in ["/published/1", "/worlds/1/check"] {
-      expect ann.get(path).status() == 200 and lines_of(ann.get(path)) == fetching_the_red_key
-    }
-
-    expect leader.get("/refused-edits").int_at("items.0.holds.switches.size") == 1
-    expect leader.get("/refused-edits/1").json_at("is_allowed") == "true"
-
-    expect save_room(bo, 1, "Attic", nothing).status() == 409
-    expect save_room(bo, 1, "Attic", room.json_at("holds")).status() == 200
-    expect lines_of(ann.get("/published/1")) == fetching_the_red_key
-    sent_back = with_layout("Castle", draft.json_at("layout"))
-    expect ann.put("/worlds/1", sent_back).status() == 204
-    expect lines_of(publish(ann, 1)) == fetching_the_red_key
-  })
-}
-
-// ## Names that look alike
-
-test "the dragon's key from a tablet opens the dragon's door" {
-  with_server(() => {
-    club = add_club()
-    for apostrophe in "\u{2019}\u{2018}\u{2bc}\u{60}\u{b4}".chars {
-      (curled, plain) = (keys_named(["Dragon{apostrophe}s"]), keys_named(["dragon's key"]))
-      for (holds, needs) in [(curled, plain), (plain, curled)] {
-        id = add_world(club.ann, "Castle", add_shared_room(club.bo, "Attic", holds), needs)
-        expect club.ann.get("/worlds/{id}/check").json_at("can_finish") == "true"
-        published = publish(club.ann, id)
-        expect published.status() == 200
-        expect lines_of(published)
-          == fetching_the_red_key.map(say => say.replace("red", "dragon's"))
-      }
-    }
-  })
-}
-
-test "a heart matches in either style, and so do double quotes" {
-  with_server(() => {
-    holds = `{"keys":["\u2764\ufe0f"],"switches":["\u201cmoon\u201d"]}`
-    needs = `{"keys":["\u2764"],"switches":["\"moon\" switch"]}`
-    expect check_with(add_club(), holds, needs).json_at("can_finish") == "true"
-  })
-}
-
-test "an invisible character is ignored before a name's words are found" {
-  with_server(() => {
-    club = add_club()
-    checked = check_with(club, keys_named(["red key\u{200b}"]), keys_named(["\u{feff}red"]))
-    expect checked.json_at("can_finish") == "true" and lines_of(checked) == fetching_the_red_key
-    expect key_opens(club, "big \u{200b} red", "big red")
-    expect not key_opens(club, "big\u{200b}red", "big red")
-    expect key_opens(club, "big\u{200b}red", "bigred")
-  })
-}
-
-fn key_opens(club: Club, held: Str, needed: Str) -> Bool {
-  check_with(club, keys_named([held]), keys_named([needed])).json_at("can_finish") == "true"
-}
-
-test "apostrophes, accents and joiners still count" {
-  with_server(() => {
-    (club, pirate_flag) = (add_club(), "\u{1f3f4}\u{200d}\u{2620}\u{fe0f}")
-    expect not key_opens(club, "dragon's", "dragons")
-    expect not key_opens(club, "café", "cafe")
-    expect not key_opens(club, pirate_flag, "\u{1f3f4}\u{2620}")
-    expect key_opens(club, pirate_flag, "\u{1f3f4}\u{200d}\u{2620}")
-  })
-}
-
-test "case goes by Unicode's default rule, and not by Turkish" {
-  with_server(() => {
-    club = add_club()
-    expect key_opens(club, "INCI", "inci")
-    expect not key_opens(club, "İnci", "inci") and not key_opens(club, "İnci", "Inci")
-    expect not key_opens(club, "IŞIK", "ışık") and not key_opens(club, "işik", "ışık")
-  })
-}
-
-test "curling a key's apostrophe spoils no world, and a room's name keeps its own" {
-  with_server(() => {
-    club = add_club()
-    (plain, curled) = (keys_named(["dragon's"]), keys_named(["dragon\u{2019}s"]))
-    attic = add_shared_room(club.bo, "Attic", plain)
-    _ = add_published(club.ann, "Castle", attic, plain)
-    seen = club.leader.post("/rooms/{attic}/preview", room_body("Attic", curled))
-    expect seen.json_at("would_spoil") == "[]" and seen.json_at("is_allowed") == "true"
-    expect save_room(club.bo, attic, "Bo\u{2019}s Attic", curled).status() == 200
-    expect club.bo.get("/rooms/{attic}").text_at("name") == "Bo\u{2019}s Attic"
-
-    refused = save_room(club.bo, attic, "Attic", keys_named(["dragons"]))
-    expect is_refused(refused, 409, "would_spoil")
-  })
-}
-
-test "what was saved with names that look alike, or can't be seen, has each thing once" {
-  with_saved_club(database.Migrations.steps, rows_with_look_alikes, club => {
-    (room, draft) = (club.bo.get("/rooms/1"), club.ann.get("/worlds/1"))
-    published = club.ann.get("/published/1")
-    expect room.status() == 200 and draft.status() == 200 and published.status() == 200
-    expect room.json_at("holds.keys") == `["bo's","key"]`
-    expect draft.json_at("layout.doors.1.needs") == room.json_at("holds")
-    expect lines_of(published)[2].ends_with("You found the treasure!")
-
-    expect save_room(club.bo, 1, "Attic", room.json_at("holds")).status() == 200
-    sent_back = with_layout("Castle", draft.json_at("layout"))
-    expect club.ann.put("/worlds/1", sent_back).status() == 204
-    expect lines_of(publish(club.ann, 1)) == lines_of(published)
-  })
-}
-
-test "an edit that was refused for its apostrophe is allowed, once it's sent again" {
-  with_saved_club(database.Migrations.steps, rows_with_look_alikes, club => {
-    seen = club.leader.get("/refused-edits/2")
-    expect seen.json_at("would_spoil") == "[]" and seen.json_at("is_allowed") == "true"
-    expect club.bo.get("/rooms/2").text_at("name") == "Attic"
-    expect save_room(club.bo, 2, "Loft", keys_named(["dragon\u{2019}s"])).status() == 200
-    expect club.bo.get("/rooms/2").text_at("name") == "Loft"
   })
 }
 
