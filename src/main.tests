@@ -3,7 +3,7 @@ import sql
 import server/access_test { Customer }
 import server/db { Schema }
 import server/request_search
-import server/scenarios
+import server/scenarios { anonymous }
 import server/test_db
 import ./scenes/helpers/building {
   add_edited_attic, add_published, add_shared_room, add_world, build_around, nothing, red_key,
@@ -13,6 +13,21 @@ import ./scenes/helpers/service { add_club, fake_keys, with_server }
 
 with scenarios
 with Keys, KeyChecks = fake_keys()
+
+// ## Starting
+
+test "it won't start without an ADMIN_TOKEN that's hard to guess" {
+  test_db.run(main, database.Migrations.steps, autostart: false, () => {
+    _ = Keys.known.swap_remove("ADMIN_TOKEN")
+    if each(false, true) { Keys.known["ADMIN_TOKEN"] = copy "short".bytes }
+    ended = scenarios.run_command("")
+    expect ended.exit_code == 2 and ended.stderr.contains("ADMIN_TOKEN")
+  })
+}
+
+test "anyone may ask whether it's up" {
+  with_server(() => { expect anonymous().get("/healthz").status() == 200 })
+}
 
 // ## Every route
 

@@ -2,7 +2,8 @@
 import keys
 import server/scenarios
 import ./helpers/building {
-  add_room, add_shared_room, add_world, build_around, save_room, with_layout,
+  add_draft, add_room, add_shared_room, add_world, build_around, door, draft_body, get_plan,
+  publish, save_room, with_layout,
 }
 import ./helpers/service { add_club, fake_keys, is_refused, with_server }
 
@@ -72,5 +73,26 @@ test "only its maker sees or changes a draft" {
     expect club.ann.put(path, build_around(club.ann, "Fort", attic)).status() == 204
     expect club.ann.get(path).text_at("name") == "Fort"
     expect club.ann.delete(path).status() == 204 and club.ann.get(path).status() == 404
+  })
+}
+
+test "a draft whose room is gone is still shown, and its published world stays" {
+  with_server(() => {
+    club = add_club()
+    (ann, hall, vault) = (club.ann, add_room(club.ann, "Hall"), add_room(club.ann, "Vault"))
+    (castle, den) = (add_draft(ann, [hall, vault], [door(hall, vault)]), add_room(ann, "Den"))
+    (path, with_den) = ("/worlds/{castle}", draft_body([hall, den], [door(hall, den)]))
+    expect publish(ann, castle).status() == 200 and ann.put(path, with_den).status() == 204
+    expect ann.delete("/rooms/{den}").status() == 204
+
+    expect ann.get(path).status() == 200
+    for refused in [ann.get("{path}/check"), get_plan(ann, castle), publish(ann, castle)] {
+      expect is_refused(refused, 409, "room_unavailable")
+    }
+
+    seen = club.bo.get("/published/{castle}")
+    expect seen.int_at("rooms.size") == 2
+    expect seen.text_at("rooms.0.name") == "Hall" and seen.text_at("rooms.1.name") == "Vault"
+    expect club.bo.put(path, with_den).status() == 404
   })
 }

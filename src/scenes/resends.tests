@@ -4,14 +4,14 @@ import random
 import tasks
 import server/scenarios { Reply, TestClient, wait }
 import ./helpers/building {
-  add_borrowed_world, add_draft, add_edited_attic, add_published, add_room, add_world, bos_doors,
-  door, draft_body, fetching_the_red_key, get_plan, has_nothing_to_undo, lines_of, nothing,
-  one_star, publish, red_key, repair, room_body, save_room, send_plan, shows_room, undo, undoes_to,
-  with_castle, with_stars,
+  add_borrowed_world, add_draft, add_edited_attic, add_published, add_room, add_shared_room,
+  add_world, bos_doors, consent, door, draft_body, fetching_the_red_key, get_plan,
+  has_nothing_to_undo, keys_named, lines_of, nothing, one_star, publish, red_key, repair, room_body,
+  save_room, send_plan, shows_room, undo, undoes_to, with_castle, with_stars,
 }
 import ./helpers/requests { Request, every_change }
-import ./helpers/rows { all_rows, row_versions }
-import ./helpers/service { add_club, fake_keys, is_refused, sign_in, with_key, with_server }
+import ./helpers/rows { all_rows, row_versions, try_to_commit }
+import ./helpers/service { Club, add_club, fake_keys, is_refused, sign_in, with_key, with_server }
 import ./helpers/slots { Design, Slot, fill_slots }
 
 with scenarios
@@ -194,7 +194,61 @@ test "an undo that's sent several times at once with its key is done once, and a
   })
 }
 
+test "an edit is the same request in any spelling but not in any order, even once its room is gone" {
+  with_server(() => {
+    ann = add_club().ann
+    (hall, keyed, red_blue) = (add_room(ann, "Hall"), with_key(ann), keys_named(["red", "blue"]))
+    first = save_room(keyed, hall, "Hall", red_blue)
+    respelled = save_room(keyed, hall, "Hall", keys_named(["Red Key", "BLUE"]))
+    expect first.status() == 200 and respelled.status() == 200 and respelled.body == first.body
+    expect is_refused(
+      save_room(keyed, hall, "Hall", keys_named(["blue", "red"])),
+      409,
+      "key_reused",
+    )
+    expect save_room(keyed, hall, "Hall", with_stars(-1)).status() == 400
+
+    expect ann.delete("/rooms/{hall}").status() == 204
+    again = save_room(keyed, hall, "Hall", red_blue)
+    expect again.status() == 200 and again.body == first.body
+  })
+}
+
 // ## Repairs
+
+// Her hall is empty, and its door to her vault needs the red key. Returns the world and the vault.
+fn add_keyless_castle(maker: TestClient) -> (Int, Int) {
+  (hall, vault) = (add_room(maker, "Hall"), add_room(maker, "Vault"))
+  (add_draft(maker, [hall, vault], [door(hall, vault, red_key)]), vault)
+}
+
+test "only a repair takes an empty key" {
+  with_server(() => {
+    ann = add_club().ann
+    ((castle, _), keyed) = (add_keyless_castle(ann), with_key(ann, " "))
+    expect is_refused(publish(keyed, castle), 400, "odd_key")
+    expect is_refused(keyed.post("/rooms", room_body("Den", nothing)), 400, "odd_key")
+
+    shown = get_plan(ann, castle)
+    (first, again) = (send_plan(keyed, castle, shown), send_plan(keyed, castle, shown))
+    expect first.status() == 200 and again.status() == 200 and again.body == first.body
+  })
+}
+
+test "a refused repair leaves its key unused, and a repeat is refused whatever a check is" {
+  with_server(() => {
+    ann = add_club().ann
+    ((castle, vault), keyed) = (add_keyless_castle(ann), with_key(ann))
+    expect is_refused(keyed.post("/worlds/{castle}/repair", `{"plan":"old"}`), 409, "plan_changed")
+    shown = get_plan(ann, castle)
+    expect send_plan(keyed, castle, shown).status() == 200
+
+    expect ann.delete("/rooms/{vault}").status() == 204
+    expect is_refused(send_plan(keyed, castle, shown), 409, "room_unavailable")
+    expect ann.delete("/worlds/{castle}").status() == 204
+    expect send_plan(keyed, castle, shown).status() == 404
+  })
+}
 
 // This runs many times, and loses a different reply each time.
 test "a plan that's retried with its key is told of the one copy that it made" {
@@ -326,6 +380,52 @@ test "whatever has happened since, a repeat changes nothing and gets its reply" 
       }
 
       if rng.choice(done) is some(earlier) { earlier.check_repeat() }
+    }
+  })
+}
+
+// ## Keys that an earlier build saved
+
+// Sets up Ann's publish, edit, undo and repair, and an edit that's refused, each in rooms and
+// worlds of its own. The edit unpublishes a world, and the repair copies a room.
+fn one_of_each(club: Club) -> [Request; 5] {
+  (ann, emptied) = (club.ann, room_body("Den", nothing))
+  (den, attic) = (add_room(ann, "Den", red_key), add_shared_room(ann, "Attic", red_key))
+  _ = add_published(ann, "Lair", den)
+  _ = add_published(club.bo, "Fort", attic)
+  castle = add_world(ann, "Castle", add_room(ann, "Shed", red_key))
+  (cave, vault) = (add_shared_room(club.bo, "Cave"), add_room(ann, "Vault"))
+  ruin = add_draft(ann, [cave, vault], [door(cave, vault, red_key)])
+  [
+    Request { method: "POST", path: "/worlds/{castle}/publish" },
+    Request { method: "PUT", path: "/rooms/{den}", body: emptied },
+    Request { method: "POST", path: "/rooms/{add_edited_attic(ann)}/undo" },
+    Request { method: "POST", path: "/worlds/{ruin}/repair", body: consent(get_plan(ann, ruin)) },
+    Request { method: "PUT", path: "/rooms/{attic}", body: emptied },
+  ]
+}
+
+// The server library's rows for those requests, as an earlier build saved them under the keys k0 to
+// k4. A key lasts across a deploy, so whose it is, what's compared and what's kept mustn't change.
+const saved_keys: Str = embed "saved_keys.json"
+
+test "a repeat of what an earlier build did gets its first reply, and changes nothing" {
+  with_server(() => {
+    club = add_club()
+    requests = one_of_each(club)
+    firsts = requests.map(request => request.send(club.ann))
+    expect firsts.map(reply => reply.status()) == [200, 200, 200, 200, 409]
+    expect try_to_commit("""
+      insert into acted_once
+      select * from json_populate_recordset(null::acted_once, {saved_keys}::text::json)
+      """)
+      == "committed"
+
+    before = row_versions()
+    for at, request in requests {
+      again = request.send(with_key(club.ann, "k{at}"))
+      expect again.status() == firsts[at].status() and again.body == firsts[at].body
+      expect row_versions() == before
     }
   })
 }

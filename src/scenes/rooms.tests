@@ -1,4 +1,5 @@
 // Making, sharing and deleting rooms.
+import json
 import keys
 import server/scenarios
 import ./helpers/building {
@@ -57,5 +58,22 @@ test "a room stays, and stays shared, while a friend's published world has it" {
     expect is_refused(club.bo.delete("/rooms/{attic}"), 409, "in_use")
     _ = club.bo.delete("/published/{own}")
     expect club.bo.delete("/rooms/{attic}").status() == 204
+  })
+}
+
+test "rooms are listed a page at a time" {
+  with_server(() => {
+    ann = add_club().ann
+    for name in ["Hall", "Shed", "Yard"] { _ = add_room(ann, name) }
+    first = ann.get("/rooms?limit=2")
+    expect first.int_at("items.size") == 2
+    expect first.text_at("items.0.name") == "Hall" and first.text_at("items.1.name") == "Shed"
+
+    last = ann.get("/rooms?limit=2&after={first.text_at("next")}")
+    expect last.int_at("items.size") == 1 and last.text_at("items.0.name") == "Yard"
+    expect json.parse(last.body).at("next").opt_text() is none
+    for query in ["limit=0", "limit=101", "after=x"] {
+      expect ann.get("/rooms?{query}").status() == 400
+    }
   })
 }

@@ -369,3 +369,27 @@ test "100 members may wait with 4 requests each, and share 100 more, up to 32 ea
     expect count_saved(crowd[9..]) == 101
   })
 }
+
+test "of a child's 40 saves behind a slow edit, 32 wait and the rest are told when to try again" {
+  with_server(() => {
+    club = add_club()
+    (hall, shed) = (add_room(club.ann, "Hall"), add_room(club.bo, "Shed"))
+    (_, _, replies) = tasks.all(
+      () => hold("select from room where id = {hall} for update", seconds: 3),
+      () => {
+        wait(100ms)
+        expect save_room(club.ann, hall, "Hall", one_star).status() == 200
+      },
+      () => {
+        wait(200ms)
+        tasks.map_index(40, _ => save_room(club.bo, shed, "Shed", one_star))
+      },
+    )
+
+    refused = replies.filter(reply => reply.status() != 200)
+    expect refused.size == 8
+    expect refused.all(
+      reply => is_refused(reply, 429, "busy") and reply.header("retry-after") == "5"
+    )
+  })
+}
