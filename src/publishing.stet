@@ -25,7 +25,7 @@ pub fn add_routes(edit router: http.Router<Identity>) {
   // When a class publishes at once, transactions conflict, and each try explores the world again.
   // Without a time limit of its own, the route is stopped once those add up to 250 ms of CPU time.
   router.with(http.Options { time_limit: 30s }, group => {
-    group.change("POST /worlds/:id/publish", publish_once, key: :ignored)
+    group.change("POST /worlds/:id/publish", publish_once, key: resends.by_handler)
   })
 
   router.query("GET /published", list_published)
@@ -33,32 +33,49 @@ pub fn add_routes(edit router: http.Router<Identity>) {
   router.change("DELETE /published/:id", unpublish)
 }
 
-data Refusal is Json { error: Text, code: Text, blockage: Blockage }
+type Outcome = published(List<Line>) | refused(Blockage)
 
 // Nothing is kept for a repeat but the key, since its walkthrough is of the world as it is then.
+fn Outcome.to_keep(self) -> Text? {
+  if self is :published(_) { "" } else { none }
+}
+
 fn publish_once(me: Member, edit tx: Tx, id: Int, request: http.Request) -> http.Response {
   // A repeat publishes nothing, and any other request is passed on as it came.
   claim before publish(_, _, asked) { asked == id and resends.find_kept returned none }
-  claim after resends.find_kept(_, _, _, _) returned none { publish called }
+  claim after resends.find_kept(_, _) returned none { publish called }
 
-  if resends.find_kept(edit tx, me, request, body: "") is none {
-    reply = publish(me, edit tx, id)
-    if reply.status == 200 { tx.remember("") }  // A refusal leaves the key unused.
-    return reply
+  key = resends.key(me, request, body: "")
+  match resends.once(edit tx, key, same => publish(me, edit same, id), done => done.to_keep()) {
+    :first(:published(lines)) => published_reply(lines)
+    :first(:refused(blockage)) => refused_reply(blockage)
+    :repeat(_) => published_reply(walkthrough_now(edit tx, me, id))
   }
+}
 
+fn walkthrough_now(edit tx: Tx, me: Member, id: Int) -> List<Line> {
   if tx.one<Int>("select id from {access.publications(me)} where id = {id}") is none {
     fail error.conflict("Your world was published, but it isn't any more.", code: "already_done")
   }
 
-  published_reply(show_published(me, edit tx, id).walkthrough)
+  show_published(me, edit tx, id).walkthrough
 }
 
 fn published_reply(lines: List<Line>) -> http.Response {
   http.json(200, json.encode(Verdict { can_finish: true, walkthrough: lines }))
 }
 
-fn publish(me: Member, edit tx: Tx, id: Int) -> http.Response {
+data Refusal is Json { error: Text, code: Text, blockage: Blockage }
+
+fn refused_reply(blockage: Blockage) -> http.Response {
+  http.json(409, json.encode(Refusal {
+    error: blockage.hint,
+    code: "cannot_be_finished",
+    blockage,
+  }))
+}
+
+fn publish(me: Member, edit tx: Tx, id: Int) -> Outcome {
   // What's published is the draft that was loaded, under its own id.
   claim before save(_, _, saved_id, _, saved, _) {
     saved_id == id and any Layout.load(_, _, _) returned world { identical(world, saved) }
@@ -82,13 +99,9 @@ fn publish(me: Member, edit tx: Tx, id: Int) -> http.Response {
   match explore.explore(world) {
     :finished(steps) => {
       save(edit tx, me, id, draft.name, world, steps)
-      published_reply(walkthrough.tell(world, steps))
+      :published(walkthrough.tell(world, steps))
     }
-    :stuck(progress) => {
-      blockage = hints.explain(world, progress)
-      refusal = Refusal { error: blockage.hint, code: "cannot_be_finished", blockage }
-      http.json(409, json.encode(refusal))
-    }
+    :stuck(progress) => :refused(hints.explain(world, progress))
   }
 }
 

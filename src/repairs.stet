@@ -5,7 +5,6 @@ import json { Json }
 import sha256
 import server/db { Tx }
 import server/http
-import server/repeats
 import server/verbs { Verbs }
 import ./access { Identity, Member }
 import ./changes { Change }
@@ -13,6 +12,7 @@ import ./drafts { Draft, NewDraft }
 import ./layout { Layout }
 import ./plans { Plan }
 import ./play
+import ./resends
 import ./rooms
 import ./walkthrough { Line }
 import ./world { World }
@@ -21,7 +21,7 @@ pub fn add_routes(edit router: http.Router<Identity>) {
   // Without a time limit of their own, only two on a core could use over 250 ms of CPU time.
   router.with(http.Options { time_limit: 30s }, group => {
     group.query("GET /worlds/:id/repair", show_plan)
-    group.change("POST /worlds/:id/repair", repair, key: :ignored)
+    group.change("POST /worlds/:id/repair", repair, key: resends.by_handler)
   })
 }
 
@@ -51,6 +51,9 @@ fn repair(
     any drafts.check_world(_, _, checked) returned verdict { checked == id and verdict.can_finish }
   }
 
+  // A repeat repairs nothing.
+  claim before repair_as_agreed(_, _, _, _, _) { resends.find_kept returned none }
+
   // What's repaired is the draft that was asked for, as it is now.
   claim before repair_as_agreed(_, _, given_draft, given_world, _) {
     (any drafts.find(_, _, asked) returned found { asked == id and found == given_draft })
@@ -62,24 +65,24 @@ fn repair(
   draft = drafts.find(edit tx, me, id)
   world = draft.layout.value.load(edit tx, access.linkable_rooms(me))
   consent = body.read()
-  key = request.header("idempotency-key")
-    .map(text => repeats.key(request, "{me.id}", text, consent))
-  (copies, is_repeat) = match tx.once(
-    key,
+  outcome = resends.once(
+    edit tx,
+    resends.repair_key(me, request, consent),
     same => repair_as_agreed(edit same, me, draft, world, consent),
-  ) {
-    :first(copies) => (copies, false)
-    :repeat(copies) => (copies, true)
-    :different => fail error.conflict("That key was for another request.", code: "key_reused")
-    :running => fail repeats.still_running()
-  }
+    keep: copies => json.encode(copies),
+  )
 
   walkthrough = drafts.check_world(me, edit tx, id).walkthrough else {
-    if not is_repeat { panic("a repaired world can be finished") }
+    if outcome is :first(_) { panic("a repaired world can be finished") }
     fail error.conflict(
       "That repair was made, but your world has changed since.",
       code: "already_done",
     )
+  }
+
+  copies = match outcome {
+    :first(made) => made
+    :repeat(kept) => json.try_decode<List<Copied>>(kept) else panic("a repair keeps its copies")
   }
 
   http.json(200, json.encode(Repaired { copies, walkthrough }))

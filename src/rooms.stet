@@ -25,8 +25,8 @@ pub fn add_routes(edit router: http.Router<Identity>) {
   router.change("PUT /rooms/:id/shared", share_room)
   router.change("DELETE /rooms/:id/shared", stop_sharing)
   router.with(spoiling.route_options, group => {
-    group.change("PUT /rooms/:id", edit_once, key: :ignored)
-    group.change("POST /rooms/:id/undo", undo_once, key: :ignored)
+    group.change("PUT /rooms/:id", edit_once, key: resends.by_handler)
+    group.change("POST /rooms/:id/undo", undo_once, key: resends.by_handler)
   })
 }
 
@@ -63,8 +63,6 @@ fn show_room(me: Member, edit tx: Tx, id: Int) -> SavedRoom {
 pub data Edited is Json { unpublished: List<Spoiled> }
 data Undone is Json { name: Name, holds: Things, unpublished: List<Spoiled> }
 
-// The library's own keys won't do for an edit or an undo, since they let a different request use
-// the key of one that got would_spoil.
 fn edit_once(
   me: Member,
   edit tx: Tx,
@@ -77,34 +75,24 @@ fn edit_once(
     room_id == id and saved == edited and resends.find_kept returned none
   }
 
-  claim after resends.find_kept(_, _, _, _) returned none { edit_room called }
+  claim after resends.find_kept(_, _) returned none { edit_room called }
 
-  if resends.find_kept(edit tx, me, request, edited) is some(kept) { return reply_from(kept) }
-  outcome = edit_room(me, edit tx, id, edited)
-  keep_and_reply(edit tx, outcome)
+  key = resends.key(me, request, edited)
+  resends.once_with_same_reply(
+    edit tx,
+    key,
+    would_spoil(),
+    same => edit_room(me, edit same, id, edited),
+  )
 }
 
 fn undo_once(me: Member, edit tx: Tx, id: Int, request: http.Request) -> Attempt<http.Response> {
   // A repeat undoes nothing, and any other request is passed on as it came.
   claim before undo_edit(_, _, room_id) { room_id == id and resends.find_kept returned none }
-  claim after resends.find_kept(_, _, _, _) returned none { undo_edit called }
+  claim after resends.find_kept(_, _) returned none { undo_edit called }
 
-  if resends.find_kept(edit tx, me, request, body: "") is some(kept) { return reply_from(kept) }
-  outcome = undo_edit(me, edit tx, id)
-  keep_and_reply(edit tx, outcome)
-}
-
-// What's kept for a repeat is the reply's JSON, or else this. No other refusal is saved.
-const kept_refusal: Str = "would_spoil"
-
-fn keep_and_reply<R: Json>(edit tx: Tx, outcome: Attempt<R>) -> Attempt<http.Response> {
-  kept: Text = if outcome is :passed(done) { json.encode(done) } else { kept_refusal }
-  tx.remember(kept)
-  reply_from(kept)
-}
-
-fn reply_from(kept: Str) -> Attempt<http.Response> {
-  if kept == kept_refusal { :refused(would_spoil()) } else { :passed(http.json(200, kept)) }
+  key = resends.key(me, request, body: "")
+  resends.once_with_same_reply(edit tx, key, would_spoil(), same => undo_edit(me, edit same, id))
 }
 
 fn would_spoil() -> error.Error {
