@@ -13,12 +13,15 @@ import ./api
 import ./clubs
 import ./database
 import ./drafts
+import ./earlier_rooms
+import ./editing
 import ./leaders
 import ./places { Places, PlacesByClub }
 import ./publishing
 import ./queues
 import ./repairs
 import ./rooms
+import ./undoing
 
 // There's no way to publish but through the function that demands a walkthrough.
 claim never uses access.own_publications except [publishing.save]
@@ -26,19 +29,19 @@ claim never uses access.writable_links except [publishing.save]
 
 // A route can't publish or edit a room without asking whether its request is a repeat.
 claim never uses publishing.save except [publishing.publish_once]
-claim never uses rooms.edit_room except [rooms.edit_once, rooms.undo_once, repairs.repair]
+claim never uses editing.edit_room except [editing.edit_once, undoing.undo_once, repairs.repair]
 
 // The claims on an edit go by its calls of publishing.unpublish, so it mustn't go round that.
 claim never uses access.unpublish except [publishing.unpublish, publishing.save]
 
 // Only the handler that's proved to look at friends' worlds first may call this.
-claim never uses rooms.save_edit except [rooms.edit_room]
+claim never uses editing.save_edit except [editing.edit_room]
 
 // A new route can't write to rooms in another way unless it's listed here. Of these, only save_edit
 // may change what a room holds.
 claim never uses access.own_rooms except [
   rooms.add_room,
-  rooms.save_edit,
+  editing.save_edit,
   rooms.delete_room,
   rooms.share_room,
   rooms.stop_sharing,
@@ -50,17 +53,19 @@ claim never uses access.own_rooms except [
 
 // Only an edit keeps something to undo, and only an undo uses it up.
 claim never uses access.own_earlier_rooms except [
-  rooms.find_earlier,
-  rooms.keep_earlier,
-  rooms.forget_earlier,
+  earlier_rooms.find,
+  earlier_rooms.keep,
+  earlier_rooms.forget,
 ]
 
-claim never uses rooms.keep_earlier except [rooms.edit_room]
-claim never uses rooms.forget_earlier except [rooms.keep_earlier, rooms.undo_edit]
+claim never uses earlier_rooms.keep except [editing.edit_room]
+claim never uses earlier_rooms.forget except [earlier_rooms.keep, undoing.undo_edit]
 
 fn add_routes(edit router: http.Router<Identity>) {
   clubs.add_routes(edit router)
   rooms.add_routes(edit router)
+  editing.add_routes(edit router)
+  undoing.add_routes(edit router)
   drafts.add_routes(edit router)
   repairs.add_routes(edit router)
   publishing.add_routes(edit router)

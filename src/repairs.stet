@@ -9,6 +9,7 @@ import server/verbs { Verbs }
 import ./access { Identity, Member }
 import ./changes { Change }
 import ./drafts { Draft, NewDraft }
+import ./editing
 import ./layout { Layout }
 import ./plans { Plan }
 import ./play
@@ -103,7 +104,7 @@ fn repair_as_agreed(
   }
 
   // The only rooms that are edited are those that the database found to be used nowhere else.
-  claim before rooms.edit_room(_, _, room_id, _) {
+  claim before editing.edit_room(_, _, room_id, _) {
     any free_rooms(_, _, world_id, _) returned free { world_id == draft.id and free.has(room_id) }
   }
 
@@ -125,7 +126,7 @@ fn repair_as_agreed(
 // published worlds.
 fn carry_out(edit tx: Tx, me: Member, draft: Draft, plan: Plan) -> List<Copied> {
   // A room is edited only if its first put makes no copy.
-  claim before rooms.edit_room(_, _, room_id, _) {
+  claim before editing.edit_room(_, _, room_id, _) {
     any at, change in plan.changes {
       change is :put(put)
         and put.room == room_id
@@ -135,7 +136,7 @@ fn carry_out(edit tx: Tx, me: Member, draft: Draft, plan: Plan) -> List<Copied> 
   }
 
   // No room is edited twice, so one undo takes out all that it was given.
-  claim before rooms.edit_room(_, _, room_id, _) { rooms.edit_room(id: room_id) never called }
+  claim before editing.edit_room(_, _, room_id, _) { editing.edit_room(id: room_id) never called }
 
   var new_ids = Map<Int, Int>(), saved = Set<Int>()
   for at, change in plan.changes {
@@ -143,7 +144,7 @@ fn carry_out(edit tx: Tx, me: Member, draft: Draft, plan: Plan) -> List<Copied> 
       saved.has(id) == any i in 0..at { plan.changes[i].puts_in(id) }
     }
 
-    invariant every id: Int { saved.has(id) or rooms.edit_room(id: id) never called }
+    invariant every id: Int { saved.has(id) or editing.edit_room(id: id) never called }
 
     // A room's first put says whether it's copied, and it's saved then with all that it gets.
     :put(put) = change else continue
@@ -154,7 +155,7 @@ fn carry_out(edit tx: Tx, me: Member, draft: Draft, plan: Plan) -> List<Copied> 
     if put.makes_copy {
       new_ids[put.room] = rooms.add_room(me, edit tx, room).value.id
     } else {
-      :passed(_) = rooms.edit_room(me, edit tx, put.room, room)
+      :passed(_) = editing.edit_room(me, edit tx, put.room, room)
         else panic("a room that needs no copy is in no published world")
     }
   }
