@@ -4,8 +4,8 @@ import json { Json }
 import sql { Row }
 import server/db { Tx }
 import ./access { Rooms }
-import ./names { Name }
-import ./world { Door, Room, Things, World }
+import ./rooms { RoomRow }
+import ./world { Door, World }
 
 const max_rooms = 200
 pub const max_doors = 500
@@ -57,7 +57,7 @@ pub fn Layout.replacing(self, new_ids: Map<Int, Int>) -> Layout {
   }
 }
 
-data RoomRow is Row { id: Int, name: Name, holds: json.AsText<Things> }
+data RoomWithId is Row { id: Int, stored: RoomRow }
 
 // Fails with 409 if one of the layout's rooms isn't among `allowed`.
 pub fn Layout.load(self, edit tx: Tx, allowed: sql.Rows<Rooms>) -> World {
@@ -70,9 +70,9 @@ pub fn Layout.load(self, edit tx: Tx, allowed: sql.Rows<Rooms>) -> World {
   }
 
   rows =
-    tx.all<RoomRow>("select id, name, holds from {allowed} where id = any({@rooms}) order by id")
+    tx.all<RoomWithId>("select id, name, holds from {allowed} where id = any({@rooms}) order by id")
 
-  rooms = Map.of(rows, row => (row.id, Room { name: row.name, holds: row.holds.value }))
+  rooms = Map.of(rows, row => (row.id, row.stored.room()))
   for id in @rooms {
     if not rooms.has(id) {
       fail error.conflict(

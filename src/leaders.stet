@@ -10,6 +10,7 @@ import ./api { Paging }
 import ./names { Name }
 import ./play
 import ./publishing
+import ./refused_edits
 import ./spoiling { Spoiled }
 import ./world { Room, Things }
 
@@ -31,11 +32,7 @@ data Preview is Json { room_id: Int, edited: Room, would_spoil: List<Spoiled>, i
 
 // This goes by the worlds that are published now, and not those when the edit was refused.
 fn show_refused(leader: Leader, edit tx: Tx, room_id: Int) -> Preview {
-  refused = error.found(
-    tx.one<RefusedEdit>("select * from {access.refused_edits(leader)} where room_id = {room_id}")
-  )
-
-  preview(leader, edit tx, room_id, Room { name: refused.name, holds: refused.holds.value })
+  preview(leader, edit tx, room_id, error.found(refused_edits.find(edit tx, leader, room_id)))
 }
 
 fn preview(leader: Leader, edit tx: Tx, id: Int, edited: Room) -> Preview {

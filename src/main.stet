@@ -45,7 +45,6 @@ claim never uses access.own_rooms except [
   rooms.delete_room,
   rooms.share_room,
   rooms.stop_sharing,
-  rooms.check_is_own,
   rooms.find_own,
   access.own_earlier_rooms,
   access.own_refused_edits,

@@ -52,14 +52,18 @@ fn show_room(me: Member, edit tx: Tx, id: Int) -> SavedRoom {
   error.found(tx.find<SavedRoom>(access.linkable_rooms(me), id))
 }
 
+// How a room is stored, whether it's as it is now, an earlier one or a refused edit.
 pub data RoomRow is Row { name: Name, holds: json.AsText<Things> }
 
 pub fn RoomRow.room(self) -> Room { Room { name: @name, holds: @holds.value } }
 
+// Fails with 404 unless the room is the member's own.
 pub fn find_own(edit tx: Tx, me: Member, id: Int) -> Room {
   error.found(tx.one<RoomRow>("select name, holds from {access.own_rooms(me)} where id = {id}"))
     .room()
 }
+
+pub fn check_is_own(edit tx: Tx, me: Member, id: Int) { _ = find_own(edit tx, me, id) }
 
 fn delete_room(me: Member, edit tx: Tx, id: Int) {
   check_is_own(edit tx, me, id)
@@ -85,10 +89,6 @@ fn stop_sharing(me: Member, edit tx: Tx, id: Int) {
 
   refused_edits.forget(edit tx, me, id)
   tx.must_change("update {access.own_rooms(me)} set is_shared = false where id = {id}")
-}
-
-pub fn check_is_own(edit tx: Tx, me: Member, id: Int) {
-  _ = error.found(tx.one<Int>("select id from {access.own_rooms(me)} where id = {id}"))
 }
 
 // Returns the ids of the members who have published a world with this room in it.
