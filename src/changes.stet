@@ -36,7 +36,7 @@ pub fn put(world: World, lock: Lock, room: Int, makes_copy: Bool) -> Change {
 }
 
 pub fn ease(world: World, lock: Lock) -> Change {
-  say = "Take {what_is_missing(lock)} off the {hints.door_of(world, lock)}."
+  say = "Take {what_is_missing(lock)} off the {words.door_of(world, lock)}."
   :ease(Ease { door: lock.door, things: lock.missing, say })
 }
 

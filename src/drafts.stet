@@ -14,6 +14,7 @@ import ./layout { Layout }
 import ./names { Name }
 import ./play
 import ./walkthrough { Line }
+import ./world { World }
 
 const max_worlds_each = 200
 
@@ -34,7 +35,7 @@ fn add_world(me: Member, edit tx: Tx, new: NewDraft) -> Created<Added> {
   worlds = access.own_worlds(me)
   count = row.required(tx.one<Int>("select count(*) from {worlds}"))
   api.check_quota(count, max_worlds_each, "worlds for each member")
-  _ = new.layout.load(edit tx, access.linkable_rooms(me))
+  check_rooms(edit tx, me, new.layout)  // After the insert, a refusal would use up an id.
 
   id = row.required(tx.execute_one<Int>("""
     insert into {worlds} (club_id, owner_id, name, layout)
@@ -48,8 +49,16 @@ fn list_worlds(me: Member, edit tx: Tx, paging: Paging) -> Page<Title> {
   tx.page<Title>(access.own_worlds(me), "id", paging.page())
 }
 
-pub fn find(edit tx: Tx, me: Member, id: Int) -> Draft {
+fn find(edit tx: Tx, me: Member, id: Int) -> Draft {
   error.found(tx.find<Draft>(access.own_worlds(me), id))
+}
+
+// Returns a draft, and its world with each room as it is now. Fails with 404 if the draft isn't the
+// member's own, and with 409 if one of its rooms can no longer be linked.
+pub fn load(edit tx: Tx, me: Member, id: Int) -> (Draft, World) {
+  draft = find(edit tx, me, id)
+  world = draft.layout.value.load(edit tx, access.linkable_rooms(me))
+  (draft, world)
 }
 
 fn show_world(me: Member, edit tx: Tx, id: Int) -> Draft { find(edit tx, me, id) }
@@ -60,7 +69,13 @@ pub fn edit_world(me: Member, edit tx: Tx, id: Int, new: NewDraft) {
     where id = {id}
     """)
 
-  _ = new.layout.load(edit tx, access.linkable_rooms(me))
+  // This comes second so that someone else's draft gets 404. A refusal rolls the update back.
+  check_rooms(edit tx, me, new.layout)
+}
+
+// A draft is saved only if it would load. So this fails with 409 if a room can't be linked.
+fn check_rooms(edit tx: Tx, me: Member, layout: Layout) {
+  _ = layout.load(edit tx, access.linkable_rooms(me))
 }
 
 fn delete_world(me: Member, edit tx: Tx, id: Int) {
@@ -106,7 +121,7 @@ pub fn check_world(me: Member, edit tx: Tx, id: Int) -> Verdict {
     }
   }
 
-  world = find(edit tx, me, id).layout.value.load(edit tx, access.linkable_rooms(me))
+  (_, world) = load(edit tx, me, id)
   match explore.explore(world) {
     :finished(steps) => Verdict { can_finish: true, walkthrough: walkthrough.tell(world, steps) }
     :stuck(progress) => Verdict { can_finish: false, blockage: hints.explain(world, progress) }

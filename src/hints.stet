@@ -41,15 +41,10 @@ fn tell(world: World, found: Trail) -> Text {
 fn last_words(world: World, ending: Ending) -> Text {
   match ending {
     :no_doors(room) => "No doors join {world.room(room).name} to the start. Try adding a door!"
-    :same_lock(lock) =>
-      "That's behind the {door_of(world, lock)} too! Try moving it to a room that you can reach."
+    :same_lock(lock) => "That's behind the {words.door_of(world, lock)} too! Try moving it to a room that you can reach."
     :another_lock => "Another locked door is in the way. Try making a door easier to open!"
     :not_in_world(lock, lack) => "{what_it_needs(world, lock, lack)} {what_to_add(lack)}"
   }
-}
-
-pub fn door_of(world: World, lock: Lock) -> Text {
-  "door from {world.room(lock.from).name} to {world.room(lock.to).name}"
 }
 
 fn what_it_needs(world: World, lock: Lock, lack: Lack) -> Text {
@@ -59,7 +54,7 @@ fn what_it_needs(world: World, lock: Lock, lack: Lack) -> Text {
     :stars(counts) => "{words.stars(counts.needed)}, and you can collect {counts.collected}"
   }
 
-  "The {door_of(world, lock)} needs {needed}."
+  "The {words.door_of(world, lock)} needs {needed}."
 }
 
 fn subject(lack: Lack) -> Text {

@@ -94,8 +94,7 @@ fn publish(me: Member, edit tx: Tx, id: Int) -> Outcome {
     drafts.find failed _ or Layout.load failed _ or save failed _
   }
 
-  draft = drafts.find(edit tx, me, id)
-  world = draft.layout.value.load(edit tx, access.linkable_rooms(me))
+  (draft, world) = drafts.load(edit tx, me, id)
   match explore.explore(world) {
     :finished(steps) => {
       save(edit tx, me, id, draft.name, world, steps)

@@ -29,7 +29,7 @@ pub fn add_routes(edit router: http.Router<Identity>) {
 data Offer is Json { plan: Text, changes: List<Change> }
 
 fn show_plan(me: Member, edit tx: Tx, id: Int) -> Offer {
-  world = drafts.find(edit tx, me, id).layout.value.load(edit tx, access.linkable_rooms(me))
+  (_, world) = drafts.load(edit tx, me, id)
   plan = work_out(edit tx, me, id, world)
   Offer { plan: fingerprint(id, plan.changes), changes: plan.changes }
 }
@@ -63,8 +63,7 @@ fn repair(
       }
   }
 
-  draft = drafts.find(edit tx, me, id)
-  world = draft.layout.value.load(edit tx, access.linkable_rooms(me))
+  (draft, world) = drafts.load(edit tx, me, id)
   consent = body.read()
   outcome = resends.once(
     edit tx,

@@ -1,5 +1,6 @@
-// Phrases that walkthroughs and hints share.
+// Phrases that walkthroughs, hints and the changes of a repair share.
 import ./world { Things }
+import ./border
 
 pub fn stars(count: Int) -> Text { count.with_noun("star", "stars") }
 
@@ -19,3 +20,7 @@ pub fn listed(items: [Text]) -> Text? {
 expect listed([]) is none
 expect listed(["a"]) == "a" and listed(["a", "b", "c"]) == "a, b and c"
 expect phrases(Things { stars: 1 }) == ["1 star"]
+
+pub fn door_of(world: world.World, lock: border.Lock) -> Text {
+  "door from {world.room(lock.from).name} to {world.room(lock.to).name}"
+}
