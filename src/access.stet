@@ -10,7 +10,7 @@ import server/db { Tx }
 import server/http { SignedIn, Staff }
 import server/tables
 import server/verbs
-import ./api
+import ./waiting
 
 // ## Callers
 
@@ -71,10 +71,9 @@ fn lock_club(edit tx: Tx, id: Int, came_at: MonotonicTime) {
   club = Clubs.rows().where("id = {id}")
   if tx.one<Int>("select id from {club} for update skip locked") is not none { return }
 
-  // A transaction can't set itself a deadline, so this may wait until the request's time is up. A
-  // lock that comes late isn't used, since too little of that may be left for the change.
+  // A transaction can't set itself a deadline, so this may wait until the request's time is up.
   _ = error.found(tx.one<Int>("select id from {club} for update"))
-  if Clock.monotonic() - came_at > api.max_wait { fail api.busy() }
+  waiting.check_not_late(came_at)
 }
 
 data Sent { request: http.Request }

@@ -5,14 +5,6 @@ import server/owned
 
 pub const max_body = 65_536
 
-// How long a request may wait for its club in all. This leaves it some of its 30 s to run in.
-pub const max_wait = 25s
-
-pub fn busy() -> error.Error {
-  too_busy = error.new(429, "Your club is very busy. Try again soon!", code: "busy")
-  error.with_retry_after(too_busy, 5s)
-}
-
 // The reply to a request that adds a row.
 pub data Added is Json { id: Int }
 

@@ -10,6 +10,7 @@ import server/db { Db }
 import server/http
 import ./access { Identity }
 import ./api
+import ./arrival
 import ./clubs
 import ./database
 import ./drafts
@@ -18,10 +19,10 @@ import ./editing
 import ./leaders
 import ./places { Places, PlacesByClub }
 import ./publishing
-import ./queues
 import ./repairs
 import ./rooms
 import ./undoing
+import ./waiting
 
 // There's no way to publish but through the function that demands a walkthrough.
 claim never uses access.own_publications except [publishing.save]
@@ -87,6 +88,7 @@ fn main() {
     max_body: api.max_body,
     max_running: 4096,
     staff_role: access.operator_rank,
+    time_limit: waiting.time_limit,
   }
 
   // Check the settings first, since a migration can't be undone.
@@ -105,9 +107,9 @@ fn main() {
           port,
           http_config,
           request => access.sign_in(request, admin_token),
-          queues.error_reply,
+          waiting.error_reply,
           add_routes,
-          order: queues.ByClub {},
+          order: arrival.ByClub {},
         )
       }
     })

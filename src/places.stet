@@ -5,8 +5,8 @@ must only panic explicitly
 import tasks
 import ./access { Seat }
 
-// That's 100 who are waiting, and the one whose turn it is.
-const max_members = 101
+// How many of a club's members may have places. That's 100 who wait, and one whose turn it is.
+const max_members_at_once = 101
 
 // Each of them is sure of a few places, whatever the others do. Any more come from the club's spare
 // ones. So a club has 504 at most, which main's `max_running` has to allow for.
@@ -19,7 +19,7 @@ type Ticket = tasks.Notify
 
 // `members` has the tickets of each member of the club who has a place.
 fn has_place(members: Map<Int, Set<Ticket>>, member_id: Int) -> Bool {
-  held = members.get(member_id)?.size else return members.size < max_members
+  held = members.get(member_id)?.size else return members.size < max_members_at_once
   if held < sure_places { return true }
   if held >= max_places_each { return false }
 
@@ -54,7 +54,7 @@ internal fn PlacesByClub.leave(edit self, seat: Seat, ticket: Ticket) {
 }
 
 // It's given up when it's dropped, even if its request panics or is stopped.
-pub unique type Place { seat: Seat, ticket: Ticket } cleanup Places.leave(seat, ticket)
+pub unique type Place { pub readonly seat: Seat, ticket: Ticket } cleanup Places.leave(seat, ticket)
 
 pub fn Place.find(seat: Seat) -> Place? {
   place = Place { seat, ticket: tasks.Notify.new() }

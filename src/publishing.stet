@@ -15,6 +15,7 @@ import ./layout { Layout }
 import ./names { Name }
 import ./play { Step }
 import ./resends
+import ./waiting
 import ./walkthrough { Line }
 import ./world { Things, World }
 
@@ -22,9 +23,7 @@ import ./world { Things, World }
 const max_worlds_per_room = 500
 
 pub fn add_routes(edit router: http.Router<Identity>) {
-  // When a class publishes at once, transactions conflict, and each try explores the world again.
-  // Without a time limit of its own, the route is stopped once those add up to 250 ms of CPU time.
-  router.with(http.Options { time_limit: 30s }, group => {
+  router.with(waiting.long_call, group => {
     group.change("POST /worlds/:id/publish", publish_once, key: resends.by_handler)
   })
 

@@ -15,12 +15,12 @@ import ./plans { Plan }
 import ./play
 import ./resends
 import ./rooms
+import ./waiting
 import ./walkthrough { Line }
 import ./world { World }
 
 pub fn add_routes(edit router: http.Router<Identity>) {
-  // Without a time limit of their own, only two on a core could use over 250 ms of CPU time.
-  router.with(http.Options { time_limit: 30s }, group => {
+  router.with(waiting.long_call, group => {
     group.query("GET /worlds/:id/repair", show_plan)
     group.change("POST /worlds/:id/repair", repair, key: resends.by_handler)
   })

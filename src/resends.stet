@@ -13,8 +13,9 @@ import error
 import json { Json }
 import server/db { Tx }
 import server/http { Attempt }
+import server/rate
 import server/repeats
-import ./access { Member }
+import ./access { Member, Seat }
 
 // A route's `key` option. It has the library pass the header by, so that the handler can honor it.
 pub const by_handler: repeats.Use = :ignored
@@ -82,4 +83,12 @@ fn json_or_code<R: Json>(attempt: Attempt<R>) -> Text {
     :passed(reply) => json.encode(reply)
     :refused(why) => why.client_code()
   }
+}
+
+// Each is stored for a day. The burst is enough for a member to fill all of their quotas at once.
+const idempotency_keys = rate.Rate { name: "idempotency_keys", n: 1, per: 1s, burst: 6000 }
+
+// For a write to any route. Fails with 429 if it has a key, and its member has sent too many.
+pub fn ration_keys(seat: Seat, request: http.Request) {
+  if request.header("idempotency-key") is not none { rate.enforce(idempotency_keys, "{seat.id}") }
 }
