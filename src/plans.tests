@@ -99,7 +99,8 @@ test "rounds are counted again after each change" {
 }
 
 // ## Against a plain model
-// This follows the ticket's words, and shares nothing with the planner or with exploring.
+// This follows README.md's rules for a repair, and shares nothing with the planner or with
+// exploring.
 
 // The round in which each room is entered, and all that those rooms hold.
 data Visit { rounds: Map<Int, Int>, held: List<Things> }

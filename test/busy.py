@@ -10,7 +10,10 @@ import time
 from collections import Counter
 from concurrent.futures import ThreadPoolExecutor
 
-from service import OPERATOR, ROOMS, add_member, call, full_room, running_server, slowest_layout
+from service import (
+    ROOMS, add_club, add_room, add_world, beside_another_club, call,
+    full_room, one_room_draft, running_server, slowest_layout,
+)
 
 
 def hall(stars=0):
@@ -20,11 +23,10 @@ def hall(stars=0):
 class Child:
     """She has one room, and a world of just that room."""
 
-    def __init__(self, club):
-        self.token = add_member(club, "child")
-        self.room = call(self.token, "POST", "/rooms", hall(), 201)["id"]
-        layout = {"rooms": [self.room], "start": self.room, "treasure": self.room, "doors": []}
-        self.world = call(self.token, "POST", "/worlds", {"name": "Hut", "layout": layout}, 201)["id"]
+    def __init__(self, token):
+        self.token = token
+        self.room = add_room(token, hall())
+        self.world = add_world(token, one_room_draft(self.room))
 
     def send(self, method, path, body=None):
         """Returns "ok" or "busy", and fails on any other reply."""
@@ -45,11 +47,6 @@ class Child:
         return call(self.token, "GET", f"/rooms/{self.room}")["holds"]["stars"]
 
 
-def add_club(size):
-    club = call(OPERATOR, "POST", "/clubs", {"name": "Owls"}, 201)["id"]
-    return [Child(club) for _ in range(size)]
-
-
 @contextlib.contextmanager
 def slow_edit(child, seconds):
     lock = f"select 'locked' from room where id = {child.room} for update"
@@ -63,18 +60,25 @@ def slow_edit(child, seconds):
         assert edit.result() == "ok"
 
 
+def must_be_served(outcome):
+    assert outcome == "ok"
+
+
+STRANGERS_REQUESTS = [
+    lambda child: must_be_served(child.save(1)),
+    lambda child: must_be_served(child.publish()),
+    lambda child: must_be_served(child.check()),
+]
+
+
 def flood(label, stranger, senders, send):
     """Has all of the senders call at once, and the stranger keep calling until they're answered."""
-    longest_wait = 0
-    with ThreadPoolExecutor(len(senders)) as pool:
-        sent = [pool.submit(send, sender) for sender in senders]
-        while not all(request.done() for request in sent):
-            for request in (lambda: stranger.save(1), stranger.publish, stranger.check):
-                asked = time.monotonic()
-                assert request() == "ok"
-                longest_wait = max(longest_wait, time.monotonic() - asked)
-            time.sleep(0.1)
-    outcomes = [request.result() for request in sent]
+    def send_all():
+        with ThreadPoolExecutor(len(senders)) as pool:
+            return list(pool.map(send, senders))
+
+    outcomes, longest_wait = beside_another_club(
+        send_all, [stranger], STRANGERS_REQUESTS, pause=0.1)
     print(f"{label}: {dict(Counter(outcomes))}, and another club waited {longest_wait:.2f} s", flush=True)
     assert longest_wait < 2, (label, longest_wait)
     return outcomes
@@ -88,9 +92,9 @@ def everyone_saves(editor, children, stranger):
 
 
 def everyone_opens_the_largest_world(maker, children, stranger):
-    rooms = [call(maker.token, "POST", "/rooms", full_room(i), 201)["id"] for i in range(ROOMS)]
+    rooms = [add_room(maker.token, full_room(i)) for i in range(ROOMS)]
     draft = {"name": "Maze", "layout": slowest_layout(rooms)}
-    world = call(maker.token, "POST", "/worlds", draft, 201)["id"]
+    world = add_world(maker.token, draft)
     call(maker.token, "POST", f"/worlds/{world}/publish")
     path = f"/published/{world}"
     outcomes = flood("600 reads", stranger, children, lambda child: child.send("GET", path))
@@ -114,7 +118,8 @@ def everyone_runs_out_of_time(editor, children, stranger):
 
 
 with running_server():
-    (ann, *crowd), (fox,) = add_club(601), add_club(1)
+    ann, *crowd = map(Child, add_club("Owls", children=601).children)
+    [fox] = map(Child, add_club("Foxes", children=1).children)
     if sys.argv[1:] == ["long"]:
         everyone_runs_out_of_time(ann, crowd, fox)
     else:

@@ -9,46 +9,32 @@ import time
 from concurrent.futures import ThreadPoolExecutor
 
 from service import (
-    DOORS, OPERATOR, ROOMS, add_member, call, full_room, running_server, slowest_layout, timed,
+    DOORS, ROOMS, add_club, add_room, add_world, beside_another_club, call,
+    full_room, one_room_draft, running_server, slowest_layout, timed,
 )
 
 CHILDREN = 25
 WORLDS = int(sys.argv[1]) if len(sys.argv) > 1 else 50
 
 
-def beside_another_club(work):
-    """Runs `work` while four children in a new club keep building and publishing."""
-    club = call(OPERATOR, "POST", "/clubs", {"name": "Hares"}, 201)["id"]
-    children = [add_member(club, "child") for _ in range(4)]
-
-    def build(child):
-        while not running.done():
-            room = call(child, "POST", "/rooms", full_room(0), 201)["id"]
-            layout = {"rooms": [room], "start": room, "treasure": room, "doors": []}
-            world = call(child, "POST", "/worlds", {"name": "Tiny", "layout": layout}, 201)["id"]
-            call(child, "POST", f"/worlds/{world}/publish")
-            call(child, "PUT", f"/rooms/{room}", full_room(1))
-            call(child, "DELETE", f"/worlds/{world}", status=204)
-            time.sleep(0.5)
-
-    with ThreadPoolExecutor(5) as pool:
-        running = pool.submit(work)
-        list(pool.map(build, children))
-        return running.result()
+def build_and_publish(child):
+    room = add_room(child, full_room(0))
+    world = add_world(child, one_room_draft(room))
+    call(child, "POST", f"/worlds/{world}/publish")
+    call(child, "PUT", f"/rooms/{room}", full_room(1))
+    call(child, "DELETE", f"/worlds/{world}", status=204)
 
 
 def largest_worlds():
-    club = call(OPERATOR, "POST", "/clubs", {"name": "Owls"}, 201)["id"]
-    leader, maker = add_member(club, "leader"), add_member(club, "child")
-    children = [add_member(club, "child") for _ in range(CHILDREN)]
-    rooms = [call(maker, "POST", "/rooms", full_room(i), 201)["id"] for i in range(ROOMS)]
+    _, [leader], [maker, *children] = add_club("Owls", children=1 + CHILDREN, leaders=1)
+    rooms = [add_room(maker, full_room(i)) for i in range(ROOMS)]
     for room in rooms:
         call(maker, "PUT", f"/rooms/{room}/shared", status=204)
     draft = {"name": "Maze", "layout": slowest_layout(rooms)}
 
     def publish_share(child):
         for _ in range(WORLDS // CHILDREN):
-            world = call(child, "POST", "/worlds", draft, 201)["id"]
+            world = add_world(child, draft)
             assert len(call(child, "POST", f"/worlds/{world}/publish")["walkthrough"]) == ROOMS
         return world
 
@@ -70,9 +56,14 @@ def largest_worlds():
     seen = timed("the leader's view", lambda: call(leader, "GET", f"/refused-edits/{rooms[-2]}"))
     assert len(seen["would_spoil"]) == WORLDS
     first = f"/rooms/{rooms[0]}"
-    timed("a harmless edit", lambda: call(maker, "PUT", first, full_room(0, 2)))
+
+    def harmless_edit():
+        call(maker, "PUT", first, full_room(0, 2))
+
+    timed("a harmless edit", harmless_edit)
+    hares = add_club("Hares", children=4).children
     timed("the same beside another club",
-          lambda: beside_another_club(lambda: call(maker, "PUT", first, full_room(0, 2))))
+          lambda: beside_another_club(harmless_edit, hares, [build_and_publish], pause=0.5))
     assert len(call(leader, "GET", f"/published/{worlds[0]}")["walkthrough"]) == ROOMS
 
     # There's now one star to spare. Exploring these worlds takes so long that the edits overlap.
@@ -105,29 +96,21 @@ def slowest_to_repair(rooms):
 
 def promptly(label, stranger, work):
     """`work` has 5 s. The stranger connects anew for each request, so some share its core."""
-    began, longest_wait = time.monotonic(), 0
-    with ThreadPoolExecutor(1) as pool:
-        running = pool.submit(timed, label, work)
-        while not running.done():
-            asked = time.monotonic()
-            call(stranger, "GET", "/members")
-            longest_wait = max(longest_wait, time.monotonic() - asked)
+    began = time.monotonic()
+    result, longest_wait = beside_another_club(
+        lambda: timed(label, work), [stranger], [lambda token: call(token, "GET", "/members")])
     took = time.monotonic() - began
     print(f"  another club's longest wait: {longest_wait:.3f} s", flush=True)
     assert took <= 5 and longest_wait < took / 2, (label, took, longest_wait)
-    return running.result()
-
-
-def new_child(club_name):
-    return add_member(call(OPERATOR, "POST", "/clubs", {"name": club_name}, 201)["id"], "child")
+    return result
 
 
 def slowest_repair():
     """Her 199 other drafts have the same rooms, and are all read to see which need a copy."""
-    maker, stranger = new_child("Bees"), new_child("Ants")
-    rooms = [call(maker, "POST", "/rooms", full_room(i), 201)["id"] for i in range(ROOMS)]
+    [maker], [stranger] = [add_club(name, children=1).children for name in ("Bees", "Ants")]
+    rooms = [add_room(maker, full_room(i)) for i in range(ROOMS)]
     draft = {"name": "Maze", "layout": slowest_to_repair(rooms)}
-    world = [call(maker, "POST", "/worlds", draft, 201)["id"] for _ in range(200)][0]
+    world = [add_world(maker, draft) for _ in range(200)][0]
     path = f"/worlds/{world}/repair"
     shown = promptly("the slowest plan", stranger, lambda: call(maker, "GET", path))
     assert len(shown["changes"]) == ROOMS - 2
@@ -139,14 +122,13 @@ def slowest_repair():
 def longest_repairs():
     """Each door needs ten keys of its own. The first repair copies every room but the last, since
     they're in the second draft too, and the second repair then changes the originals."""
-    maker = new_child("Wasps")
+    [maker] = add_club("Wasps", children=1).children
     empty = {"name": "Room", "holds": {}}
-    rooms = [call(maker, "POST", "/rooms", empty, 201)["id"] for _ in range(ROOMS)]
+    rooms = [add_room(maker, empty) for _ in range(ROOMS)]
     needs = [{"keys": [f"{i}{letter}" for letter in "abcdefghij"]} for i in range(ROOMS - 1)]
     doors = [{"from": rooms[i], "to": rooms[i + 1], "needs": needs[i]} for i in range(ROOMS - 1)]
     layout = {"rooms": rooms, "start": rooms[0], "treasure": rooms[-1], "doors": doors}
-    worlds = [call(maker, "POST", "/worlds", {"name": "Row", "layout": layout}, 201)["id"]
-              for _ in range(2)]
+    worlds = [add_world(maker, {"name": "Row", "layout": layout}) for _ in range(2)]
     for world, copied in zip(worlds, [rooms[:-1], []]):
         path = f"/worlds/{world}/repair"
         shown = timed("the longest plan", lambda: call(maker, "GET", path))
@@ -159,9 +141,10 @@ def longest_repairs():
 
 def longest_kept_reply():
     """An edit unpublishes all of her worlds, each with the longest hint in the widest letters."""
-    maker, name = new_child("Moths"), "\U0001f3f0" * 60
+    [maker] = add_club("Moths", children=1).children
+    name = "\U0001f3f0" * 60
     switches = [{"switches": [chr(0x1F600 + i) * 30]} for i in range(3)]
-    start, *locked = [call(maker, "POST", "/rooms", {"name": name, "holds": holds}, 201)["id"]
+    start, *locked = [add_room(maker, {"name": name, "holds": holds})
                       for holds in switches + switches[:1]]
     doors = [{"from": start, "to": room, "needs": needs} for room, needs in zip(locked, switches)]
     layout = {"rooms": [start] + locked, "start": start, "treasure": locked[-1], "doors": doors}
@@ -181,14 +164,12 @@ def fill(most, token, path, body):
 
 
 def quotas():
-    club = call(OPERATOR, "POST", "/clubs", {"name": "Foxes"}, 201)["id"]
-    makers = [add_member(club, "leader") for _ in range(3)]
+    club, makers, _ = add_club("Foxes", leaders=3)
     fill(1000, makers[0], f"/clubs/{club}/members", {"name": "Cy", "role": "child"})
     room = fill(2000, makers[0], "/rooms", {"name": "Hall", "holds": {}})[0]
     call(makers[0], "PUT", f"/rooms/{room}/shared", status=204)
-    layout = {"rooms": [room], "start": room, "treasure": room, "doors": []}
     worlds = [(maker, f"/worlds/{world}/publish") for maker in makers
-              for world in fill(200, maker, "/worlds", {"name": "Tiny", "layout": layout})]
+              for world in fill(200, maker, "/worlds", one_room_draft(room))]
     for maker, path in worlds[:500]:
         call(maker, "POST", path)
     assert call(worlds[500][0], "POST", worlds[500][1], status=409)["code"] == "too_many"
@@ -197,9 +178,8 @@ def quotas():
 
 def idempotency_keys():
     """Each is stored for a day. Adding, sharing and publishing all that one may takes 5,400."""
-    club = call(OPERATOR, "POST", "/clubs", {"name": "Moles"}, 201)["id"]
-    maker, friend = add_member(club, "child"), add_member(club, "child")
-    path = f"/rooms/{call(maker, 'POST', '/rooms', full_room(0), 201)['id']}/shared"
+    maker, friend = add_club("Moles", children=2).children
+    path = f"/rooms/{add_room(maker, full_room(0))}/shared"
     for number in range(6000):
         call(maker, "PUT", path, status=204, key=f"first-{number}")
     more = [call(maker, "PUT", path, status=None, key=f"more-{number}") for number in range(300)]

@@ -1,4 +1,5 @@
-"""What the scripts here share: starting the built server, calling it, and the largest world."""
+"""What the scripts here share: starting the built server, calling it, making clubs and worlds, and
+running work beside another club."""
 import contextlib
 import json
 import os
@@ -6,9 +7,14 @@ import subprocess
 import time
 import urllib.error
 import urllib.request
+from collections import namedtuple
+from concurrent.futures import ThreadPoolExecutor
 
 OPERATOR = "the-operator-token-for-this-test"
 ROOMS, DOORS = 200, 500
+
+# Its leaders and its children are lists of their tokens.
+Club = namedtuple("Club", "id leaders children")
 
 
 def call(token, method, path, body=None, status=200, key=None):
@@ -46,10 +52,48 @@ def wait_until_up():
     raise SystemExit("the server didn't start")
 
 
-def add_member(club, role):
+def add_club(name, children=0, leaders=0):
+    club = call(OPERATOR, "POST", "/clubs", {"name": name}, 201)["id"]
     path = f"/clubs/{club}/members"
-    member = call(OPERATOR, "POST", path, {"name": role, "role": role}, 201)["id"]
-    return call(OPERATOR, "POST", f"{path}/{member}/token", status=201)["token"]
+
+    def add_member(role):
+        member = call(OPERATOR, "POST", path, {"name": role, "role": role}, 201)["id"]
+        return call(OPERATOR, "POST", f"{path}/{member}/token", status=201)["token"]
+
+    return Club(club, [add_member("leader") for _ in range(leaders)],
+                [add_member("child") for _ in range(children)])
+
+
+def add_room(token, room):
+    return call(token, "POST", "/rooms", room, 201)["id"]
+
+
+def add_world(token, draft):
+    return call(token, "POST", "/worlds", draft, 201)["id"]
+
+
+def one_room_draft(room):
+    layout = {"rooms": [room], "start": room, "treasure": room, "doors": []}
+    return {"name": "Hut", "layout": layout}
+
+
+def beside_another_club(work, strangers, requests, pause=0):
+    """Runs `work` while each of the strangers keeps making the requests, with a pause after each
+    round. Returns what `work` did, and the longest that one of those requests took."""
+    def keep_calling(stranger):
+        longest_wait = 0
+        while not running.done():
+            for request in requests:
+                asked = time.monotonic()
+                request(stranger)
+                longest_wait = max(longest_wait, time.monotonic() - asked)
+            time.sleep(pause)
+        return longest_wait
+
+    with ThreadPoolExecutor(1 + len(strangers)) as pool:
+        running = pool.submit(work)
+        longest_wait = max(pool.map(keep_calling, strangers))
+        return running.result(), longest_wait
 
 
 def full_room(number, stars=1):
