@@ -1,6 +1,6 @@
 // Phrases that walkthroughs, hints and the changes of a repair share.
-import ./world { Things }
-import ./border
+import ./border { Lock }
+import ./world { Things, World }
 
 pub fn stars(count: Int) -> Text { count.with_noun("star", "stars") }
 
@@ -12,6 +12,10 @@ pub fn phrases(things: Things) -> List<Text> {
   found
 }
 
+pub fn door_of(world: World, lock: Lock) -> Text {
+  "door from {world.room(lock.from).name} to {world.room(lock.to).name}"
+}
+
 pub fn listed(items: [Text]) -> Text? {
   last = try items.last()
   if items.size == 1 { last } else { "{items[..items.size - 1].join(", ")} and {last}" }
@@ -20,7 +24,3 @@ pub fn listed(items: [Text]) -> Text? {
 expect listed([]) is none
 expect listed(["a"]) == "a" and listed(["a", "b", "c"]) == "a, b and c"
 expect phrases(Things { stars: 1 }) == ["1 star"]
-
-pub fn door_of(world: world.World, lock: border.Lock) -> Text {
-  "door from {world.room(lock.from).name} to {world.room(lock.to).name}"
-}
