@@ -35,15 +35,14 @@ None.
   published world.
 - A club's limits on waiting count reads and changes together, and leaders with children. Each copy
   of the server counts for itself. The operator's requests aren't counted.
-- `busy` has a `Retry-After` of 5 s. It's also the reply, whatever the cause, to a request that the
-  server has no slot for, and to one that fails after more than 25 s with nothing saved and would
-  otherwise get 503.
+- `busy` is also the reply, whatever the cause, to a request that the server has no slot for, and to
+  one that fails after more than 25 s with nothing saved and would otherwise get 503.
 - Ids come from counters that all clubs share. Whoever adds a room, a world or a member can tell how
   many were added since their last, but not whose, in which club, or whether they still exist.
 - A leader can't overrule a refused edit. They can unpublish the worlds that are in its way, and the
   child can then send it again.
 - A published world keeps the name and doors that it was published with until it's published again,
-  but it always has its rooms as they are now. Deleting a world unpublishes it.
+  but it always has its rooms as they are now.
 - Publishing a world shows all of its rooms to the club, even those that aren't shared. Only a
   shared room can be linked.
 - A room can't be deleted while a published world has it, or unshared while a friend's does.
@@ -56,15 +55,13 @@ None.
 - A room's own name is the same only if it's typed the same, so saving Hall as `hall` is an edit. A
   save that isn't an edit still sets the order of the room's things.
 - A publish, an edit, an undo and a repair each have keys of their own, so a key that one has used
-  is new to any other route. An empty key gets 400 `odd_key`, except that a repair takes it as any
-  other key.
+  is new to any other route.
 - Two edits are the same request if they give one room the same name and the same things in the
   same order, however those are spelled. A body that makes no sense gets 400 even under a used key.
 - A repeat of an edit or an undo gets its first reply even if the room, or a world that it lists,
-  has been deleted. A repeat of a publish gets 409 `already_done` once its world has been deleted.
+  has been deleted.
 - Leaders can build as children do. Their own tokens don't show a child's drafts or private rooms.
-- A key and a switch are different things, even with the same name. Entering a room collects all
-  that it holds.
+- A key and a switch are different things, even with the same name.
 - A saved room, draft, published world or refused edit that lists two names for one key or switch
   has that thing once. A saved key with nothing left of its name is the key named `key`, and
   likewise for a switch.
@@ -87,5 +84,3 @@ None.
   stopped sharing doesn't, since her plan would then give that draft away (rule 6).
 - A repair is refused for the first of these that applies: whatever a check refuses, no `plan`, too
   many doors, `plan_changed`, and too many rooms.
-- A repair that's retried with its `Idempotency-Key` gets the same `copies`, and the walkthrough
-  that a check gives then. If the draft can no longer be finished, it gets 409 `already_done`.

@@ -1,31 +1,30 @@
 # Can My World Be Finished
 
-An HTTP service on Postgres that checks children's linked rooms, keys and switches before a world is
-published. It answers with a walkthrough, or explains in simple words why the treasure can't be
-reached, and can show a child how to repair her world and do it for her. It also refuses any edit to
-a shared room that would spoil a friend's published world, and shows club leaders which worlds those
-are.
+Children in a club build worlds out of rooms and doors, and can link in rooms that their friends
+made. This HTTP service checks that a world can be finished before it's published. It answers with a
+walkthrough, or explains in simple words why the treasure can't be reached, and it can repair the
+world for the child. It also refuses any edit to a shared room that would spoil a friend's published
+world, and shows the club's leaders which worlds those are.
 
-## Running it
-It needs Postgres 14 or later.
+## How a world is played
+A player begins in the start room, and finishes by entering the room with the treasure. Every door
+works both ways. A door may need keys, switches or a number of stars, and it opens once the player
+has all that it lists.
+
+Entering a room collects all that it holds. Things stay collected, so opening a door uses nothing
+up. Each star counts once, however many paths lead to it.
+
+## Trying it
+You need Stet, Postgres 14 or later, curl 7.82 or later and openssl. These commands build the
+service, start it at http://127.0.0.1:8080 on a development database, and wait until it's ready:
 
     stet build
     export ADMIN_TOKEN=$(openssl rand -hex 16)
     kit/bin/with-database tmp/main &
+    until curl -sf 127.0.0.1:8080/healthz; do sleep 1; done; echo
 
-That serves http://127.0.0.1:8080 on a development database. To use your own, set `DATABASE_URL` and
-run `tmp/main` by itself. `HOST` and `PORT` say where it listens, and `HOSTS` lists its public names.
-Let it open 20,000 files or more (`ulimit -Hn`). With fewer, a crowded club's requests may wait
-longer than is said below.
-
-Rooms and worlds are saved with `"stet_version": 3` in their lists of things. Older rows are still
-read, but a build from before that version can't read the new ones, so don't run one beside this.
-Nor may a build without `lock_club` (src/access.stet) run beside one with it, since they could
-publish and edit at the same moment. Stop every copy of one before you start the other. The same goes
-for a build from before undo, whose edits would leave the wrong step to undo. It won't start on a
-database that this build has used.
-
-Once it's ready, add a club and a child, who builds a world but forgets its key:
+The ids below are those that an empty database gives, and the quotes are the words in each reply's
+JSON. First add a club and a child, who builds a world but forgets its key:
 
     call() { curl -s -X $2 127.0.0.1:8080$3 -H "Authorization: Bearer $1" ${4:+--json "$4"}; echo; }
     call $ADMIN_TOKEN POST /clubs '{"name": "Owls"}'
@@ -68,10 +67,13 @@ If she saves a room by mistake, she can take that back. This leaves Hall as it w
     call $ANN PUT /rooms/1 '{"name": "Porch", "holds": {"keys": ["red"], "stars": 5}}'
     call $ANN POST /rooms/1/undo
 
+Stop the service with `kill $!`.
+
 ## The API
-Send a bearer token. The operator's is `ADMIN_TOKEN`, and a member is a `child` or a `leader`.
-Leaders hand out the children's tokens, and are trusted with them: whoever has a child's token can
-see and change that child's drafts and private rooms.
+Each request carries a bearer token. The operator, who runs the platform, uses `ADMIN_TOKEN`. Every
+other caller is a member of one club, as a `child` or a `leader`. Leaders hand out the children's
+tokens, and are trusted with them: whoever has a child's token can see and change that child's
+drafts and private rooms.
 
 | Route | Who | What it does |
 |-|-|-|
@@ -86,7 +88,7 @@ see and change that child's drafts and private rooms.
 | `PUT`, `DELETE /rooms/:id/shared` | its maker | Starts or stops sharing. Stopping may get 409 `in_use` |
 | `DELETE /rooms/:id` | its maker | Deletes it, or gets 409 `in_use` |
 | `POST /worlds`, `GET /worlds` | member | Adds a draft, from `{name, layout}`, or lists their own |
-| `GET`, `PUT`, `DELETE /worlds/:id` | its maker | Shows, replaces or deletes a draft |
+| `GET`, `PUT`, `DELETE /worlds/:id` | its maker | Shows, replaces or deletes a draft. Deleting it also unpublishes it |
 | `GET /worlds/:id/check` | its maker | Gives `can_finish`, and a `walkthrough` or a `blockage` |
 | `GET /worlds/:id/repair` | its maker | Gives the `changes` that would let it be finished, and a `plan` that stands for them. Saves nothing |
 | `POST /worlds/:id/repair` | its maker | Makes those changes, from `{plan}`, and gives the `copies` and a `walkthrough`, or gets 409 `plan_changed`. Publishes nothing |
@@ -97,8 +99,21 @@ see and change that child's drafts and private rooms.
 | `GET /refused-edits`, `GET /refused-edits/:room_id` | leader | Lists the club's refused edits, or previews one |
 | `GET /healthz` | anyone | Says whether the server is up |
 
-- A room's `holds` and a door's `needs` are `{keys, switches, stars}`, each optional. A door needs
-  all that it lists.
+An error is `{error, code}`, where `code` is optional.
+
+### Lists
+A list comes a page at a time, as `{items, next}`. A page has up to 100 items, and `?limit=` sets
+that to any number from 1 to 100. Pass `next` as `?after=` to get the following page. The last page
+has no `next`. Any other `limit`, or an `after` that makes no sense, gets 400.
+
+### Rooms and layouts
+- A room's `holds` and a door's `needs` are `{keys, switches, stars}`, each optional.
+- A `layout` is `{rooms, start, treasure, doors}`, and names its rooms by their ids. Each door is
+  `{from, to, needs}`, and it makes no difference to play which of its rooms is `from`.
+- A reply writes out each door's `needs` in full. To fit in a request, a very large draft may have
+  to be sent back without its empty lists and zeros.
+
+### Names of keys and switches
 - Two keys are the same if their names match after these steps. Switches go likewise, with "switch".
   1. U+00AD, U+200B, U+2060, U+FEFF, U+FE0E and U+FE0F are ignored. U+2018, U+2019, U+02BC, U+0060
      and U+00B4 count as `'`, and U+201C and U+201D as `"`.
@@ -115,15 +130,22 @@ see and change that child's drafts and private rooms.
 - A key or a switch needn't keep the spelling that was typed. A reply's lists use the shortest plain
   one, such as `dragon's`, or `weiss` for `Weiß`. The names of clubs, members, rooms and worlds stay
   just as they were typed.
-- An undo takes no body, goes back one step and has no time limit. There's no redo. All that one
-  repair puts in a room is one edit. Sharing isn't an edit, and nor is a refused request, or saving
-  the same name and things in another order or spelling. A new room or a copy has nothing to undo.
-- A reply writes out each door's `needs` in full. To fit in a request, a very large draft may have
-  to be sent back without its empty lists and zeros.
+
+### Walkthroughs and hints
 - A `walkthrough` has a `{round, door, from, room, say}` for each room that's entered. `door` is a
   position in the layout's `doors`, from 0. The first line is the start, and has no `door` or `from`.
 - A `blockage` has the `hint`, the rooms that were `reached`, and the `locks` around them, each with
   what's `missing`.
+
+### Edits and undo
+- An edit that would spoil a friend's published world is refused, and is kept for the club's leaders
+  to see. One that spoils only the editor's own published worlds is saved, and unpublishes them. The
+  same goes for an undo.
+- An undo takes no body, goes back one step and has no time limit. There's no redo. All that one
+  repair puts in a room is one edit. Sharing isn't an edit, and nor is a refused request, or saving
+  the same name and things in another order or spelling. A new room or a copy has nothing to undo.
+
+### Repairs
 - Each of a repair's `changes` has a `kind` and a `say`, and is worked out from the world as the
   earlier ones leave it. The latest room is the one entered in the latest round, and ties between
   rooms go to the lowest id.
@@ -139,26 +161,39 @@ see and change that child's drafts and private rooms.
   alone. It goes by the original's id in `changes`, and `copies` has an `{of, id}` for each.
 - Both routes for a repair refuse what a check does, and get 409 `too_many` if a join would pass 500
   doors. So does carrying out a plan whose copies would take her past 2,000 rooms.
-- A list is `{items, next}`. Pass `next` as `?after=` for the next page. An error is `{error, code}`,
-  where `code` is optional. A request that adds a row can be retried with an `Idempotency-Key`.
-  A member may send 6,000 writes with a key at once, and then one a second, or gets 429 `too_many`.
-- A publish, an edit or an undo can be sent with an `Idempotency-Key` too. A key belongs to one
-  member and lasts a day, also across restarts. A repeat changes nothing, not even what there is to
-  undo or the room's refused edit.
-  - A repeat of an edit or an undo gets the first reply, even if that was `would_spoil`.
-  - A repeat of a publish gets the `walkthrough` of the world as it's published now, or 409
-    `already_done` if it isn't published now.
-  - Any refusal but `would_spoil` leaves the key unused. A different request to the same route under
-    a used key gets 409 `key_reused`.
-- A club's members take turns, and its changes are made one at a time. Reads don't wait for changes.
-  If a club is too busy for a request, that gets 429 `busy` and changes nothing:
-  - At once, if 100 other members of the club are waiting, besides one whose turn it is.
-  - At once, if its member has too many requests under way. Each may have 4, whatever the others do.
-    Past those she may have up to 32 in all, while any of the club's 100 spare places are free.
-  - Once it has waited 25 s for its club, whether it's a child's, a leader's or the operator's. A
-    change that's behind one by someone in another role, or on another copy of the server, may be
-    told up to 60 s later.
 
+### Sending a request again
+A client that gets no reply can safely send its request again, if both carry the same
+`Idempotency-Key`. That works for every change but replacing a token. A key belongs to one member
+and lasts a day, also across restarts. A repeat changes nothing, not even what there is to undo or
+the room's refused edit. Without a key, the request is run again.
+
+| A repeat of | Gets |
+|-|-|
+| An edit or an undo | The first reply, even if that was `would_spoil` |
+| A publish | The `walkthrough` of the world as it's published now, or 409 `already_done` if it isn't published now |
+| A repair | The same `copies`, and the `walkthrough` that a check gives now. It's refused whatever a check is, and gets 409 `already_done` if the draft can no longer be finished |
+| Any other change | The first reply |
+
+- Any refusal but `would_spoil` leaves the key unused.
+- A different request to the same route under a used key gets 409 `key_reused`.
+- An empty key gets 400 `odd_key`, except that a repair takes it as any other key.
+- A member may send 6,000 writes with a key at once, and then one a second, or gets 429 `too_many`.
+
+### Waiting for a busy club
+A club's members take turns, and its changes are made one at a time. Reads don't wait for changes.
+If a club is too busy for a request, that gets 429 `busy` with `Retry-After: 5`, and changes
+nothing. It happens in these cases:
+- A request is refused at once if 100 other members of the club are waiting, besides one whose turn
+  it is.
+- It's refused at once if its member has too many requests under way. Each may have 4, whatever the
+  others do. Past those she may have up to 32 in all, while any of the club's 100 spare places are
+  free.
+- It's refused once it has waited 25 s for its club, whether it's a child's, a leader's or the
+  operator's. A change that's behind one by someone in another role, or on another copy of the
+  server, may be told up to 60 s later.
+
+### Limits
 | At most | |
 |-|-|
 | In a request | 64 KiB |
@@ -175,7 +210,32 @@ times are printed by slow/crowded.sh. The same club's other changes wait for suc
 slowest plan that test/largest.py knows of takes 1.2 to 2.2 s to show or to carry out, and other
 clubs are served meanwhile.
 
+## Running it for a platform
+Run `tmp/main` by itself, with these settings in its environment:
+
+| Setting | What it's for |
+|-|-|
+| `ADMIN_TOKEN` | The operator's token. If it's missing or under 16 bytes, the program says so and exits with status 2 |
+| `DATABASE_URL` | Your Postgres database. The program makes its own tables there |
+| `HOST`, `PORT` | Where it listens, which is 127.0.0.1 and 8080 unless you say otherwise |
+| `HOSTS` | Its public names |
+
+Let it open 20,000 files or more (`ulimit -Hn`). With fewer, a crowded club's requests may wait
+longer than is said above.
+
+### Replacing an older build
+Stop every copy of these older builds before you start this one, and don't run them beside it:
+- A build from before `"stet_version": 3` can't read the rooms and worlds that this one saves, which
+  have that in their lists of things. This build still reads the older rows.
+- A build without `lock_club` (src/access.stet) could publish at the same moment as this one edits,
+  or the other way round.
+- A build from before undo would leave the wrong step to undo after its edits. It won't start on a
+  database that this build has used.
+
 ## What's proved, and what's tested
+What's proved holds for every input, and `stet prove --thorough` checks it. What's only tested has
+been tried on examples and on drawn inputs, by `stet test --thorough --scripts`.
+
 ### Proved
 These hold for every world, by the rules of play in src/play.stet and src/ways.stet:
 - A walkthrough's steps reach the treasure, and collect everything before it's needed. Each star
@@ -200,19 +260,20 @@ reply are only tested. So is that a good request gets an answer, and isn't turne
 - A check is of the draft that was asked for, and says that it can be finished just if it can. The
   steps of its walkthrough, or its blockage, are true of that world. (src/drafts.stet)
 - A request that can change a club first asks for the club's lock. (src/access.stet)
-- A publish, an edit or an undo that's found to be a repeat isn't run again. Finding that by its key
-  is only tested. (src/publishing.stet, src/rooms.stet)
+- A publish, an edit, an undo or a repair that's found to be a repeat isn't run again. Finding that
+  by its key is only tested. (src/publishing.stet, src/editing.stet, src/undoing.stet,
+  src/repairs.stet)
 - A world is published only with a walkthrough. A draft that can be finished is published, unless
   one of its rooms is in too many worlds. That limit is only tested. (src/publishing.stet)
 - An edit checks every published world that the database lists for its room. It finds those that it
   would make impossible to finish, and no others. (src/spoiling.stet)
 - An edit gets `would_spoil` just if it spoils someone else's world. Otherwise it's saved as it was
-  sent, and exactly the editor's own spoiled worlds are unpublished. (src/rooms.stet)
+  sent, and exactly the editor's own spoiled worlds are unpublished. (src/editing.stet)
 - A saved edit that changes a room's name, stars, keys or switches keeps the room as it was just
-  before, for an undo. Any other edit leaves what was kept alone. (src/rooms.stet, src/world.stet)
+  before, for an undo. Any other edit leaves what was kept alone. (src/editing.stet, src/world.stet)
 - An undo gives the room just what was kept, and spares published worlds as any edit does. Once it's
   done, nothing is left to undo. One that's refused uses nothing up, and with nothing kept, it makes
-  no edit. (src/rooms.stet)
+  no edit. (src/undoing.stet)
 - A leader's preview lists the worlds that the edit would spoil. It says `is_allowed` just if they
   all belong to the room's maker. (src/leaders.stet)
 - A repair works out a plan for the draft that was asked for. In carrying it out, it edits no other
@@ -246,7 +307,7 @@ usual calls for writing outside a route's own transaction.
 - Publishing and editing at the same moment, which rests on the club's lock. The races include one
   in which both requests would otherwise read before either writes.
 - That a repeat is known by its key, writes no row and gets the right reply. Drawn series of changes
-  are resent in any order.
+  are resent in any order. Five requests are resent with keys that an earlier build saved.
 - That a replaced token changes nothing, and that one club's slow requests don't hold up another's
   or conflict with them. test/busy.py has 600 of a club's children call at once, from the same
   address as the other club. Several very busy clubs at once can still slow the rest.
